@@ -1,0 +1,69 @@
+// What each client has yet to be sent. Only a client's own task writes to its socket, so its
+// replies and its news stay in order, and a slow reader delays nobody else.
+import shared_state { Table, Tx, Visitor }
+import tasks
+
+const max_outbox_size = 64 << 10  // A client that falls further behind than this is disconnected.
+const output_added = tasks.Notify.new()
+
+pub type ClientId = Int
+
+// If `is_last` is set, the connection ends once the text has been sent.
+pub data Outbox { text: Text = "", is_last: Bool = false }
+
+pub type Outboxes { table: Table<ClientId, Outbox> = Table(), next_id: ClientId = 0 }
+
+pub fn Outboxes.new() -> Outboxes { Outboxes {} }
+
+pub fn Outboxes.visit(edit self, edit visitor: Visitor) { @table.visit(edit visitor) }
+
+// What a client's task waits on.
+pub fn signal(client: ClientId) -> tasks.Notify { output_added.derive(client) }
+
+pub fn Outboxes.open(edit self) -> ClientId {
+  client = @next_id
+  @next_id += 1
+  @table.put(client, Outbox {})
+  client
+}
+
+pub fn Outboxes.close(edit self, client: ClientId) { @table.remove(client) }
+
+pub fn Outboxes.has_output(self, client: ClientId) -> Bool { @table.at(client).text != "" }
+
+pub fn Outboxes.take_output(edit self, client: ClientId) -> Outbox {
+  replace(edit @table.at_to_edit(client), Outbox {})
+}
+
+// `text` is one or more lines, without the last one's ending.
+pub fn Outboxes.tell(edit self, edit tx: Tx, client: ClientId, text: Str) {
+  if @table.at(client).text.size + text.size > max_outbox_size {
+    return @dismiss(edit tx, client, "You've fallen too far behind. Goodbye.")
+  }
+
+  @add(edit tx, client, text, is_last: false)
+}
+
+// Tells a client one last thing, and then ends its connection.
+pub fn Outboxes.dismiss(edit self, edit tx: Tx, client: ClientId, text: Str) {
+  @add(edit tx, client, text, is_last: true)
+}
+
+fn Outboxes.add(edit self, edit tx: Tx, client: ClientId, text: Str, is_last: Bool) {
+  edit outbox = @table.at_to_edit(client)
+  if outbox.is_last { return }
+  outbox.text.add("{text}\n")
+  outbox.is_last = is_last
+  tx.wake_all(signal(client))
+}
+
+test "a client that doesn't read is dismissed, and its outbox stops growing" {
+  var outboxes = Outboxes(), tx = Tx.for_test()
+  client = outboxes.open()
+  for _ in 0..100 { outboxes.tell(edit tx, client, "x".repeat(1023)) }
+
+  outbox = outboxes.take_output(client)
+  expect outbox.is_last
+  expect outbox.text
+    == "{"x".repeat(1023)}\n".repeat(64) + "You've fallen too far behind. Goodbye.\n"
+}

@@ -1,0 +1,12 @@
+expect parse("  NEW   Ann ") == :new("Ann")
+expect parse("new") fails :unknown_command
+expect parse("dance") fails :unknown_command
+
+test "a name is short and plain" {
+  expect parse("new abcdefghijk2") == :new("abcdefghijk2")
+  expect parse("new {each("abcdefghijklm", "2nd", "ann:", "é", "a\u{1b}[2J")}") fails :bad_name
+}
+
+test "no line makes the parser panic" (line: Text) {
+  _ = parse(line) catch _ { return }
+}

@@ -1,0 +1,67 @@
+// Handles one connection: it sends what's in the client's outbox, and carries out each line.
+import net
+import shared_state
+import tasks
+import server/listener
+import ./outboxes { ClientId }
+import ./protocol
+import ./state { Shared }
+
+const max_line_size = 512
+
+pub const options: listener.Options = listener.Options {
+  max_connections: 1000,
+  files_per_connection: 0,
+  memory_per_connection: 160 << 10,  // A full outbox, and another that's being sent.
+  idle_timeout: 1h,
+  shutdown_timeout: 4s,
+  limits: tasks.Limits { cpu: :per_slice(10s), memory: 8 << 20 },
+}
+
+// However the connection ends, even in a panic, its Client is dropped, and that runs the cleanup.
+unique type Client { id: ClientId } cleanup disconnect(id)
+
+fn disconnect(id: ClientId) {
+  shared_state.change(Shared, (state, _) => state.disconnect(id))
+}
+
+pub fn handle_connection(edit connection: listener.Connection) {
+  client = Client { id: shared_state.change(Shared, (state, tx) => state.connect(edit tx)) }
+  loop {
+    outbox = shared_state.change(Shared, (state, _) => state.take_output(client.id))
+    connection.send(outbox.text)
+    if outbox.is_last { return }
+
+    connection.mark_idle()
+    line = connection.read_line_or(
+      max_line_size,
+      outboxes.signal(client.id),
+      () => shared_state.read(Shared, state => state.has_output(client.id)),
+    ) else continue
+
+    run_line(client.id, line.utf8_lossy())
+  }
+}
+
+// People type these lines, so a mistake is answered and the connection stays open. The listener
+// itself shuts out a web browser.
+fn run_line(client: ClientId, line: Str) {
+  if line.is_blank() { return }
+  {
+    command = protocol.parse(line)
+    shared_state.change(Shared, (state, tx) => state.run(edit tx, client, command))
+  } catch refusal {
+    shared_state.change(Shared, (state, tx) => state.refuse(edit tx, client, refusal))
+  }
+}
+
+// The listener calls this whenever a connection ends, unless handle_connection returned normally.
+pub fn send_goodbye(socket: net.Conn, reason: listener.EndReason) {
+  match reason {
+    :full => _ = Net.write(socket, "The server is full. Try again later.\n")
+    :draining => _ = Net.write(socket, "The server is shutting down. Goodbye.\n")
+    :idle => _ = Net.write(socket, "You've been quiet for an hour. Goodbye.\n")
+    :too_long => _ = Net.write(socket, "That line was too long. Goodbye.\n")
+    :stopped(_) | :closed | :aborted => {}
+  }
+}
