@@ -26,6 +26,18 @@ pub fn count(seats: [Size], majority: Size) -> List<Size> {
   claim result.size == seats.size
   claim every bloc in 0..seats.size { result[bloc] == power_of(seats, majority, bloc) }
 
+  // **Fairness.** No bloc has less power than one that's no bigger, so equal blocs have equal
+  // power.
+  claim every a in 0..seats.size, b in 0..seats.size {
+    if seats[a] <= seats[b] { result[a] <= result[b] }
+  } by {
+    size_never_hurts(seats, majority, a, b)
+  }
+
+  // If a vote can be won at all, somebody can tip one.
+  claim if 0 < majority <= seats.sum() { result.sum() > 0 }
+
+  proof somebody_has_power(seats, majority)
   var powers = List<Size>()
   for bloc, size in seats {
     invariant powers.size == bloc
@@ -60,21 +72,4 @@ fn with_one_more(counts: [Size], other: Size) -> List<Size> {
   List.filled_by(counts.size, needed => {
     counts[needed] + if needed >= other { counts[needed - other] } else { 0 }
   })
-}
-
-// **Fairness.** A bloc has at least the power of any bloc that's no bigger. So equal blocs have
-// equal power.
-pub proof fn size_never_hurts(seats: [Size], majority: Int, a: Int, b: Int) {
-  require 0 <= a < seats.size, 0 <= b < seats.size, seats[a] <= seats[b]
-  claim power_of(seats, majority, a) <= power_of(seats, majority, b)
-
-  if a != b {
-    spec b_among_others = if b < a { b } else { b - 1 }
-    spec a_among_others = if a < b { a } else { a - 1 }
-    spec rest = seats.without(a).without(b_among_others)
-    prove rest == seats.without(b).without(a_among_others)
-    any_bloc_can_go_first(seats.without(a), b_among_others, seats[a], majority)
-    any_bloc_can_go_first(seats.without(b), a_among_others, seats[b], majority)
-    bigger_tips_more(rest, seats[a], seats[b], majority)
-  }
 }
