@@ -1,6 +1,15 @@
 // Why a command was turned down. A refused command changes nothing.
-pub table Refusal | message: Str {
-  unknown_command | "that isn't a command. Type help for the list."
-  bad_name        | "a name is 1 to 12 letters or digits, and begins with a letter."
-  already_seated  | "you're already on a council."
+pub table Refusal  | message: Str {
+  unknown_command  | "that isn't a command. Type help for the list."
+  bad_name         | "a name is 1 to 12 letters or digits, and begins with a letter."
+  already_seated   | "you're already on a council."
+  no_such_bloc     | "there's no such bloc on the council."
+  same_bloc        | "name two different blocs."
+  not_your_bloc    | "you don't lead that bloc."
+  neither_is_yours | "one of the two blocs has to be yours."
+  last_seat        | "a bloc's last seat can't be moved."
+  bad_split        | "each half of a split needs at least one seat."
+  too_many_blocs   | "you can lead three blocs at most."
+  bad_majority     | "a majority is over half of the seats, and at most three quarters."
+  same_majority    | "that's the majority already."
 }
