@@ -12,4 +12,6 @@ pub table Refusal  | message: Str {
   too_many_blocs   | "you can lead three blocs at most."
   bad_majority     | "a majority is over half of the seats, and at most three quarters."
   same_majority    | "that's the majority already."
+  not_your_turn    | "it isn't your turn."
+  took_last_turn   | "you took a rival's seat on your last turn, so you can't on this one."
 }

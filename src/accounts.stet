@@ -1,0 +1,60 @@
+// The town's money: what each leader has earned, and what's carried forward in the treasury.
+import ./blocs { LeaderCount }
+import ./council { Council }
+import ./treasury { Payout }
+
+pub const grant = 1000  // What the treasury receives each round.
+
+pub type Accounts {
+  pub readonly earned: List<Size>,  // For each leader.
+  pub readonly carried: Size = 0,
+  pub readonly rounds_paid: Size = 0,
+}
+  // Every coin that was ever granted is with a leader or still in the treasury.
+  claim @earned.sum() + @carried == @rounds_paid * grant
+
+pub fn Accounts.new(leaders: LeaderCount) -> Accounts {
+  Accounts { earned: List.filled(leaders, 0) }
+}
+
+// What the next payout will share out.
+pub fn Accounts.treasury(self) -> Size { @carried + grant }
+
+pub fn Accounts.pay_round(edit self, council: Council) -> Payout {
+  require @earned.size == council.leaders
+  claim result == treasury.share_out(old @carried + grant, council.seats, council.majority)
+  claim @carried == result.remainder and @rounds_paid == old @rounds_paid + 1
+
+  // Each leader gets what their own blocs earned, and nothing else.
+  claim @earned.size == council.leaders
+  claim every leader in 0..council.leaders {
+    @earned[leader] == (old @earned)[leader] + result.coins[3 * leader..3 * leader + 3].sum()
+  }
+
+  payout = treasury.share_out(@treasury(), council.seats, council.majority)
+  var earned = copy @earned
+  for leader in 0..council.leaders {
+    invariant earned.size == council.leaders
+    invariant earned.sum() == @earned.sum() + payout.coins[..3 * leader].sum()
+    invariant every each in 0..council.leaders {
+      earned[each]
+        == @earned[each]
+          + if each < leader { payout.coins[3 * each..3 * each + 3].sum() } else { 0 }
+    }
+
+    earned[leader] += blocs.total_for(leader, payout.coins)
+  }
+
+  self = Accounts { earned, carried: payout.remainder, rounds_paid: @rounds_paid + 1 }
+  payout
+}
+
+test "odd coins are carried forward until they can be shared" {
+  var accounts = Accounts(3)
+  _ = accounts.pay_round(Council(3))
+  _ = accounts.pay_round(Council(3))
+  expect (accounts.earned, accounts.treasury()) == ([666, 666, 666], 1002)
+
+  _ = accounts.pay_round(Council(3))
+  expect (accounts.earned, accounts.carried) == ([1000, 1000, 1000], 0)
+}

@@ -1,0 +1,122 @@
+// One game, as a series of turns and rounds. It knows nothing of names, clocks or connections.
+import ./accounts { Accounts }
+import ./blocs { Bloc, Leader, LeaderCount }
+import ./council { Council }
+import ./refusal { Refusal }
+import ./treasury { Payout }
+
+const min_rounds = 6
+
+pub type Action =
+  | move_seat(from: Bloc, to: Bloc)
+  | split(bloc: Bloc, seats: Int)
+  | merge(kept: Bloc, absorbed: Bloc)
+  | pass
+
+// How a round changed the council, and what was paid at its end.
+pub data Report { round: Size, before: Council, after: Council, treasury: Size, payout: Payout }
+
+pub type Event =
+  | moved_seat(leader: Leader, from: Bloc, to: Bloc)
+  | split(leader: Leader, bloc: Bloc, breakaway: Bloc, seats: Size)
+  | merged(leader: Leader, kept: Bloc, absorbed: Bloc)
+  | passed(leader: Leader)
+  | paid(Report)
+
+pub type Game {
+  pub readonly council: Council,
+  pub readonly accounts: Accounts,
+  pub readonly last_report: Report? = none,
+  pub readonly turns_taken: Size = 0,
+  has_just_taken: List<Bool>,  // For each leader, whether their last turn took a rival's seat.
+}
+
+pub fn Game.new(leaders: LeaderCount) -> Game {
+  Game {
+    council: Council(leaders),
+    accounts: Accounts(leaders),
+    has_just_taken: List.filled(leaders, false),
+  }
+}
+
+// The last turn of a round is the best one, so everyone gets it equally often.
+pub fn Game.rounds(self) -> Size { min_rounds.round_up(@council.leaders) }
+
+pub fn Game.is_over(self) -> Bool { @accounts.rounds_paid >= @rounds() }
+
+// This round's order of play. Whoever began the round before goes last.
+pub fn Game.order(self) -> List<Leader> {
+  List.filled_by(@council.leaders, at => (@accounts.rounds_paid + at) % @council.leaders)
+}
+
+pub fn Game.mover(self) -> Leader { @order()[@turns_taken % @council.leaders] }
+
+pub fn Game.may_take_seat(self, leader: Leader) -> Bool { not @has_just_taken[leader] }
+
+// The leaders with the most coins.
+pub fn Game.winners(self) -> List<Leader> {
+  earned = @accounts.earned
+  @order().sorted().filter(leader => earned.all(coins => coins <= earned[leader]))
+}
+
+// The council as it would be if the leader took this action now.
+pub fn Game.preview(self, leader: Leader, action: Action) -> Council {
+  var council = copy @council
+  _ = @apply(edit council, leader, action)
+  council
+}
+
+// Takes a leader's turn, and returns what happened.
+pub fn Game.play(edit self, leader: Leader, action: Action) -> List<Event> {
+  // **Turns.** Only the leader whose turn it is can act, and a refused action costs nothing.
+  claim if succeeds { leader == old @mover() and not old @is_over() }
+  claim if fails { self == old self }
+
+  if @is_over() or leader != @mover() { fail Refusal.not_your_turn }
+  var council = copy @council
+  var events: List<Event> = [@apply(edit council, leader, action)]
+  @council = council
+  @has_just_taken[leader] = takes_seat(leader, action)
+  @end_turn(edit events)
+  events
+}
+
+fn takes_seat(leader: Leader, action: Action) -> Bool {
+  action is :move_seat(from, to)
+    and blocs.leader_of(from) != leader
+    and blocs.leader_of(to) == leader
+}
+
+fn Game.apply(self, edit council: Council, leader: Leader, action: Action) -> Event {
+  match action {
+    :move_seat(from, to) => {
+      council.move_seat(leader, from, to)
+      if takes_seat(leader, action) and not @may_take_seat(leader) { fail Refusal.took_last_turn }
+      :moved_seat(leader, from, to)
+    }
+    :split(bloc, seats) => :split(leader, bloc, council.split(leader, bloc, seats), seats)
+    :merge(kept, absorbed) => {
+      council.merge(leader, kept, absorbed)
+      :merged(leader, kept, absorbed)
+    }
+    :pass => :passed(leader)
+  }
+}
+
+fn Game.end_turn(edit self, edit events: List<Event>) {
+  @turns_taken += 1
+  if @turns_taken % @council.leaders != 0 { return }
+
+  treasury = @accounts.treasury()
+  payout = @accounts.pay_round(@council)
+  report = Report {
+    round: @accounts.rounds_paid,
+    before: @last_report?.after else Council(@council.leaders),
+    after: @council,
+    treasury,
+    payout,
+  }
+
+  @last_report = report
+  events.push(:paid(report))
+}
