@@ -2,6 +2,7 @@
 import ./accounts { Accounts }
 import ./blocs { Bloc, Leader, LeaderCount }
 import ./council { Council }
+import ./proposal { Proposal }
 import ./refusal { Refusal }
 import ./treasury { Payout }
 
@@ -11,6 +12,7 @@ pub type Action =
   | move_seat(from: Bloc, to: Bloc)
   | split(bloc: Bloc, seats: Int)
   | merge(kept: Bloc, absorbed: Bloc)
+  | propose(majority: Int)
   | pass
 
 // How a round changed the council, and what was paid at its end.
@@ -20,12 +22,17 @@ pub type Event =
   | moved_seat(leader: Leader, from: Bloc, to: Bloc)
   | split(leader: Leader, bloc: Bloc, breakaway: Bloc, seats: Size)
   | merged(leader: Leader, kept: Bloc, absorbed: Bloc)
+  | proposed(leader: Leader, majority: Size)
   | passed(leader: Leader)
+  | voted(leader: Leader, is_for: Bool)
+  | carried(majority: Size)
+  | defeated(majority: Size)
   | paid(Report)
 
 pub type Game {
   pub readonly council: Council,
   pub readonly accounts: Accounts,
+  pub readonly proposal: Proposal? = none,  // The mover's turn lasts until this is decided.
   pub readonly last_report: Report? = none,
   pub readonly turns_taken: Size = 0,
   has_just_taken: List<Bool>,  // For each leader, whether their last turn took a rival's seat.
@@ -51,6 +58,13 @@ pub fn Game.order(self) -> List<Leader> {
 
 pub fn Game.mover(self) -> Leader { @order()[@turns_taken % @council.leaders] }
 
+// The leaders that the game is waiting for.
+pub fn Game.awaited(self) -> List<Leader> {
+  if @is_over() { return [] }
+  open = @proposal else return [@mover()]
+  @order().filter(leader => open.awaits(leader))
+}
+
 pub fn Game.may_take_seat(self, leader: Leader) -> Bool { not @has_just_taken[leader] }
 
 // The leaders with the most coins.
@@ -59,10 +73,11 @@ pub fn Game.winners(self) -> List<Leader> {
   @order().sorted().filter(leader => earned.all(coins => coins <= earned[leader]))
 }
 
-// The council as it would be if the leader took this action now.
+// The council as it would be if the leader took this action now, and any proposal was carried.
 pub fn Game.preview(self, leader: Leader, action: Action) -> Council {
   var council = copy @council
   _ = @apply(edit council, leader, action)
+  if action is :propose(majority) { council.set_majority(majority) }
   council
 }
 
@@ -73,12 +88,48 @@ pub fn Game.play(edit self, leader: Leader, action: Action) -> List<Event> {
   claim if fails { self == old self }
 
   if @is_over() or leader != @mover() { fail Refusal.not_your_turn }
+  if @proposal is not none { fail Refusal.vote_is_open }
   var council = copy @council
   var events: List<Event> = [@apply(edit council, leader, action)]
   @council = council
   @has_just_taken[leader] = takes_seat(leader, action)
-  @end_turn(edit events)
+  if action is :propose(majority) {
+    @count_votes(edit events, Proposal(majority, leader))
+  } else {
+    @end_turn(edit events)
+  }
+
   events
+}
+
+// Casts all of a leader's seats for or against the open proposal, and returns what happened.
+pub fn Game.vote(edit self, leader: Leader, is_for: Bool) -> List<Event> {
+  claim if fails { self == old self }
+
+  var open = copy @proposal else fail Refusal.no_vote
+  if leader >= @council.leaders { fail Refusal.no_vote }
+  open.record(leader, is_for)
+  var events: List<Event> = [:voted(leader, is_for)]
+  @count_votes(edit events, open)
+  events
+}
+
+// A proposal uses up the mover's turn, whichever way it goes.
+fn Game.count_votes(edit self, edit events: List<Event>, open: Proposal) {
+  match open.outcome(@council) {
+    :undecided => {
+      @proposal = open
+      return
+    }
+    :carried => {
+      @council.set_majority(open.majority) catch _ { panic("it was checked when it was proposed") }
+      events.push(:carried(open.majority))
+    }
+    :defeated => events.push(:defeated(open.majority))
+  }
+
+  @proposal = none
+  @end_turn(edit events)
 }
 
 fn takes_seat(leader: Leader, action: Action) -> Bool {
@@ -98,6 +149,10 @@ fn Game.apply(self, edit council: Council, leader: Leader, action: Action) -> Ev
     :merge(kept, absorbed) => {
       council.merge(leader, kept, absorbed)
       :merged(leader, kept, absorbed)
+    }
+    :propose(majority) => {
+      council.check_new_majority(majority)
+      :proposed(leader, majority)
     }
     :pass => :passed(leader)
   }

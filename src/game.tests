@@ -57,3 +57,89 @@ test "everyone has the last turn equally often, and then the game is over" {
   expect game.is_over() and game.winners().size == leaders
   expect game.play(each(0..3), :pass) fails :not_your_turn
 }
+
+test "a proposal is carried as soon as it has the majority in force" {
+  var game = Game(3)
+  expect game.play(0, :propose(20)) == [:proposed(0, 20)]
+  expect game.awaited() == [1, 2] and game.council.majority == 14
+  expect game.play(0, :pass) fails :vote_is_open
+  expect game.vote(0, true) fails :no_vote
+
+  expect game.vote(2, true) == [:voted(2, true), :carried(20)]
+  expect game.awaited() == [1] and game.council.majority == 20
+  expect game.vote(1, false) fails :no_vote
+}
+
+test "a defeated proposal changes nothing, and uses the turn" {
+  var game = Game(3)
+  _ = game.play(0, :propose(20))
+  expect game.vote(1, false) == [:voted(1, false)]
+  expect game.vote(1, true) fails :no_vote
+  expect game.vote(2, false) == [:voted(2, false), :defeated(20)]
+  expect game.awaited() == [1] and game.council == Council(3)
+}
+
+test "exactly the majority is enough, and one seat less isn't" {
+  majority = each(18, 19)
+  var game = Game(3)
+  _ = game.play(0, :propose(majority))
+  _ = game.vote(1, true)
+  _ = game.play(1, :propose(14))
+  if majority == 18 {
+    expect game.vote(0, false) == [:voted(0, false)]
+    expect game.vote(2, true) == [:voted(2, true), :carried(14)]
+  } else {
+    expect game.vote(0, true) == [:voted(0, true)]
+    expect game.vote(2, false) == [:voted(2, false), :defeated(14)]
+  }
+}
+
+test "a round's last proposal is decided before the payout" {
+  var game = Game(3)
+  game.pass(2)
+  _ = game.play(2, :propose(19))
+  expect game.last_report is none
+  _ = game.vote(0, true)
+  expect game.last_report?.payout.powers == [1, 0, 0, 1, 0, 0, 1, 0, 0]
+}
+
+// Three leaders' blocs, and numbers that are often legal.
+type AnyBloc = Int where 0 <= it < 9
+type Number = Int where 0 <= it <= 21
+
+type Step =
+  | move_seat(AnyBloc, AnyBloc)
+  | split(AnyBloc, Number)
+  | merge(AnyBloc, AnyBloc)
+  | propose(Number)
+  | pass
+  | vote(Leader, Bool)
+
+fn Game.take_step(edit self, step: Step) -> List<Event> {
+  match step {
+    :move_seat(from, to) => @play(@mover(), :move_seat(from, to))
+    :split(bloc, seats) => @play(@mover(), :split(bloc, seats))
+    :merge(kept, absorbed) => @play(@mover(), :merge(kept, absorbed))
+    :propose(majority) => @play(@mover(), :propose(majority))
+    :pass => @play(@mover(), :pass)
+    :vote(leader, is_for) => @vote(leader, is_for)
+  }
+}
+
+test "whatever is tried, the totals hold and the game can go on" (steps: List<Step>) {
+  var game = Game(3)
+  for step in steps {
+    before = copy game
+    _ = game.take_step(step) catch _ { expect game == before }
+
+    expect game.council.seats.sum() == 27
+    expect game.accounts.earned.sum() + game.accounts.carried == 1000 * (game.turns_taken / 3)
+    expect game.awaited().is_empty() == (game.turns_taken == 18)
+  }
+}
+
+test "a leader who isn't on the council has no vote" {
+  var game = Game(3)
+  _ = game.play(0, :propose(20))
+  expect game.vote(3, true) fails :no_vote
+}

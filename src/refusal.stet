@@ -14,4 +14,6 @@ pub table Refusal  | message: Str {
   same_majority    | "that's the majority already."
   not_your_turn    | "it isn't your turn."
   took_last_turn   | "you took a rival's seat on your last turn, so you can't on this one."
+  vote_is_open     | "the council is voting. Wait for the result."
+  no_vote          | "there's no proposal that's waiting for your vote."
 }
