@@ -16,4 +16,9 @@ pub table Refusal  | message: Str {
   took_last_turn   | "you took a rival's seat on your last turn, so you can't on this one."
   vote_is_open     | "the council is voting. Wait for the result."
   no_vote          | "there's no proposal that's waiting for your vote."
+  not_seated       | "you aren't on a council. Type new NAME, or towns."
+  no_such_town     | "there's no such town. Type towns for the list."
+  town_is_full     | "that council is full."
+  name_is_taken    | "someone on that council has that name."
+  bad_speech       | "say needs some words, with no control characters."
 }

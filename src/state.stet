@@ -5,17 +5,22 @@ import ./manual
 import ./outboxes { ClientId, Outbox, Outboxes }
 import ./protocol { Command, Name }
 import ./refusal { Refusal }
+import ./town { Town }
 import ./town_names
+
+const max_towns_listed = 20
 
 pub shared port Shared = SharedState<State>
 
 pub type State {
   outboxes: Outboxes = Outboxes(),
+  towns: Table<Text, Town> = Table(),
   town_of: Table<ClientId, Text> = Table(),  // For each client that's on a council.
 }
 
 fn State.visit_tables(edit self, edit visitor: Visitor) {
   @outboxes.visit(edit visitor)
+  @towns.visit(edit visitor)
   @town_of.visit(edit visitor)
 }
 
@@ -30,8 +35,8 @@ pub fn State.connect(edit self, edit tx: Tx) -> ClientId {
 }
 
 // It's safe to call this twice, as a cleanup may.
-pub fn State.disconnect(edit self, client: ClientId) {
-  @town_of.remove(client)
+pub fn State.disconnect(edit self, edit tx: Tx, client: ClientId) {
+  if @town_of.has(client) { @leave(edit tx, client) }
   @outboxes.close(client)
 }
 
@@ -49,13 +54,68 @@ pub fn State.run(edit self, edit tx: Tx, client: ClientId, command: Command) {
   match command {
     :help => @outboxes.tell(edit tx, client, manual.help)
     :quit => @outboxes.dismiss(edit tx, client, "Goodbye.")
-    :new(name) => @found_town(edit tx, client, name)
+    :towns => @outboxes.tell(edit tx, client, @list_towns())
+    :new(name) => {
+      town = @unused_town_name()
+      @towns.put(town, Town(town))
+      @join(edit tx, client, town, name)
+    }
+    :join(town, name) => @join(edit tx, client, @find_town(town), name)
+    :leave => {
+      @check_seated(client)
+      @leave(edit tx, client)
+      @outboxes.tell(edit tx, client, "You've left the council.")
+    }
+    :in_town(order) => {
+      @check_seated(client)
+      @change_town(edit tx, @town_of.at(client), town => town.run(client, order))
+    }
   }
 }
 
-fn State.found_town(edit self, edit tx: Tx, client: ClientId, name: Name) {
+fn State.check_seated(self, client: ClientId) {
+  if not @town_of.has(client) { fail Refusal.not_seated }
+}
+
+fn State.join(edit self, edit tx: Tx, client: ClientId, town_name: Str, name: Name) {
   if @town_of.has(client) { fail Refusal.already_seated }
-  town = town_names.all[Random.below(town_names.all.size)]
-  @town_of.put(client, town)
-  @outboxes.tell(edit tx, client, "Welcome to {town}, {name}.")
+  @town_of.put(client, town_name)
+  @change_town(edit tx, town_name, town => town.join(client, name))
+}
+
+fn State.leave(edit self, edit tx: Tx, client: ClientId) {
+  @change_town(edit tx, @town_of.at(client), town => town.leave(client))
+  @town_of.remove(client)
+}
+
+// Every change to a town goes through here, so that its messages are sent.
+fn State.change_town<E>(edit self, edit tx: Tx, name: Str, change: fn(edit Town) fails E) {
+  edit town = @towns.at_to_edit(name)
+  change(edit town)
+  for message in town.take_messages() { @outboxes.tell(edit tx, message.client, message.text) }
+
+  if town.is_deserted() { @towns.remove(name) }
+}
+
+// ## Finding towns
+
+fn State.find_town(self, typed: Str) -> Text {
+  if town_names.find(typed) is some(name) and @towns.has(name) { return name }
+  fail Refusal.no_such_town
+}
+
+fn State.unused_town_name(self) -> Text {
+  unused = town_names.all.filter(name => not @towns.has(name))
+  unused.get(Random.below(unused.size)) else panic("there are more names than connections")
+}
+
+fn State.list_towns(self) -> Text {
+  open = @towns.keys_where((_, town) => town.has_room()).sorted()
+  if open.is_empty() {
+    return "No town is waiting for players. Type new NAME to found one."
+  }
+
+  var lines = open.first_items(max_towns_listed).map(name => "  {name}: {@towns.at(name).roll()}")
+  if open.size > lines.size { lines.push("  and {open.size - lines.size} more") }
+  "Type join TOWN NAME to join one of these:\n{lines.join("\n")}"
 }

@@ -22,7 +22,7 @@ pub const options: listener.Options = listener.Options {
 unique type Client { id: ClientId } cleanup disconnect(id)
 
 fn disconnect(id: ClientId) {
-  shared_state.change(Shared, (state, _) => state.disconnect(id))
+  shared_state.change(Shared, (state, tx) => state.disconnect(edit tx, id))
 }
 
 pub fn handle_connection(edit connection: listener.Connection) {

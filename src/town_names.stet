@@ -11,6 +11,9 @@ const endings: List<Text> = words_of(
 
 pub const all: List<Text> = beginnings.flat_map(first => endings.map(last => first + last))
 
+// Finds a town's name, whatever case it's typed in.
+pub fn find(typed: Str) -> Text? { all.first_where(name => name.equals_no_case_ascii(typed)) }
+
 fn words_of(text: Str) -> List<Text> { text.words().map(word => copy word) }
 
 expect Set.of(all.map(name => name.lower_ascii())).size == 1024
