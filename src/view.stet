@@ -1,0 +1,115 @@
+// Puts a game into words and tables. `names` has each leader's name. No text ends with a newline.
+import unicode
+import ./blocs { Bloc, Leader }
+import ./council { Council }
+import ./game { Event, Game, Report }
+
+pub fn event(names: [Text], happened: Event) -> Text {
+  match happened {
+    :moved_seat(leader, from, to) =>
+      "{names[leader]} moves a seat from {title(from)} to {title(to)}."
+    :split(leader, bloc, breakaway, seats) => {
+      "{names[leader]} splits {seats.with_noun("seat", "seats")} from {title(bloc)} to form {title(breakaway)}."
+    }
+    :merged(leader, kept, absorbed) =>
+      "{names[leader]} merges {title(absorbed)} into {title(kept)}."
+    :proposed(leader, majority) => "{names[leader]} proposes a majority of {majority}."
+    :passed(leader) => "{names[leader]} passes."
+    :voted(leader, is_for) => "{names[leader]} votes {if is_for { "yes" } else { "no" }}."
+    :carried(majority) => "Carried. The majority is now {majority}."
+    :defeated(majority) => "Defeated. The majority won't be {majority}."
+    :paid(report) => round_report(names, report)
+  }
+}
+
+pub fn round_heading(names: [Text], game: Game) -> Text {
+  order = game.order().map(leader => names[leader]).join(", ")
+  round = "Round {game.accounts.rounds_paid + 1} of {game.rounds()}"
+  "== {round}, for {game.accounts.treasury()} coins. Order: {order} =="
+}
+
+pub fn purses(names: [Text], game: Game) -> Text {
+  richest_first = game.order().sorted_by(leader => (-game.accounts.earned[leader], leader))
+  "Coins: {richest_first.map(leader => "{names[leader]} {game.accounts.earned[leader]}").join(", ")}."
+}
+
+pub fn result(names: [Text], game: Game) -> Text {
+  winners = game.winners().map(leader => names[leader])
+  verb = if winners.size == 1 { "wins" } else { "share the win" }
+  "== The council rises. {winners.join(" and ")} {verb}! =="
+}
+
+// The balance of power in `after`, with whatever differs from `before` in brackets.
+pub fn balance(names: [Text], before: Council, after: Council) -> Text {
+  "{majority_line(before, after)}\n{format_rows(balance_rows(names, before, after, none))}"
+}
+
+// A leader's share of all power.
+pub fn share(council: Council, leader: Leader) -> Text {
+  powers = council.powers()
+  percent(blocs.total_for(leader, powers), powers.sum())
+}
+
+pub fn title(bloc: Bloc) -> Text { "{blocs.letter(bloc)} ({blocs.name(bloc)})" }
+
+fn round_report(names: [Text], report: Report) -> Text {
+  Report { round, before, after, treasury, payout } = report
+  [
+    "\n== Payout for round {round} ==",
+    majority_line(before, after),
+    format_rows(balance_rows(names, before, after, payout.coins)),
+    "Of {treasury} coins, {payout.coins.sum()} are paid out and {payout.remainder} carried forward.",
+  ].join("\n")
+}
+
+fn majority_line(before: Council, after: Council) -> Text {
+  was = if before.majority == after.majority { "" } else { " (was {before.majority})" }
+  "A vote needs {after.majority}{was} of the {after.total_seats()} seats."
+}
+
+fn balance_rows(
+  names: [Text],
+  before: Council,
+  after: Council,
+  coins: [Size]?,
+) -> List<List<Text>> {
+  (was, now) = (before.powers(), after.powers())
+  pay_heading = if coins is none { "" } else { "Pay" }
+  var rows: List<List<Text>> = [["Bloc", "Leader", "Seats", "", "Tips", "Power", "", pay_heading]]
+  for bloc in 0..after.seats.size {
+    if not before.has(bloc) and not after.has(bloc) { continue }
+    power = percent(now[bloc], now.sum())
+    rows.push([
+      "{blocs.letter(bloc)} {blocs.name(bloc)}",
+      names[blocs.leader_of(bloc)],
+      "{after.seats[bloc]}",
+      if_changed("{before.seats[bloc]}", "{after.seats[bloc]}"),
+      "{now[bloc]}",
+      power,
+      if_changed(percent(was[bloc], was.sum()), power),
+      if coins is some(paid) { "{paid[bloc]}" } else { "" },
+    ])
+  }
+
+  rows
+}
+
+// Leaves out the columns that are empty.
+fn format_rows(rows: [List<Text>]) -> Text {
+  alignments: List<unicode.Align> = [:left, :left, :right, :left, :right, :right, :left, :right]
+  columns = List.filled_by(alignments.size, at => at).filter(at => rows.any(row => row[at] != ""))
+  table = unicode.format_table(
+    rows.map(row => columns.map(at => row[at])),
+    columns.map(at => alignments[at]),
+  )
+  table.lines().map(line => "  {line.trim_end()}").join("\n")
+}
+
+fn if_changed(was: Str, now: Str) -> Text {
+  if was == now { "" } else { "(was {was})" }
+}
+
+// Only a bloc with no power at all is shown as "none".
+fn percent(part: Size, whole: Size) -> Text {
+  if part == 0 { "none" } else { "{(100.0 * F64(part) / F64(whole)).to_fixed(1)}%" }
+}
