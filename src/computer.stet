@@ -9,7 +9,7 @@ const chance_to_notice = 0.7
 // Takes a turn or casts a vote, whichever the game is waiting for from this leader.
 pub fn act(edit game: Game, leader: Leader, edit rng: random.Rng) -> List<Event> {
   if game.proposal is some(open) {
-    is_for = is_content(leader, game.council, game.preview(leader, :propose(open.majority)))
+    is_for = is_content(leader, game.council, game.if_carried(open))
     return game.vote(leader, is_for)
   }
 

@@ -81,6 +81,13 @@ pub fn Game.preview(self, leader: Leader, action: Action) -> Council {
   council
 }
 
+// The council as it would be if the open proposal was carried.
+pub fn Game.if_carried(self, open: Proposal) -> Council {
+  var council = copy @council
+  council.set_majority(open.majority) catch _ { panic("it was checked when it was proposed") }
+  council
+}
+
 // Takes a leader's turn, and returns what happened.
 pub fn Game.play(edit self, leader: Leader, action: Action) -> List<Event> {
   // **Turns.** Only the leader whose turn it is can act, and a refused action costs nothing.
@@ -122,7 +129,7 @@ fn Game.count_votes(edit self, edit events: List<Event>, open: Proposal) {
       return
     }
     :carried => {
-      @council.set_majority(open.majority) catch _ { panic("it was checked when it was proposed") }
+      @council = @if_carried(open)
       events.push(:carried(open.majority))
     }
     :defeated => events.push(:defeated(open.majority))

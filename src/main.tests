@@ -71,6 +71,86 @@ test "of six players who join at once, four get a place" with scenarios {
   })
 }
 
+const people: List<Text> = ["ann", "bob", "cat"]
+
+// Starts a game of three people, in which it's Ann's turn. Returns the town's name.
+fn start_game() -> Text {
+  town = found_town("ann", "Ann")
+  join("bob", town, "Bob")
+  join("cat", town, "Cat")
+  expect send("ann", "start").ends_with("> Your turn, Ann: move, split, merge, propose or pass.\n")
+  catch_up()
+  town
+}
+
+fn catch_up() {
+  for person in people { _ = receive(person) }
+}
+
+test "three people play a round, and each acts only for themselves" with scenarios {
+  with_server(() => {
+    town = start_game()
+    expect send("dan", "join {town} Dan").ends_with("No: that council's game has already begun.\n")
+    expect send("bob", "start") == "No: that council's game has already begun.\n"
+    expect send("bob", "move A D") == "No: it isn't your turn.\n"
+    expect send("ann", "split D 4") == "No: you don't lead that bloc.\n"
+    expect send("ann", "move D A")
+      == "Ann moves a seat from D (Dog Walkers) to A (Anglers).\nWaiting for Bob to move.\n"
+
+    _ = send("bob", "propose 19")
+    expect receive("cat")
+      .ends_with("> A majority of 19 would take your power from 33.3% to 50.0%. Vote yes or no.\n")
+    expect send("cat", "no") == "Cat votes no.\n"
+    expect send("ann", "yes").contains("Ann votes yes.\nCarried. The majority is now 19.\n")
+
+    _ = send("cat", "pass")
+    for person in ["ann", "bob"] {
+      expect receive(person).contains("Coins: Ann 500, Cat 500, Bob 0.\n")
+    }
+
+    expect send("ann", "board").ends_with("Waiting for Bob to move.\n")
+  })
+}
+
+test "two votes at once decide a proposal once" with scenarios {
+  with_server(() => {
+    _ = start_game()
+    _ = send("ann", "propose 19")
+    catch_up()
+    replies = simulate(only: [], () => tasks.map(["bob", "cat"], person => send(person, "yes")))
+    expect replies.count(reply => reply.contains("No: there's no proposal")) == 1
+    expect receive("ann").count("Carried.") == 1
+  })
+}
+
+test "one person plays a whole game against computers, and then another" with scenarios {
+  with_server(() => {
+    _ = found_town("ann", "Ann")
+    expect send("ann", "pass").starts_with("No: no game is being played.")
+    for (leaders, rounds) in [(3, 6), (5, 10)] {
+      var seen = send("ann", "start {leaders}")
+      while not seen.ends_with("Type start to play again, or leave.\n") {
+        reply = send("ann", if seen.ends_with("Vote yes or no.\n") { "no" } else { "pass" })
+        expect not reply.starts_with("No:")
+        seen.add(reply)
+      }
+
+      expect seen.count("== Payout for round") == rounds
+      expect seen.count("Ann passes.") == rounds
+    }
+  })
+}
+
+test "a computer takes over from someone who leaves on their turn" with scenarios {
+  with_server(() => {
+    _ = start_game()
+    expect send("ann", "leave") == "You've left the council.\n"
+    news = receive("bob")
+    expect news.starts_with("Ann has left. A computer takes over.\nAnn ")
+    expect news.lines().any(line => line.starts_with("> "))
+  })
+}
+
 test "a slip is answered, blank lines and CR are ignored, and quit hangs up" with scenarios {
   with_server(() => {
     connect("ann")

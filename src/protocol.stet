@@ -1,4 +1,6 @@
 // Turns a line from a player into a command.
+import ./blocs { Bloc, LeaderCount }
+import ./game { Action }
 import ./refusal { Refusal }
 
 // Everyone sees a name, so it can't hold anything that could pass for the server's own words.
@@ -14,7 +16,7 @@ pub type Command =
   | in_town(TownCommand)
 
 // What a player can do once they're on a council.
-pub type TownCommand = say(Text)
+pub type TownCommand = say(Text) | start(LeaderCount?) | board | play(Action) | vote(is_for: Bool)
 
 fn is_name(text: Str) -> Bool {
   1 <= text.size <= 12
@@ -34,9 +36,31 @@ pub fn parse(line: Str) -> Command {
     ("join", [town, name]) => :join(town, parse_name(name))
     ("leave", []) => :leave
     ("say", _) => :in_town(:say(parse_speech(rest else "")))
+    ("start", []) => :in_town(:start(none))
+    ("start", [count]) =>
+      :in_town(:start(LeaderCount.of(parse_number(count)) else fail Refusal.bad_size))
+    ("board", []) => :in_town(:board)
+    ("yes", []) => :in_town(:vote(true))
+    ("no", []) => :in_town(:vote(false))
+    else => :in_town(:play(parse_action(line)))
+  }
+}
+
+fn parse_action(text: Str) -> Action {
+  match text.lower_ascii().words().list() {
+    ["move", from, to] => :move_seat(parse_bloc(from), parse_bloc(to))
+    ["split", bloc, seats] => :split(parse_bloc(bloc), parse_number(seats))
+    ["merge", kept, absorbed] => :merge(parse_bloc(kept), parse_bloc(absorbed))
+    ["propose", majority] => :propose(parse_number(majority))
+    ["pass"] => :pass
+    ["move" | "split" | "merge" | "propose", ..] => fail Refusal.bad_action
     else => fail Refusal.unknown_command
   }
 }
+
+fn parse_bloc(word: Str) -> Bloc { blocs.from_letter(word) else fail Refusal.bad_letter }
+
+fn parse_number(word: Str) -> Int { word.to_int() else fail Refusal.bad_number }
 
 fn parse_name(word: Str) -> Name { Name.of(word) else fail Refusal.bad_name }
 

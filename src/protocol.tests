@@ -2,6 +2,15 @@ expect parse("  NEW   Ann ") == :new("Ann")
 expect parse("new") fails :unknown_command
 expect parse("dance") fails :unknown_command
 
+expect parse("Move d A") == :in_town(:play(:move_seat(3, 0)))
+expect parse("split o 4") == :in_town(:play(:split(14, 4)))
+expect parse("merge B A") == :in_town(:play(:merge(1, 0)))
+expect parse("propose 16") == :in_town(:play(:propose(16)))
+expect parse("split A") fails :bad_action
+expect parse("move A P") fails :bad_letter
+expect parse("propose 99999999999999999999") fails :bad_number
+expect parse("start 6") fails :bad_size
+
 test "a name is short and plain" {
   expect parse("new abcdefghijk2") == :new("abcdefghijk2")
   expect parse("new {each("abcdefghijklm", "2nd", "ann:", "é", "a\u{1b}[2J")}") fails :bad_name

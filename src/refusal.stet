@@ -21,4 +21,10 @@ pub table Refusal  | message: Str {
   town_is_full     | "that council is full."
   name_is_taken    | "someone on that council has that name."
   bad_speech       | "say needs some words, with no control characters."
+  bad_number       | "that isn't a number."
+  bad_size         | "a council has 3 to 5 leaders, counting everyone who's here."
+  not_started      | "no game is being played. Type start when everyone's here."
+  already_started  | "that council's game has already begun."
+  bad_letter       | "name a bloc by its letter, such as A."
+  bad_action       | "write it like one of these: move D A, split A 4, merge A B, propose 16."
 }

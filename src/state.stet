@@ -57,7 +57,7 @@ pub fn State.run(edit self, edit tx: Tx, client: ClientId, command: Command) {
     :towns => @outboxes.tell(edit tx, client, @list_towns())
     :new(name) => {
       town = @unused_town_name()
-      @towns.put(town, Town(town))
+      @towns.put(town, Town(town, seed: u64(Random.below(Int.max_value()))))
       @join(edit tx, client, town, name)
     }
     :join(town, name) => @join(edit tx, client, @find_town(town), name)
@@ -110,7 +110,7 @@ fn State.unused_town_name(self) -> Text {
 }
 
 fn State.list_towns(self) -> Text {
-  open = @towns.keys_where((_, town) => town.has_room()).sorted()
+  open = @towns.keys_where((_, town) => town.is_open()).sorted()
   if open.is_empty() {
     return "No town is waiting for players. Type new NAME to found one."
   }

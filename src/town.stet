@@ -1,24 +1,38 @@
-// A town: the people on its council, and what each of them is told.
-import ./blocs { Leader }
+// A town: the people on its council, their game, and what each of them is told.
+import random
+import ./blocs { Leader, LeaderCount }
+import ./computer
+import ./game { Event, Game }
 import ./outboxes { ClientId }
 import ./protocol { Name, TownCommand }
 import ./refusal { Refusal }
+import ./view
+
+// No person's name has a hyphen.
+const computer_names: List<Text> = ["Bot-Mabel", "Bot-Cyril", "Bot-Edna", "Bot-Percy"]
 
 pub data Message { client: ClientId, text: Text }
 
-data Member { name: Text, client: ClientId }
+// A computer plays for any member that has no client.
+data Member { name: Text, client: ClientId? }
+
+// Stands for what the game is waiting for, so that it's only asked once.
+data Question { turn: Size, is_vote: Bool }
 
 pub type Town {
   name: Text,
-  members: List<Member> = [],  // In the order that they joined.
+  members: List<Member> = [],  // During a game, there's one for each leader.
+  game: Game? = none,
+  asked: Question? = none,
+  rng: random.Rng,
   unsent: List<Message> = [],
 } where members.size <= blocs.max_leaders
 
-pub fn Town.new(name: Str) -> Town { Town { name } }
+pub fn Town.new(name: Str, seed: u64) -> Town { Town { name, rng: random.new(seed) } }
 
-pub fn Town.has_room(self) -> Bool { @members.size < blocs.max_leaders }
+pub fn Town.is_open(self) -> Bool { @game is none and @members.size < blocs.max_leaders }
 
-pub fn Town.is_deserted(self) -> Bool { @members.is_empty() }
+pub fn Town.is_deserted(self) -> Bool { @members.all(member => member.client is none) }
 
 pub fn Town.roll(self) -> Text { @names().join(", ") }
 
@@ -31,18 +45,27 @@ fn Town.leader_at(self, client: ClientId) -> Leader {
 // ## Coming and going
 
 pub fn Town.join(edit self, client: ClientId, name: Name) {
-  if not @has_room() { fail Refusal.town_is_full }
+  if @game is not none { fail Refusal.already_started }
+  if not @is_open() { fail Refusal.town_is_full }
   if @members.any(member => member.name.equals_no_case_ascii(name)) { fail Refusal.name_is_taken }
 
   @announce("{name} has joined.")
   @members.push(Member { name, client })
   @tell(@leader_at(client), "Welcome to {@name}, {name}. On the council: {@roll()}.")
   @tell(@leader_at(client), "Others can come with: join {@name} NAME")
+  @tell(@leader_at(client), "Type start when everyone's here. Computers take any empty places.")
 }
 
 pub fn Town.leave(edit self, client: ClientId) {
-  member = @members.remove(@leader_at(client))
-  @announce("{member.name} has left.")
+  leader = @leader_at(client)
+  if @game is none {
+    member = @members.remove(leader)
+    return @announce("{member.name} has left.")
+  }
+
+  @members[leader].client = none
+  @announce("{@members[leader].name} has left. A computer takes over.")
+  @carry_on()
 }
 
 // ## Commands
@@ -51,7 +74,80 @@ pub fn Town.run(edit self, client: ClientId, command: TownCommand) {
   leader = @leader_at(client)
   match command {
     :say(words) => @announce("<{@members[leader].name}> {words}")
+    :start(leaders) => @start(leaders else max(@members.size, blocs.min_leaders))
+    :board => @tell(leader, view.board(@names(), @game else fail Refusal.not_started))
+    :play(action) => @play(game => game.play(leader, action))
+    :vote(is_for) => @play(game => game.vote(leader, is_for))
   }
+}
+
+fn Town.start(edit self, leaders: LeaderCount) {
+  if @game is not none { fail Refusal.already_started }
+  if leaders < @members.size { fail Refusal.bad_size }
+  for name in computer_names[..leaders - @members.size] {
+    @members.push(Member { name, client: none })
+  }
+
+  game = Game(leaders)
+  @announce("\nThe council of {@name} is in session.")
+  @announce(view.balance(@names(), game.council, game.council))
+  @announce("\n{view.round_heading(@names(), game)}")
+  @game = game
+  @carry_on()
+}
+
+fn Town.play(edit self, step: fn(edit Game) -> List<Event> fails Refusal) {
+  edit game = @game else fail Refusal.not_started
+  events = step(edit game)
+  @report(events)
+  @carry_on()
+}
+
+// ## Keeping the game going
+
+// Has the computers play until a person is needed or the game is over.
+fn Town.carry_on(edit self) {
+  while not @is_deserted() {
+    edit game = @game else return
+    if game.is_over() { return @finish() }
+    leader = game.awaited().first_where(each => @members[each].client is none) else return @ask()
+    events = computer.act(edit game, leader, edit @rng) catch _ {
+      panic("a computer's play is legal")
+    }
+
+    @report(events)
+  }
+}
+
+fn Town.current_game(self) -> read Game { @game else panic("a game is being played") }
+
+fn Town.ask(edit self) {
+  game = copy @current_game()
+  question = Question { turn: game.turns_taken, is_vote: game.proposal is not none }
+  if @asked == question { return }
+  @asked = question
+
+  for leader in 0..@members.size { @tell(leader, view.prompt(@names(), game, leader)) }
+}
+
+fn Town.report(edit self, events: [Event]) {
+  game = copy @current_game()
+  for event in events {
+    @announce(view.event(@names(), event))
+    if event is :paid(_) {
+      @announce(view.purses(@names(), game))
+      if not game.is_over() { @announce("\n{view.round_heading(@names(), game)}") }
+    }
+  }
+}
+
+// The people stay, so that they can play again.
+fn Town.finish(edit self) {
+  @announce("\n{view.result(@names(), @current_game())}")
+  @announce("Type start to play again, or leave.")
+  @game = none
+  @asked = none
+  @members.retain(member => member.client is not none)
 }
 
 // ## Messages
@@ -59,7 +155,7 @@ pub fn Town.run(edit self, client: ClientId, command: TownCommand) {
 pub fn Town.take_messages(edit self) -> List<Message> { replace(edit @unsent, []) }
 
 fn Town.tell(edit self, leader: Leader, text: Str) {
-  @unsent.push(Message { client: @members[leader].client, text })
+  if @members[leader].client is some(client) { @unsent.push(Message { client, text }) }
 }
 
 fn Town.announce(edit self, text: Str) {

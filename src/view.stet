@@ -28,6 +28,38 @@ pub fn round_heading(names: [Text], game: Game) -> Text {
   "== {round}, for {game.accounts.treasury()} coins. Order: {order} =="
 }
 
+// Everything that a player needs to pick up the game.
+pub fn board(names: [Text], game: Game) -> Text {
+  [
+    round_heading(names, game),
+    balance(names, game.council, game.council),
+    purses(names, game),
+    waiting_line(names, game),
+  ].join("\n")
+}
+
+// What a leader is told when a turn or a vote begins. A line that asks for something begins with >.
+pub fn prompt(names: [Text], game: Game, leader: Leader) -> Text {
+  if not game.awaited().has(leader) { return waiting_line(names, game) }
+  if game.proposal is some(open) {
+    change = "from {share(game.council, leader)} to {share(game.if_carried(open), leader)}"
+    return "> A majority of {open.majority} would take your power {change}. Vote yes or no."
+  }
+
+  limit = if game.may_take_seat(leader) { "" } else { " You can't take a rival's seat this turn." }
+  question = "> Your turn, {names[leader]}: move, split, merge, propose or pass.{limit}"
+
+  // The round's first mover has just been shown the council.
+  if game.order()[0] == leader { return question }
+  "{balance(names, game.council, game.council)}\n{question}"
+}
+
+fn waiting_line(names: [Text], game: Game) -> Text {
+  awaited = game.awaited().map(leader => names[leader]).join(" and ")
+  open = game.proposal else return "Waiting for {awaited} to move."
+  "Waiting for {awaited} to vote on a majority of {open.majority}."
+}
+
 pub fn purses(names: [Text], game: Game) -> Text {
   richest_first = game.order().sorted_by(leader => (-game.accounts.earned[leader], leader))
   "Coins: {richest_first.map(leader => "{names[leader]} {game.accounts.earned[leader]}").join(", ")}."
@@ -45,7 +77,7 @@ pub fn balance(names: [Text], before: Council, after: Council) -> Text {
 }
 
 // A leader's share of all power.
-pub fn share(council: Council, leader: Leader) -> Text {
+fn share(council: Council, leader: Leader) -> Text {
   powers = council.powers()
   percent(blocs.total_for(leader, powers), powers.sum())
 }
