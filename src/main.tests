@@ -103,11 +103,12 @@ test "three people play a round, and each acts only for themselves" with scenari
     expect send("cat", "no") == "Cat votes no.\n"
     expect send("ann", "yes").contains("Ann votes yes.\nCarried. The majority is now 19.\n")
 
-    _ = send("cat", "pass")
-    for person in ["ann", "bob"] {
-      expect receive(person).contains("Coins: Ann 500, Cat 500, Bob 0.\n")
-    }
-
+    expect send("cat", "pass")
+      .contains("G (Gardeners) gained power. For example, it now tips A+D:\n")
+    expect receive("ann").contains("Coins: Ann 500, Cat 500, Bob 0.\n")
+    expect receive("bob")
+      .contains("D (Dog Walkers) lost power. For example, it no longer tips A:\n")
+    expect send("ann", "why d").starts_with("D (Dog Walkers) tips no coalition")
     expect send("ann", "board").ends_with("Waiting for Bob to move.\n")
   })
 }

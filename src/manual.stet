@@ -22,6 +22,7 @@ pub const help = """
     yes, no
   At any time
     board              show the balance of power and everyone's coins
+    why A              show coalitions that A tips, and what changed last round
     say WORDS          talk to the council
     help, quit
   """

@@ -16,7 +16,13 @@ pub type Command =
   | in_town(TownCommand)
 
 // What a player can do once they're on a council.
-pub type TownCommand = say(Text) | start(LeaderCount?) | board | play(Action) | vote(is_for: Bool)
+pub type TownCommand =
+  | say(Text)
+  | start(LeaderCount?)
+  | board
+  | why(Bloc)
+  | play(Action)
+  | vote(is_for: Bool)
 
 fn is_name(text: Str) -> Bool {
   1 <= text.size <= 12
@@ -40,6 +46,8 @@ pub fn parse(line: Str) -> Command {
     ("start", [count]) =>
       :in_town(:start(LeaderCount.of(parse_number(count)) else fail Refusal.bad_size))
     ("board", []) => :in_town(:board)
+    ("why", [bloc]) => :in_town(:why(parse_bloc(bloc)))
+    ("why", _) => fail Refusal.bad_letter
     ("yes", []) => :in_town(:vote(true))
     ("no", []) => :in_town(:vote(false))
     else => :in_town(:play(parse_action(line)))

@@ -2,6 +2,7 @@
 import random
 import ./blocs { Leader, LeaderCount }
 import ./computer
+import ./explain
 import ./game { Event, Game }
 import ./outboxes { ClientId }
 import ./protocol { Name, TownCommand }
@@ -32,11 +33,18 @@ pub fn Town.new(name: Str, seed: u64) -> Town { Town { name, rng: random.new(see
 
 pub fn Town.is_open(self) -> Bool { @game is none and @members.size < blocs.max_leaders }
 
-pub fn Town.is_deserted(self) -> Bool { @members.all(member => member.client is none) }
+pub fn Town.is_deserted(self) -> Bool { @present().is_empty() }
 
 pub fn Town.roll(self) -> Text { @names().join(", ") }
 
 fn Town.names(self) -> List<Text> { @members.map(member => member.name) }
+
+// The members whose players are connected.
+fn Town.present(self) -> List<Leader> {
+  List
+    .filled_by(@members.size, at => Leader(at))
+    .filter(leader => @members[leader].client is not none)
+}
 
 fn Town.leader_at(self, client: ClientId) -> Leader {
   @members.find_where(member => member.client == client) else panic("the client is in this town")
@@ -76,6 +84,7 @@ pub fn Town.run(edit self, client: ClientId, command: TownCommand) {
     :say(words) => @announce("<{@members[leader].name}> {words}")
     :start(leaders) => @start(leaders else max(@members.size, blocs.min_leaders))
     :board => @tell(leader, view.board(@names(), @game else fail Refusal.not_started))
+    :why(bloc) => @tell(leader, explain.why(@game else fail Refusal.not_started, bloc))
     :play(action) => @play(game => game.play(leader, action))
     :vote(is_for) => @play(game => game.vote(leader, is_for))
   }
@@ -127,14 +136,18 @@ fn Town.ask(edit self) {
   if @asked == question { return }
   @asked = question
 
-  for leader in 0..@members.size { @tell(leader, view.prompt(@names(), game, leader)) }
+  for leader in @present() { @tell(leader, view.prompt(@names(), game, leader)) }
 }
 
 fn Town.report(edit self, events: [Event]) {
   game = copy @current_game()
   for event in events {
     @announce(view.event(@names(), event))
-    if event is :paid(_) {
+    if event is :paid(report) {
+      for leader in @present() {
+        @tell(leader, explain.changes_for(leader, report.before, report.after))
+      }
+
       @announce(view.purses(@names(), game))
       if not game.is_over() { @announce("\n{view.round_heading(@names(), game)}") }
     }
@@ -159,5 +172,5 @@ fn Town.tell(edit self, leader: Leader, text: Str) {
 }
 
 fn Town.announce(edit self, text: Str) {
-  for leader in 0..@members.size { @tell(leader, text) }
+  for leader in @present() { @tell(leader, text) }
 }
