@@ -113,6 +113,21 @@ test "three people play a round, and each acts only for themselves" with scenari
   })
 }
 
+test "try is private, and changes nothing" with scenarios {
+  with_server(() => {
+    _ = start_game()
+    board = send("bob", "board")
+    expect send("bob", "try split D 4").ends_with("That would leave your power at 33.3%.\n")
+    expect send("bob", "try split A 4") == "No: you don't lead that bloc.\n"
+    expect send("bob", "board") == board
+    expect receive("ann") == ""
+
+    _ = send("ann", "move D A")
+    expect send("ann", "try propose 18")
+      .ends_with("That would take your power from 33.3% to 60.0%.\n")
+  })
+}
+
 test "two votes at once decide a proposal once" with scenarios {
   with_server(() => {
     _ = start_game()
@@ -157,6 +172,8 @@ test "a slip is answered, blank lines and CR are ignored, and quit hangs up" wit
     connect("ann")
     expect send("ann", "hlep") == "No: that isn't a command. Type help for the list.\n"
     expect send_raw("ann", "\r\n  \nhelp\r\n") == "{manual.help}\n"
+
+    expect send("ann", "rules") == "{manual.rules}\n"
 
     reply = write_bytes("ann", "quit\nhelp\n", 1s)
     expect reply.bytes() == "Goodbye.\n"

@@ -2,7 +2,7 @@
 pub const welcome = """
   THE DECIDING VOTE
   A council game where you're paid for the votes that you could tip, and not for your size.
-  Type new NAME to found a town, towns to find one, or help.
+  Type new NAME to found a town, towns to find one, rules, or help.
   """
 
 pub const help = """
@@ -22,7 +22,23 @@ pub const help = """
     yes, no
   At any time
     board              show the balance of power and everyone's coins
+    try move D A       see what a move, split, merge or proposal would do, for free
     why A              show coalitions that A tips, and what changed last round
     say WORDS          talk to the council
-    help, quit
+    help, rules, quit
+  """
+
+pub const rules = """
+  Each player leads one to three blocs on a town council, and begins with one of 9 seats.
+  A bloc TIPS a coalition of other blocs if that falls short of the majority without it,
+  and reaches the majority with it. Its POWER is its share of all the tips.
+
+  In a round, everyone takes one turn. Then the treasury gets 1000 coins and is shared out
+  by power, with the odd coins carried forward. A bloc that tips nothing earns nothing,
+  however big it is. Whoever has the most coins after the last round wins.
+
+  You can take a rival's seat, but not on two turns running, and never a bloc's last one.
+  A new majority has to be over half of the seats and at most three quarters. The council
+  votes on it under the old one, with each leader casting all of their seats. Win or lose,
+  a proposal uses your turn.
   """

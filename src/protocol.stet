@@ -8,6 +8,7 @@ pub type Name = Text where is_name(it)
 
 pub type Command =
   | help
+  | rules
   | quit
   | towns
   | new(Name)
@@ -21,6 +22,7 @@ pub type TownCommand =
   | start(LeaderCount?)
   | board
   | why(Bloc)
+  | preview(Action)
   | play(Action)
   | vote(is_for: Bool)
 
@@ -33,21 +35,25 @@ fn is_name(text: Str) -> Bool {
 // Names and speech keep their capitals. In the rest of a command, case doesn't matter.
 pub fn parse(line: Str) -> Command {
   (verb, rest) = line.trim().cut(' ')
-  words = (rest else "").words().list()
+  after_verb = rest else ""
+  words = after_verb.words().list()
   match (verb.lower_ascii()[..], words[..]) {
     ("help", []) => :help
+    ("rules", []) => :rules
     ("quit", []) => :quit
     ("new", [name]) => :new(parse_name(name))
     ("towns", []) => :towns
     ("join", [town, name]) => :join(town, parse_name(name))
     ("leave", []) => :leave
-    ("say", _) => :in_town(:say(parse_speech(rest else "")))
+    ("say", _) => :in_town(:say(parse_speech(after_verb)))
     ("start", []) => :in_town(:start(none))
     ("start", [count]) =>
       :in_town(:start(LeaderCount.of(parse_number(count)) else fail Refusal.bad_size))
     ("board", []) => :in_town(:board)
     ("why", [bloc]) => :in_town(:why(parse_bloc(bloc)))
     ("why", _) => fail Refusal.bad_letter
+    ("try", []) => fail Refusal.bad_action
+    ("try", _) => :in_town(:preview(parse_action(after_verb)))
     ("yes", []) => :in_town(:vote(true))
     ("no", []) => :in_town(:vote(false))
     else => :in_town(:play(parse_action(line)))

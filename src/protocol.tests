@@ -6,6 +6,7 @@ expect parse("Move d A") == :in_town(:play(:move_seat(3, 0)))
 expect parse("split o 4") == :in_town(:play(:split(14, 4)))
 expect parse("merge B A") == :in_town(:play(:merge(1, 0)))
 expect parse("propose 16") == :in_town(:play(:propose(16)))
+expect parse("try merge B A") == :in_town(:preview(:merge(1, 0)))
 expect parse("split A") fails :bad_action
 expect parse("move A P") fails :bad_letter
 expect parse("propose 99999999999999999999") fails :bad_number

@@ -53,6 +53,7 @@ pub fn State.refuse(edit self, edit tx: Tx, client: ClientId, refusal: Refusal) 
 pub fn State.run(edit self, edit tx: Tx, client: ClientId, command: Command) {
   match command {
     :help => @outboxes.tell(edit tx, client, manual.help)
+    :rules => @outboxes.tell(edit tx, client, manual.rules)
     :quit => @outboxes.dismiss(edit tx, client, "Goodbye.")
     :towns => @outboxes.tell(edit tx, client, @list_towns())
     :new(name) => {

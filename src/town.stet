@@ -85,6 +85,9 @@ pub fn Town.run(edit self, client: ClientId, command: TownCommand) {
     :start(leaders) => @start(leaders else max(@members.size, blocs.min_leaders))
     :board => @tell(leader, view.board(@names(), @game else fail Refusal.not_started))
     :why(bloc) => @tell(leader, explain.why(@game else fail Refusal.not_started, bloc))
+    :preview(action) => {
+      @tell(leader, view.preview(@names(), @game else fail Refusal.not_started, leader, action))
+    }
     :play(action) => @play(game => game.play(leader, action))
     :vote(is_for) => @play(game => game.vote(leader, is_for))
   }
@@ -100,6 +103,7 @@ fn Town.start(edit self, leaders: LeaderCount) {
   game = Game(leaders)
   @announce("\nThe council of {@name} is in session.")
   @announce(view.balance(@names(), game.council, game.council))
+  @announce("Put try before a move to see what it would do. Type help for examples.")
   @announce("\n{view.round_heading(@names(), game)}")
   @game = game
   @carry_on()

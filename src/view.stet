@@ -2,7 +2,7 @@
 import unicode
 import ./blocs { Bloc, Leader }
 import ./council { Council }
-import ./game { Event, Game, Report }
+import ./game { Action, Event, Game, Report }
 
 pub fn event(names: [Text], happened: Event) -> Text {
   match happened {
@@ -42,8 +42,8 @@ pub fn board(names: [Text], game: Game) -> Text {
 pub fn prompt(names: [Text], game: Game, leader: Leader) -> Text {
   if not game.awaited().has(leader) { return waiting_line(names, game) }
   if game.proposal is some(open) {
-    change = "from {share(game.council, leader)} to {share(game.if_carried(open), leader)}"
-    return "> A majority of {open.majority} would take your power {change}. Vote yes or no."
+    change = effect(leader, game.council, game.if_carried(open))
+    return "> A majority of {open.majority} would {change}. Vote yes or no."
   }
 
   limit = if game.may_take_seat(leader) { "" } else { " You can't take a rival's seat this turn." }
@@ -52,6 +52,17 @@ pub fn prompt(names: [Text], game: Game, leader: Leader) -> Text {
   // The round's first mover has just been shown the council.
   if game.order()[0] == leader { return question }
   "{balance(names, game.council, game.council)}\n{question}"
+}
+
+// What an action would do, if the leader took it now.
+pub fn preview(names: [Text], game: Game, leader: Leader, action: Action) -> Text {
+  after = game.preview(leader, action)
+  "{balance(names, game.council, after)}\nThat would {effect(leader, game.council, after)}."
+}
+
+fn effect(leader: Leader, before: Council, after: Council) -> Text {
+  (was, now) = (share(before, leader), share(after, leader))
+  if was == now { "leave your power at {now}" } else { "take your power from {was} to {now}" }
 }
 
 fn waiting_line(names: [Text], game: Game) -> Text {
