@@ -1,7 +1,7 @@
 // These tests run the real main on a simulated network and clock, so a wait takes no time and a
 // race can be repeated.
 import tasks
-import server/scenarios { checkpoint, close, send_sigterm, write_bytes }
+import server/scenarios { checkpoint, close, send_sigterm, wait, write_bytes }
 import ./manual
 
 fn with_server(scenario: fn()) {
@@ -164,6 +164,55 @@ test "a computer takes over from someone who leaves on their turn" with scenario
     news = receive("bob")
     expect news.starts_with("Ann has left. A computer takes over.\nAnn ")
     expect news.lines().any(line => line.starts_with("> "))
+  })
+}
+
+test "a late turn is a pass, and other commands don't put the clock back" with scenarios {
+  with_server(() => {
+    _ = start_game()
+    wait(110s)
+    _ = send("ann", "try pass")
+    expect receive("cat") == ""
+    wait(10s)
+    expect receive("cat") == "Time's up.\nAnn passes.\nWaiting for Bob to move.\n"
+  })
+}
+
+test "a late vote is a no, until the proposal is decided" with scenarios {
+  with_server(() => {
+    _ = start_game()
+    _ = send("ann", "propose 19")
+    wait(55s)
+    expect receive("ann") == ""
+    wait(6s)
+    expect receive("ann").starts_with("Time's up.\nBob votes no.\nCat votes no.\nDefeated.")
+
+    // With a majority of 19, one no is enough.
+    _ = send("bob", "propose 19")
+    _ = send("ann", "yes")
+    _ = send("cat", "propose 14")
+    wait(61s)
+    expect receive("cat").starts_with("Time's up.\nAnn votes no.\nDefeated.")
+  })
+}
+
+test "a game in which nobody speaks still ends" with scenarios {
+  with_server(() => {
+    _ = start_game()
+
+    // One long wait would move the clock in jumps, and make each turn seem longer.
+    for _ in 0..18 { wait(121s) }
+
+    expect receive("ann").contains("Ann, Bob and Cat share the win!")
+  })
+}
+
+test "there's no clock for someone who's alone with the computers" with scenarios {
+  with_server(() => {
+    _ = found_town("ann", "Ann")
+    _ = send("ann", "start")
+    wait(5m)
+    expect receive("ann") == ""
   })
 }
 

@@ -41,4 +41,7 @@ pub const rules = """
   A new majority has to be over half of the seats and at most three quarters. The council
   votes on it under the old one, with each leader casting all of their seats. Win or lose,
   a proposal uses your turn.
+
+  When other people are waiting, you have two minutes for a turn and one for a vote. After
+  that you pass, or vote no.
   """

@@ -1,6 +1,7 @@
 // The state that all connections share. A change runs on a draft, so if it's refused or panics, the
 // state stays as it was and the other connections carry on.
 import shared_state { SharedState, Table, Tx, Visitor }
+import tasks
 import ./manual
 import ./outboxes { ClientId, Outbox, Outboxes }
 import ./protocol { Command, Name }
@@ -96,6 +97,27 @@ fn State.change_town<E>(edit self, edit tx: Tx, name: Str, change: fn(edit Town)
   for message in town.take_messages() { @outboxes.tell(edit tx, message.client, message.text) }
 
   if town.is_deserted() { @towns.remove(name) }
+}
+
+// ## Timers
+
+// Runs until it's canceled. A panic in one town's game doesn't end the server.
+pub fn keep_time() {
+  while tasks.sleep(1s) is :woke {
+    overdue =
+      shared_state.read(Shared, state => state.towns.keys_where((_, town) => town.is_overdue()))
+    for name in overdue {
+      tasks.isolated(
+        () => shared_state.change(Shared, (state, tx) => state.call_time(edit tx, name))
+      ) catch why {
+        Log.line("couldn't call time in {name}: {why}")
+      }
+    }
+  }
+}
+
+fn State.call_time(edit self, edit tx: Tx, name: Str) {
+  if @towns.has(name) { @change_town(edit tx, name, town => town.call_time()) }
 }
 
 // ## Finding towns

@@ -9,6 +9,9 @@ import ./protocol { Name, TownCommand }
 import ./refusal { Refusal }
 import ./view
 
+const turn_time = 2m
+const vote_time = 1m
+
 // No person's name has a hyphen.
 const computer_names: List<Text> = ["Bot-Mabel", "Bot-Cyril", "Bot-Edna", "Bot-Percy"]
 
@@ -25,6 +28,7 @@ pub type Town {
   members: List<Member> = [],  // During a game, there's one for each leader.
   game: Game? = none,
   asked: Question? = none,
+  deadline: MonotonicTime = MonotonicTime.distant_future(),  // For an answer to `asked`.
   rng: random.Rng,
   unsent: List<Message> = [],
 } where members.size <= blocs.max_leaders
@@ -139,6 +143,7 @@ fn Town.ask(edit self) {
   question = Question { turn: game.turns_taken, is_vote: game.proposal is not none }
   if @asked == question { return }
   @asked = question
+  @deadline = Clock.monotonic() + if question.is_vote { vote_time } else { turn_time }
 
   for leader in @present() { @tell(leader, view.prompt(@names(), game, leader)) }
 }
@@ -165,6 +170,34 @@ fn Town.finish(edit self) {
   @game = none
   @asked = none
   @members.retain(member => member.client is not none)
+}
+
+// ## The clock
+
+// Someone who's alone with the computers keeps nobody waiting, and may think for as long as they
+// like.
+fn Town.is_clock_running(self) -> Bool { @game is not none and @present().size >= 2 }
+
+pub fn Town.is_overdue(self) -> Bool { Clock.monotonic() >= @deadline and @is_clock_running() }
+
+// If time is up, a late turn is a pass, and a late vote is a no.
+pub fn Town.call_time(edit self) {
+  if not @is_overdue() { return }
+  @announce("Time's up.")
+  for leader in @current_game().awaited() {
+    edit game = @game else panic("a game is being played")
+    events = {
+      if game.proposal is none { game.play(leader, :pass) } else { game.vote(leader, false) }
+    } catch _ {
+      panic("the game is waiting for this leader")
+    }
+
+    is_settled = game.proposal is none
+    @report(events)
+    if is_settled { break }
+  }
+
+  @carry_on()
 }
 
 // ## Messages

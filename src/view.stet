@@ -66,7 +66,7 @@ fn effect(leader: Leader, before: Council, after: Council) -> Text {
 }
 
 fn waiting_line(names: [Text], game: Game) -> Text {
-  awaited = game.awaited().map(leader => names[leader]).join(" and ")
+  awaited = in_words(game.awaited().map(leader => names[leader]))
   open = game.proposal else return "Waiting for {awaited} to move."
   "Waiting for {awaited} to vote on a majority of {open.majority}."
 }
@@ -79,7 +79,7 @@ pub fn purses(names: [Text], game: Game) -> Text {
 pub fn result(names: [Text], game: Game) -> Text {
   winners = game.winners().map(leader => names[leader])
   verb = if winners.size == 1 { "wins" } else { "share the win" }
-  "== The council rises. {winners.join(" and ")} {verb}! =="
+  "== The council rises. {in_words(winners)} {verb}! =="
 }
 
 // The balance of power in `after`, with whatever differs from `before` in brackets.
@@ -146,6 +146,12 @@ fn format_rows(rows: [List<Text>]) -> Text {
     columns.map(at => alignments[at]),
   )
   table.lines().map(line => "  {line.trim_end()}").join("\n")
+}
+
+// As in "Ann, Bob and Cat".
+fn in_words(names: [Text]) -> Text {
+  if names.size <= 1 { return names.join("") }
+  "{names[..names.size - 1].join(", ")} and {names[names.size - 1]}"
 }
 
 fn if_changed(was: Str, now: Str) -> Text {
