@@ -71,17 +71,27 @@ test "of six players who join at once, four get a place" with scenarios {
   })
 }
 
+const anns_turn = "> Your turn, Ann: move, split, merge, propose or pass.\n"
 const people: List<Text> = ["ann", "bob", "cat"]
 
-// Starts a game of three people, in which it's Ann's turn. Returns the town's name.
+// Starts a game of three people, in which it's Ann's turn. Returns the line by which she can
+// rejoin.
 fn start_game() -> Text {
   town = found_town("ann", "Ann")
   join("bob", town, "Bob")
   join("cat", town, "Cat")
-  expect send("ann", "start").ends_with("> Your turn, Ann: move, split, merge, propose or pass.\n")
+  opening = send("ann", "start")
+  expect opening.ends_with(anns_turn)
+  expect not receive("bob").contains(rejoin_line(opening))
   catch_up()
-  town
+  rejoin_line(opening)
 }
+
+fn rejoin_line(opening: Str) -> Text {
+  (opening.cut_text("come back with: ").1 else panic("there's no key")).cut('\n').0
+}
+
+fn town_in(rejoin: Str) -> Text { rejoin.words().get(1) else panic("there's no town") }
 
 fn catch_up() {
   for person in people { _ = receive(person) }
@@ -89,7 +99,7 @@ fn catch_up() {
 
 test "three people play a round, and each acts only for themselves" with scenarios {
   with_server(() => {
-    town = start_game()
+    town = town_in(start_game())
     expect send("dan", "join {town} Dan").ends_with("No: that council's game has already begun.\n")
     expect send("bob", "start") == "No: that council's game has already begun.\n"
     expect send("bob", "move A D") == "No: it isn't your turn.\n"
@@ -159,11 +169,75 @@ test "one person plays a whole game against computers, and then another" with sc
 
 test "a computer takes over from someone who leaves on their turn" with scenarios {
   with_server(() => {
-    _ = start_game()
+    rejoin = start_game()
     expect send("ann", "leave") == "You've left the council.\n"
     news = receive("bob")
     expect news.starts_with("Ann has left. A computer takes over.\nAnn ")
     expect news.lines().any(line => line.starts_with("> "))
+    expect send("ann", rejoin).starts_with("No: no place is being kept")
+  })
+}
+
+test "a computer stands in for someone who's cut off, until they rejoin" with scenarios {
+  with_server(() => {
+    rejoin = start_game()
+    close("ann")
+    expect receive("bob").starts_with("Ann has gone offline. A computer stands in.\nAnn ")
+
+    connect("ann")
+    expect send("ann", rejoin).starts_with("Ann is back.\n== Round 1 of 6")
+    expect send("ann", "say hello") == "<Ann> hello\n"
+  })
+}
+
+test "a wrong key gets nobody's place" with scenarios {
+  with_server(() => {
+    rejoin = start_game()
+    connect("eve")
+    guess = each(rejoin[..rejoin.size - 1], "rejoin {town_in(rejoin)} {"0".repeat(32)}")
+    reply = write_bytes("eve", "{guess}\npass\n", 1s)
+    expect reply.bytes() == "No: no place is being kept under that key. Goodbye.\n"
+    expect reply.is_closed()
+    expect receive("ann") == ""
+  })
+}
+
+test "rejoining replaces the old connection, and gains no time" with scenarios {
+  with_server(() => {
+    rejoin = start_game()
+    wait(100s)
+    expect send("ann again", rejoin).ends_with(anns_turn)
+    expect receive("ann") == "You've rejoined on another connection. Goodbye.\n"
+    wait(21s)
+    expect receive("ann again").starts_with("Time's up.\nAnn passes.")
+  })
+}
+
+test "of two who rejoin and move at once, one keeps the place, and one move is made"
+    with scenarios {
+  with_server(() => {
+    rejoin = start_game()
+    replies = simulate(only: [], () => {
+      tasks.map(["x", "y"], each => send(each, "{rejoin}\npass") + receive(each))
+    })
+
+    expect replies.count(reply => reply.contains("rejoined on another connection")) == 1
+    expect receive("cat").count("Ann passes.") == 1
+  })
+}
+
+test "a deserted game waits half an hour, just as it was" with scenarios {
+  with_server(() => {
+    _ = found_town("ann", "Ann")
+    rejoin = rejoin_line(send("ann", "start"))
+    board = send("ann", "board")
+    close("ann")
+    wait(29m)
+    expect send("ann", rejoin).ends_with("Ann is back.\n{board}")
+
+    close("ann")
+    wait(31m)
+    expect send("ann", rejoin).ends_with("No: there's no such town. Type towns for the list.\n")
   })
 }
 

@@ -13,6 +13,7 @@ pub type Command =
   | towns
   | new(Name)
   | join(town: Text, name: Name)
+  | rejoin(town: Text, key: Text)
   | leave
   | in_town(TownCommand)
 
@@ -44,6 +45,7 @@ pub fn parse(line: Str) -> Command {
     ("new", [name]) => :new(parse_name(name))
     ("towns", []) => :towns
     ("join", [town, name]) => :join(town, parse_name(name))
+    ("rejoin", [town, key]) => :rejoin(town, key)
     ("leave", []) => :leave
     ("say", _) => :in_town(:say(parse_speech(after_verb)))
     ("start", []) => :in_town(:start(none))

@@ -27,4 +27,5 @@ pub table Refusal  | message: Str {
   already_started  | "that council's game has already begun."
   bad_letter       | "name a bloc by its letter, such as A."
   bad_action       | "write it like one of these: move D A, split A 4, merge A B, propose 16."
+  bad_key          | "no place is being kept under that key. Goodbye."
 }

@@ -6,7 +6,7 @@ import ./manual
 import ./outboxes { ClientId, Outbox, Outboxes }
 import ./protocol { Command, Name }
 import ./refusal { Refusal }
-import ./town { Town }
+import ./town { Parting, Town }
 import ./town_names
 
 const max_towns_listed = 20
@@ -37,7 +37,7 @@ pub fn State.connect(edit self, edit tx: Tx) -> ClientId {
 
 // It's safe to call this twice, as a cleanup may.
 pub fn State.disconnect(edit self, edit tx: Tx, client: ClientId) {
-  if @town_of.has(client) { @leave(edit tx, client) }
+  if @town_of.has(client) { @leave(edit tx, client, :for_now) }
   @outboxes.close(client)
 }
 
@@ -46,7 +46,11 @@ pub fn State.has_output(self, client: ClientId) -> Bool { @outboxes.has_output(c
 pub fn State.take_output(edit self, client: ClientId) -> Outbox { @outboxes.take_output(client) }
 
 pub fn State.refuse(edit self, edit tx: Tx, client: ClientId, refusal: Refusal) {
-  @outboxes.tell(edit tx, client, "No: {refusal.message}")
+  reply = "No: {refusal.message}"
+
+  // A connection gets one guess at a key.
+  if refusal is :bad_key { return @outboxes.dismiss(edit tx, client, reply) }
+  @outboxes.tell(edit tx, client, reply)
 }
 
 // ## Commands
@@ -58,14 +62,15 @@ pub fn State.run(edit self, edit tx: Tx, client: ClientId, command: Command) {
     :quit => @outboxes.dismiss(edit tx, client, "Goodbye.")
     :towns => @outboxes.tell(edit tx, client, @list_towns())
     :new(name) => {
-      town = @unused_town_name()
+      town = @free_town_name()
       @towns.put(town, Town(town, seed: u64(Random.below(Int.max_value()))))
       @join(edit tx, client, town, name)
     }
     :join(town, name) => @join(edit tx, client, @find_town(town), name)
+    :rejoin(town, key) => @rejoin(edit tx, client, town, key)
     :leave => {
       @check_seated(client)
-      @leave(edit tx, client)
+      @leave(edit tx, client, :for_good)
       @outboxes.tell(edit tx, client, "You've left the council.")
     }
     :in_town(order) => {
@@ -85,8 +90,21 @@ fn State.join(edit self, edit tx: Tx, client: ClientId, town_name: Str, name: Na
   @change_town(edit tx, town_name, town => town.join(client, name))
 }
 
-fn State.leave(edit self, edit tx: Tx, client: ClientId) {
-  @change_town(edit tx, @town_of.at(client), town => town.leave(client))
+fn State.rejoin(edit self, edit tx: Tx, client: ClientId, typed_town: Str, key: Str) {
+  if @town_of.has(client) { fail Refusal.already_seated }
+  town_name = @find_town(typed_town)
+  @town_of.put(client, town_name)
+
+  var previous: ClientId? = none
+  @change_town(edit tx, town_name, town => previous = town.rejoin(client, key))
+  if previous is some(replaced) {
+    @town_of.remove(replaced)
+    @outboxes.dismiss(edit tx, replaced, "You've rejoined on another connection. Goodbye.")
+  }
+}
+
+fn State.leave(edit self, edit tx: Tx, client: ClientId, parting: Parting) {
+  @change_town(edit tx, @town_of.at(client), town => town.leave(client, parting))
   @town_of.remove(client)
 }
 
@@ -96,7 +114,7 @@ fn State.change_town<E>(edit self, edit tx: Tx, name: Str, change: fn(edit Town)
   change(edit town)
   for message in town.take_messages() { @outboxes.tell(edit tx, message.client, message.text) }
 
-  if town.is_deserted() { @towns.remove(name) }
+  if town.is_abandoned() { @towns.remove(name) }
 }
 
 // ## Timers
@@ -127,9 +145,16 @@ fn State.find_town(self, typed: Str) -> Text {
   fail Refusal.no_such_town
 }
 
-fn State.unused_town_name(self) -> Text {
+// If every name is in use, the town that has been deserted longest gives its name up.
+fn State.free_town_name(edit self) -> Text {
   unused = town_names.all.filter(name => not @towns.has(name))
-  unused.get(Random.below(unused.size)) else panic("there are more names than connections")
+  if not unused.is_empty() { return unused[Random.below(unused.size)] }
+
+  deserted = @towns.keys_where((_, town) => town.is_deserted())
+  oldest = copy deserted.min_by(name => @towns.at(name).waiting_since)
+    else panic("there are more names than connections")
+  @towns.remove(oldest)
+  oldest
 }
 
 fn State.list_towns(self) -> Text {

@@ -1,5 +1,7 @@
 // A town: the people on its council, their game, and what each of them is told.
+import codec
 import random
+import sha256
 import ./blocs { Leader, LeaderCount }
 import ./computer
 import ./explain
@@ -11,14 +13,15 @@ import ./view
 
 const turn_time = 2m
 const vote_time = 1m
+const time_to_return = 30m  // How long a game is kept once everyone has lost their connection.
 
 // No person's name has a hyphen.
 const computer_names: List<Text> = ["Bot-Mabel", "Bot-Cyril", "Bot-Edna", "Bot-Percy"]
 
 pub data Message { client: ClientId, text: Text }
 
-// A computer plays for any member that has no client.
-data Member { name: Text, client: ClientId? }
+// A computer plays for any member that has no client. A person can come back by their key.
+data Member { name: Text, client: ClientId? = none, key: Text? = none }
 
 // Stands for what the game is waiting for, so that it's only asked once.
 data Question { turn: Size, is_vote: Bool }
@@ -28,7 +31,8 @@ pub type Town {
   members: List<Member> = [],  // During a game, there's one for each leader.
   game: Game? = none,
   asked: Question? = none,
-  deadline: MonotonicTime = MonotonicTime.distant_future(),  // For an answer to `asked`.
+  // For an answer, or a return.
+  pub readonly waiting_since: MonotonicTime = MonotonicTime.distant_past(),
   rng: random.Rng,
   unsent: List<Message> = [],
 } where members.size <= blocs.max_leaders
@@ -38,6 +42,10 @@ pub fn Town.new(name: Str, seed: u64) -> Town { Town { name, rng: random.new(see
 pub fn Town.is_open(self) -> Bool { @game is none and @members.size < blocs.max_leaders }
 
 pub fn Town.is_deserted(self) -> Bool { @present().is_empty() }
+
+pub fn Town.is_abandoned(self) -> Bool {
+  @is_deserted() and (@members.all(member => member.key is none) or @is_overdue())
+}
 
 pub fn Town.roll(self) -> Text { @names().join(", ") }
 
@@ -62,22 +70,50 @@ pub fn Town.join(edit self, client: ClientId, name: Name) {
   if @members.any(member => member.name.equals_no_case_ascii(name)) { fail Refusal.name_is_taken }
 
   @announce("{name} has joined.")
-  @members.push(Member { name, client })
+  @members.push(Member { name, client, key: codec.hex(Random.bytes(16)) })
   @tell(@leader_at(client), "Welcome to {@name}, {name}. On the council: {@roll()}.")
   @tell(@leader_at(client), "Others can come with: join {@name} NAME")
   @tell(@leader_at(client), "Type start when everyone's here. Computers take any empty places.")
 }
 
-pub fn Town.leave(edit self, client: ClientId) {
+pub type Parting = for_good | for_now
+
+// During a game, a computer plays on for whoever has gone, unless nobody's left to watch.
+pub fn Town.leave(edit self, client: ClientId, parting: Parting) {
   leader = @leader_at(client)
+  name = @members[leader].name
   if @game is none {
-    member = @members.remove(leader)
-    return @announce("{member.name} has left.")
+    _ = @members.remove(leader)
+    return @announce("{name} has left.")
   }
 
   @members[leader].client = none
-  @announce("{@members[leader].name} has left. A computer takes over.")
+  match parting {
+    :for_good => {
+      @members[leader].key = none
+      @announce("{name} has left. A computer takes over.")
+    }
+    :for_now => @announce("{name} has gone offline. A computer stands in.")
+  }
+
+  if @is_deserted() { @waiting_since = Clock.monotonic() }
   @carry_on()
+}
+
+// Returns the client that had this place until now, since a dead connection can take a while to
+// end.
+pub fn Town.rejoin(edit self, client: ClientId, key: Str) -> ClientId? {
+  leader = @members.find_where(
+    member => member.key is some(own) and sha256.constant_time_eq(own, key)
+  ) else fail Refusal.bad_key
+
+  // Nobody can gain time by rejoining while the clock runs.
+  if not @is_clock_running() { @waiting_since = Clock.monotonic() }
+  previous = replace(edit @members[leader].client, client)
+  @announce("{@members[leader].name} is back.")
+  if @game is some(game) { @tell(leader, view.board(@names(), game, leader)) }
+  @carry_on()
+  previous
 }
 
 // ## Commands
@@ -87,7 +123,7 @@ pub fn Town.run(edit self, client: ClientId, command: TownCommand) {
   match command {
     :say(words) => @announce("<{@members[leader].name}> {words}")
     :start(leaders) => @start(leaders else max(@members.size, blocs.min_leaders))
-    :board => @tell(leader, view.board(@names(), @game else fail Refusal.not_started))
+    :board => @tell(leader, view.board(@names(), @game else fail Refusal.not_started, leader))
     :why(bloc) => @tell(leader, explain.why(@game else fail Refusal.not_started, bloc))
     :preview(action) => {
       @tell(leader, view.preview(@names(), @game else fail Refusal.not_started, leader, action))
@@ -100,12 +136,15 @@ pub fn Town.run(edit self, client: ClientId, command: TownCommand) {
 fn Town.start(edit self, leaders: LeaderCount) {
   if @game is not none { fail Refusal.already_started }
   if leaders < @members.size { fail Refusal.bad_size }
-  for name in computer_names[..leaders - @members.size] {
-    @members.push(Member { name, client: none })
-  }
+  for name in computer_names[..leaders - @members.size] { @members.push(Member { name }) }
 
   game = Game(leaders)
   @announce("\nThe council of {@name} is in session.")
+  for leader in @present() {
+    key = @members[leader].key else panic("a person has a key")
+    @tell(leader, "If you're cut off, come back with: rejoin {@name} {key}")
+  }
+
   @announce(view.balance(@names(), game.council, game.council))
   @announce("Put try before a move to see what it would do. Type help for examples.")
   @announce("\n{view.round_heading(@names(), game)}")
@@ -143,7 +182,7 @@ fn Town.ask(edit self) {
   question = Question { turn: game.turns_taken, is_vote: game.proposal is not none }
   if @asked == question { return }
   @asked = question
-  @deadline = Clock.monotonic() + if question.is_vote { vote_time } else { turn_time }
+  @waiting_since = Clock.monotonic()
 
   for leader in @present() { @tell(leader, view.prompt(@names(), game, leader)) }
 }
@@ -178,11 +217,16 @@ fn Town.finish(edit self) {
 // like.
 fn Town.is_clock_running(self) -> Bool { @game is not none and @present().size >= 2 }
 
-pub fn Town.is_overdue(self) -> Bool { Clock.monotonic() >= @deadline and @is_clock_running() }
+pub fn Town.is_overdue(self) -> Bool {
+  waited = Clock.monotonic() - @waiting_since
+  if @is_deserted() { return waited >= time_to_return }
+  if not @is_clock_running() { return false }
+  waited >= if @current_game().proposal is none { turn_time } else { vote_time }
+}
 
 // If time is up, a late turn is a pass, and a late vote is a no.
 pub fn Town.call_time(edit self) {
-  if not @is_overdue() { return }
+  if @is_deserted() or not @is_overdue() { return }
   @announce("Time's up.")
   for leader in @current_game().awaited() {
     edit game = @game else panic("a game is being played")

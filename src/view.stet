@@ -29,17 +29,27 @@ pub fn round_heading(names: [Text], game: Game) -> Text {
 }
 
 // Everything that a player needs to pick up the game.
-pub fn board(names: [Text], game: Game) -> Text {
+pub fn board(names: [Text], game: Game, leader: Leader) -> Text {
   [
     round_heading(names, game),
     balance(names, game.council, game.council),
     purses(names, game),
-    waiting_line(names, game),
+    status(names, game, leader),
   ].join("\n")
 }
 
-// What a leader is told when a turn or a vote begins. A line that asks for something begins with >.
+// What a leader is told when a turn or a vote begins. The mover sees the council too, unless the
+// round has only just begun with it.
 pub fn prompt(names: [Text], game: Game, leader: Leader) -> Text {
+  if game.proposal is none and game.mover() == leader and game.order()[0] != leader {
+    return "{balance(names, game.council, game.council)}\n{status(names, game, leader)}"
+  }
+
+  status(names, game, leader)
+}
+
+// What the game is waiting for. The line begins with > if it's waiting for this leader.
+fn status(names: [Text], game: Game, leader: Leader) -> Text {
   if not game.awaited().has(leader) { return waiting_line(names, game) }
   if game.proposal is some(open) {
     change = effect(leader, game.council, game.if_carried(open))
@@ -47,11 +57,7 @@ pub fn prompt(names: [Text], game: Game, leader: Leader) -> Text {
   }
 
   limit = if game.may_take_seat(leader) { "" } else { " You can't take a rival's seat this turn." }
-  question = "> Your turn, {names[leader]}: move, split, merge, propose or pass.{limit}"
-
-  // The round's first mover has just been shown the council.
-  if game.order()[0] == leader { return question }
-  "{balance(names, game.council, game.council)}\n{question}"
+  "> Your turn, {names[leader]}: move, split, merge, propose or pass.{limit}"
 }
 
 // What an action would do, if the leader took it now.
