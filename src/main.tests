@@ -304,6 +304,31 @@ test "a slip is answered, blank lines and CR are ignored, and quit hangs up" wit
   })
 }
 
+test "a line that's too long is skipped, unless it's the first" with scenarios {
+  with_server(() => {
+    long_line = "say {"a".repeat(600)}"
+    _ = found_town("ann", "Ann")
+    expect send("ann", "{long_line}\nsay hello") == "No: that line is too long.\n<Ann> hello\n"
+
+    connect("eve")
+    expect send("eve", "{long_line}\nnew Eve") == "That line was too long. Goodbye.\n"
+  })
+}
+
+test "a flood of talk is slowed, and none of it is lost" with scenarios {
+  with_server(() => {
+    join("bob", found_town("ann", "Ann"), "Bob")
+    _ = write_bytes("ann", "say hello\n".repeat(200), 10ms)
+    wait(5s)
+    var heard = write_bytes("bob", "", 10ms).bytes().utf8_lossy()
+    expect 95 <= heard.count("\n") <= 105
+
+    wait(11s)
+    heard.add(receive("bob"))
+    expect heard == "<Ann> hello\n".repeat(200)
+  })
+}
+
 test "a shutdown says goodbye, and doesn't wait for an idle player" with scenarios {
   with_server(() => {
     connect("ann")

@@ -28,4 +28,5 @@ pub table Refusal  | message: Str {
   bad_letter       | "name a bloc by its letter, such as A."
   bad_action       | "write it like one of these: move D A, split A 4, merge A B, propose 16."
   bad_key          | "no place is being kept under that key. Goodbye."
+  too_long         | "that line is too long."
 }

@@ -1,13 +1,18 @@
 // Handles one connection: it sends what's in the client's outbox, and carries out each line.
 import net
+import rate_limit
 import shared_state
 import tasks
 import server/listener
 import ./outboxes { ClientId }
 import ./protocol
+import ./refusal { Refusal }
 import ./state { Shared }
 
 const max_line_size = 512
+
+// Lines that come faster than this wait their turn, so that nobody can flood another's outbox.
+const pace = rate_limit.BucketLimit { n: 10, per: 1s, burst: 50 }
 
 pub const options: listener.Options = listener.Options {
   max_connections: 1000,
@@ -27,19 +32,41 @@ fn disconnect(id: ClientId) {
 
 pub fn handle_connection(edit connection: listener.Connection) {
   client = Client { id: shared_state.change(Shared, (state, tx) => state.connect(edit tx)) }
+  var allowance = rate_limit.Bucket.full(pace, Clock.monotonic()), has_spoken = false
   loop {
     outbox = shared_state.change(Shared, (state, _) => state.take_output(client.id))
     connection.send(outbox.text)
     if outbox.is_last { return }
 
     connection.mark_idle()
-    line = connection.read_line_or(
-      max_line_size,
-      outboxes.signal(client.id),
-      () => shared_state.read(Shared, state => state.has_output(client.id)),
-    ) else continue
+    line = next_line(edit connection, client.id) catch :too_long {
+      // A first line that long may be a browser's, which the listener hasn't recognized yet.
+      if not has_spoken { fail listener.EndReason.too_long }
+      connection.skip_line()
+      refuse(client.id, :too_long)
+      continue
+    }
 
-    run_line(client.id, line.utf8_lossy())
+    text = (line else continue).utf8_lossy()
+    has_spoken = true
+    keep_pace(edit connection, edit allowance)
+    run_line(client.id, text)
+  }
+}
+
+// Returns none if there's output to send first.
+fn next_line(edit connection: listener.Connection, client: ClientId) -> List<u8>? {
+  connection.read_line_or(
+    max_line_size,
+    outboxes.signal(client),
+    () => shared_state.read(Shared, state => state.has_output(client)),
+  )
+}
+
+fn keep_pace(edit connection: listener.Connection, edit allowance: rate_limit.Bucket) {
+  while allowance.try_take(pace, Clock.monotonic()) is :wait(delay) {
+    connection.flush()
+    if tasks.sleep(delay) is not :woke { fail listener.EndReason.aborted }
   }
 }
 
@@ -51,8 +78,12 @@ fn run_line(client: ClientId, line: Str) {
     command = protocol.parse(line)
     shared_state.change(Shared, (state, tx) => state.run(edit tx, client, command))
   } catch refusal {
-    shared_state.change(Shared, (state, tx) => state.refuse(edit tx, client, refusal))
+    refuse(client, refusal)
   }
+}
+
+fn refuse(client: ClientId, refusal: Refusal) {
+  shared_state.change(Shared, (state, tx) => state.refuse(edit tx, client, refusal))
 }
 
 // The listener calls this whenever a connection ends, unless handle_connection returned normally.
