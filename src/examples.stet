@@ -32,10 +32,22 @@ fn tips(council: Council, bloc: Bloc, partners: Coalition) -> Bool {
 
 // Every coalition that the bloc tips, beginning with those of the fewest blocs.
 pub fn tipped_by(council: Council, bloc: Bloc) -> List<Coalition> {
+  if not council.has(bloc) { return [] }
+
+  // Grows the losing coalitions by one bloc at a time, and keeps each one's seats beside it.
+  var losing: List<(Size, Size)> = [(0, 0)]
+  for other in council.blocs() {
+    if other == bloc { continue }
+    for at in 0..losing.size {
+      (members, seats) = losing[at]
+      grown = seats + council.seats[other]
+      if grown < council.majority { losing.push((members | (1 << other), grown)) }
+    }
+  }
+
   var found = List<Coalition>()
-  for members in 0..(1 << council.seats.size) {
-    partners = Coalition { members }
-    if tips(council, bloc, partners) { found.push(partners) }
+  for (members, seats) in losing {
+    if seats + council.seats[bloc] >= council.majority { found.push(Coalition { members }) }
   }
 
   found.sort_by_int(partners => partners.members.count_ones())
@@ -73,6 +85,8 @@ pub fn explain(before: Council, after: Council, bloc: Bloc) -> Example? {
 // A coalition of blocs that are on both councils is the easiest to compare, so one of those comes
 // first.
 fn tipped_only_in(council: Council, other: Council, bloc: Bloc) -> Coalition? {
-  candidates = tipped_by(council, bloc).filter(partners => not tips(other, bloc, partners))
-  candidates.first_where(partners => partners.seats(other) is not none) else candidates.first()
+  tipped = tipped_by(council, bloc)
+  tipped.first_where(
+    partners => partners.seats(other) is not none and not tips(other, bloc, partners)
+  ) else tipped.first_where(partners => not tips(other, bloc, partners))
 }
