@@ -7,16 +7,21 @@ import ./game { Action, Event, Game }
 const chance_to_notice = 0.7
 
 // Takes a turn or casts a vote, whichever the game is waiting for from this leader.
-pub fn act(edit game: Game, leader: Leader, edit rng: random.Rng) -> List<Event> {
+pub fn act(
+  edit game: Game,
+  leader: Leader,
+  edit rng: random.Rng,
+  may_propose: Bool = true,
+) -> List<Event> {
   if game.proposal is some(open) {
     is_for = is_content(leader, game.council, game.if_carried(open))
     return game.vote(leader, is_for)
   }
 
-  game.play(leader, choose(game, leader, edit rng))
+  game.play(leader, choose(game, leader, edit rng, may_propose))
 }
 
-fn choose(game: Game, leader: Leader, edit rng: random.Rng) -> Action {
+fn choose(game: Game, leader: Leader, edit rng: random.Rng, may_propose: Bool) -> Action {
   var actions = candidates(game.council)
   rng.shuffle(edit actions)
 
@@ -24,7 +29,10 @@ fn choose(game: Game, leader: Leader, edit rng: random.Rng) -> Action {
   for action in actions {
     if not rng.chance(chance_to_notice) { continue }
     after = game.preview(leader, action) catch _ { continue }  // It isn't legal.
-    if action is :propose(_) and not would_be_carried(game.council, after) { continue }
+    if action is :propose(_) and not (may_propose and would_be_carried(game.council, after)) {
+      continue
+    }
+
     if share(after, leader) > best_share { (best, best_share) = (action, share(after, leader)) }
   }
 

@@ -167,7 +167,11 @@ fn Town.carry_on(edit self) {
     edit game = @game else return
     if game.is_over() { return @finish() }
     leader = game.awaited().first_where(each => @members[each].client is none) else return @ask()
-    events = computer.act(edit game, leader, edit @rng) catch _ {
+
+    // Someone may still be answering a vote that was decided without them, and their answer mustn't
+    // land on a new proposal.
+    may_propose = @asked?.is_vote != true
+    events = computer.act(edit game, leader, edit @rng, may_propose) catch _ {
       panic("a computer's play is legal")
     }
 

@@ -1,0 +1,75 @@
+const ann = 1
+const bob = 2
+const cat = 3
+
+test "a vote that comes too late never lands on a computer's next proposal" {
+  var town = Town("Mudby", seed: u64(each(0..30)))
+  town.join(ann, "Ann")
+  town.join(bob, "Bob")
+  town.join(cat, "Cat")
+  town.run(ann, :start(4))
+  town.run(ann, :play(:move_seat(9, 0)))
+  town.run(bob, :play(:pass))
+
+  // The computer votes at once, Ann's vote decides it, and then it's the computer's turn.
+  town.run(cat, :play(:propose(20)))
+  town.run(ann, :vote(true))
+  expect town.run(bob, :vote(true)) fails :no_vote
+}
+
+// With only three clients, random steps often meet.
+type Client = Int where 0 <= it < 3
+type AnyBloc = Int where 0 <= it < 9
+type Number = Int where 1 <= it <= 20
+
+type Step =
+  | join(Client)
+  | leave(Client, Parting)
+  | rejoin(Client, Leader)
+  | start(Client, LeaderCount)
+  | move_seat(Client, AnyBloc, AnyBloc)
+  | propose(Client, Number)
+  | vote(Client, Bool)
+  | pass_all
+  | run_out_of_time
+
+fn Town.has(self, client: ClientId) -> Bool { @members.any(member => member.client == client) }
+
+fn Town.run_if_here(edit self, client: ClientId, command: TownCommand) {
+  if @has(client) { @run(client, command) }
+}
+
+fn Town.take_step(edit self, step: Step) {
+  match step {
+    :join(client) => if not @has(client) { @join(client, "P{client}") }
+    :leave(client, parting) => if @has(client) { @leave(client, parting) }
+    :rejoin(client, leader) => {
+      key = copy (@members.get(leader) else return).key else return
+      if not @has(client) { _ = @rejoin(client, key) }
+    }
+    :start(client, leaders) => @run_if_here(client, :start(leaders))
+    :move_seat(client, from, to) => @run_if_here(client, :play(:move_seat(from, to)))
+    :propose(client, majority) => @run_if_here(client, :play(:propose(majority)))
+    :vote(client, is_for) => @run_if_here(client, :vote(is_for))
+    :pass_all => for client in 0..3 {
+      @run_if_here(client, :play(:pass)) catch _ {}
+    }
+    :run_out_of_time => {
+      @waiting_since = MonotonicTime.distant_past()
+      @call_time()
+    }
+  }
+}
+
+test "whoever comes and goes, a game only waits for people who are there" (steps: List<Step>) {
+  var town = Town("Mudby", seed: 1)
+  for step in [Step.join(0), Step.join(1), Step.start(0, 3)] { town.take_step(step) }
+
+  for step in steps {
+    town.take_step(step) catch _ { continue }
+    if town.game is some(game) and not town.is_deserted() {
+      expect town.members.size == game.council.leaders
+      expect not game.awaited().is_empty() and game.awaited().all(each => town.present().has(each))
+    }
+  }
+}
