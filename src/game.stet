@@ -37,6 +37,10 @@ pub type Game {
   pub readonly turns_taken: Size = 0,
   has_just_taken: List<Bool>,  // For each leader, whether their last turn took a rival's seat.
 }
+  // **Seats.** Nothing that happens in a game changes the total number of seats.
+  claim every method { @council.seats.sum() == (old @council).seats.sum() }
+  // The treasury is paid out once for each round.
+  claim @accounts.rounds_paid == @turns_taken / @council.leaders
 
 pub fn Game.new(leaders: LeaderCount) -> Game {
   Game {
@@ -166,19 +170,20 @@ fn Game.apply(self, edit council: Council, leader: Leader, action: Action) -> Ev
 }
 
 fn Game.end_turn(edit self, edit events: List<Event>) {
-  @turns_taken += 1
-  if @turns_taken % @council.leaders != 0 { return }
+  if (@turns_taken + 1) % @council.leaders == 0 {
+    treasury = @accounts.treasury()
+    payout = @accounts.pay_round(@council)
+    report = Report {
+      round: @accounts.rounds_paid,
+      before: @last_report?.after else Council(@council.leaders),
+      after: @council,
+      treasury,
+      payout,
+    }
 
-  treasury = @accounts.treasury()
-  payout = @accounts.pay_round(@council)
-  report = Report {
-    round: @accounts.rounds_paid,
-    before: @last_report?.after else Council(@council.leaders),
-    after: @council,
-    treasury,
-    payout,
+    @last_report = report
+    events.push(:paid(report))
   }
 
-  @last_report = report
-  events.push(:paid(report))
+  @turns_taken += 1
 }
