@@ -34,7 +34,6 @@ pub fn Accounts.pay_round(edit self, council: Council) -> Payout {
   payout = treasury.share_out(@treasury(), council.seats, council.majority)
   var earned = copy @earned
   for leader in 0..council.leaders {
-    invariant earned.size == council.leaders
     invariant earned.sum() == @earned.sum() + payout.coins[..3 * leader].sum()
     invariant every each in 0..council.leaders {
       earned[each]

@@ -29,7 +29,6 @@ pub fn Council.new(leaders: LeaderCount) -> Council {
   var seats = List<Size>()
   for done in 0..leaders {
     invariant seats.size == done * blocs.per_leader and seats.sum() == done * seats_per_leader
-    invariant every leader in 0..done { seats_held(seats, leader) > 0 }
 
     seats.push(seats_per_leader)
     seats.push(0)

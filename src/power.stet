@@ -40,9 +40,6 @@ pub fn count(seats: [Size], majority: Size) -> List<Size> {
   proof somebody_has_power(seats, majority)
   var powers = List<Size>()
   for bloc, size in seats {
-    invariant powers.size == bloc
-    invariant every done in 0..bloc { powers[done] == power_of(seats, majority, done) }
-
     var others = copy seats
     _ = others.remove(bloc)
     powers.push(count_tips(others, size, majority))

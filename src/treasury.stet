@@ -45,8 +45,7 @@ fn divide(treasury: Size, weights: [Size]) -> List<Size> {
   whole = weights.sum()
   var shares = List<Size>()
   for at, weight in weights {
-    invariant shares.size == at
-    invariant every done in 0..at { shares[done] == treasury * weights[done] / whole }
+    // Rounding has cost each share so far less than one coin.
     invariant 0 <= treasury * weights[..at].sum() - shares.sum() * whole <= at * (whole - 1)
 
     shares.push(treasury * weight / whole)

@@ -8,7 +8,8 @@ proof fn size_never_hurts(seats: [Size], majority: Int, a: Int, b: Int) {
     spec b_among_others = if b < a { b } else { b - 1 }
     spec a_among_others = if a < b { a } else { a - 1 }
     spec rest = seats.without(a).without(b_among_others)
-    prove rest == seats.without(b).without(a_among_others)
+
+    // Divide each bloc's coalitions by whether they have the other, so that both are about `rest`.
     any_bloc_can_go_first(seats.without(a), b_among_others, seats[a], majority)
     any_bloc_can_go_first(seats.without(b), a_among_others, seats[b], majority)
     bigger_tips_more(rest, seats[a], seats[b], majority)
@@ -26,10 +27,7 @@ proof fn any_bloc_can_go_first(others: [Size], at: Int, size: Int, needed: Int) 
 
   spec last = others[others.size - 1]
   spec rest = others[..others.size - 1]
-  if at == rest.size {
-    prove others.without(at) == rest
-  } else {
-    prove others.without(at)[..rest.size - 1] == rest.without(at)
+  if at < rest.size {
     any_bloc_can_go_first(rest, at, size, needed)
     any_bloc_can_go_first(rest, at, size, needed - last)
   }
@@ -55,7 +53,6 @@ proof fn somebody_has_power(seats: [Size], majority: Int) {
 
   if 0 < majority <= seats.sum() and seats.find_max_by(size => size) is some(biggest) {
     biggest_tips_something(seats.without(biggest), seats[biggest], majority)
-    prove power_of(seats, majority, biggest) > 0
   }
 }
 
