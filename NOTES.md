@@ -16,6 +16,28 @@ SPEC.md is a short brief. These are the answers that were chosen, and the owner 
    power and equal pay, and a bigger bloc never has less.
 3. A bloc that can tip no coalition earns nothing.
 4. The payouts and the remainder carried forward add up to exactly the treasury.
-5. Nobody plays out of turn or in my place, and no rival can put me off the council.
+5. Nobody plays out of turn, no rival plays in my place, and no rival can put me off the council.
 6. An example that explains my gain or loss is true.
-7. A player who goes quiet or drops out can't hold up my game.
+7. A player who goes quiet or drops out can't stop my game from finishing.
+
+## Other rules that a player would notice
+- Three leaders play 6 rounds, four play 8 and five play 10. Whoever began one round goes last in the
+  next. Leaders who tie share the win, and the last round's remainder goes to nobody.
+- The treasury gets 1,000 coins a round. Power and pay are worked out for each bloc, not each leader.
+- The first leader's blocs are A to C, the second's D to F, and so on. Only a leader's own blocs can
+  be merged, and a bloc's last seat can't be moved.
+- A proposer votes yes, and each leader casts all of their seats. A vote closes as soon as its result
+  is certain, and uses the turn either way.
+- A payout explains your own blocs' changes. `why` explains anyone's.
+- While two or more people are connected, a turn has two minutes and a vote has one. A late turn is a
+  pass, and a late vote is a no.
+- A computer plays for anyone who quits or is cut off, until they `rejoin` with the key that they were
+  given at the start. A wrong key ends the connection. `leave` gives a place up for good.
+- A game that nobody's connected to is paused for 30 minutes and then dropped. It may go sooner if all
+  1,024 town names are in use.
+- Anyone on a council may start its game, and nobody can join once it has begun. Afterward, those who
+  are still connected stay for another.
+- A computer votes for a proposal unless it would lose power. It makes no proposal straight after a
+  vote that people were asked about, so that a late answer can't land on it.
+- The server takes 1,000 connections. A line is at most 512 bytes, and after a burst of 50, lines are
+  slowed to ten a second. A connection ends after an hour of silence, or if 64 KB is waiting for it.
