@@ -77,8 +77,9 @@ pub fn explain(before: Council, after: Council, bloc: Bloc) -> Example? {
   }
 
   (more, fewer) = (worse.powers(), better.powers())
-  other = worse.blocs().max_by(each => more[each] - fewer[each]) else panic("a council has blocs")
-  partners = tipped_only_in(worse, better, other) else panic("some bloc's count has changed")
+  others = worse.blocs().filter(each => each != bloc)
+  other = others.max_by(each => more[each] - fewer[each]) else panic("every leader has a bloc")
+  partners = tipped_only_in(worse, better, other) else panic("another bloc's count has changed")
   Example { bloc: other, partners, trend: if direction is :up { :down } else { :up } }
 }
 

@@ -96,3 +96,8 @@ test "every changed share has an example, and it's true" (
   before = changed(Council(3), earlier)
   expect_true_examples(before, changed(before, later))
 }
+
+test "a bloc whose count rose as its share fell isn't its own explanation" {
+  before = changed(Council(3), [:set_majority(19)])
+  expect_true_examples(before, changed(before, [:split(a, 1), :set_majority(17), :split(a, 1)]))
+}
