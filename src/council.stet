@@ -18,7 +18,7 @@ pub type Council {
   // A vote can always be won, and never by both sides.
   claim @seats.sum() < 2 * @majority and 4 * @majority <= 3 * @seats.sum()
 
-spec fn seats_held(seats: [Size], leader: Int) -> Int {
+pub spec fn seats_held(seats: [Size], leader: Int) -> Int {
   (seats.get(3 * leader) else 0)
     + (seats.get(3 * leader + 1) else 0)
     + (seats.get(3 * leader + 2) else 0)
@@ -26,6 +26,11 @@ spec fn seats_held(seats: [Size], leader: Int) -> Int {
 
 // Everyone begins with one bloc of the same size, and a simple majority wins.
 pub fn Council.new(leaders: LeaderCount) -> Council {
+  claim result.leaders == leaders and 2 * (result.majority - 1) <= result.seats.sum()
+  claim every bloc, seats in result.seats {
+    seats == if bloc % 3 == 0 { 9 } else { 0 }
+  }
+
   var seats = List<Size>()
   for done in 0..leaders {
     invariant seats.size == done * blocs.per_leader and seats.sum() == done * seats_per_leader
@@ -51,27 +56,70 @@ pub fn Council.blocs(self) -> List<Bloc> {
   List.filled_by(@seats.size, bloc => Bloc(bloc)).filter(bloc => @has(bloc))
 }
 
-pub fn Council.seats_of(self, leader: Leader) -> Size { blocs.total_for(leader, @seats) }
+pub fn Council.seats_of(self, leader: Leader) -> Size {
+  claim result == seats_held(@seats, leader)
+
+  blocs.total_for(leader, @seats)
+}
 
 // The number of coalitions that each bloc tips.
 pub fn Council.powers(self) -> List<Size> { power.count(@seats, @majority) }
+
+// ## What's allowed
+// Only claims use these. They share no helper with the code, so that one slip can't change both.
+
+pub spec fn Council.is_seated(self, bloc: Int) -> Bool { (@seats.get(bloc) else 0) > 0 }
+
+spec fn Council.is_led_by(self, bloc: Int, leader: Int) -> Bool {
+  @is_seated(bloc) and 3 * leader <= bloc < 3 * leader + 3
+}
+
+pub spec fn Council.may_move_seat(self, leader: Int, from: Int, to: Int) -> Bool {
+  @is_seated(from)
+    and @is_seated(to)
+    and from != to
+    and @seats[from] > 1
+    and (@is_led_by(from, leader) or @is_led_by(to, leader))
+}
+
+pub spec fn Council.may_split(self, leader: Int, bloc: Int, seats: Int) -> Bool {
+  @is_led_by(bloc, leader) and 0 < seats < @seats[bloc] and not @is_seated(@spare_bloc(leader))
+}
+
+pub spec fn Council.may_merge(self, leader: Int, kept: Int, absorbed: Int) -> Bool {
+  @is_led_by(kept, leader) and @is_led_by(absorbed, leader) and kept != absorbed
+}
+
+pub spec fn Council.may_have_majority(self, majority: Int) -> Bool {
+  majority != @majority and @seats.sum() < 2 * majority and 4 * majority <= 3 * @seats.sum()
+}
+
+// The first of a leader's letters that isn't in use, or their last if all are.
+pub spec fn Council.spare_bloc(self, leader: Int) -> Int {
+  first = 3 * leader
+  if not @is_seated(first) {
+    first
+  } else if not @is_seated(first + 1) {
+    first + 1
+  } else {
+    first + 2
+  }
+}
+
+// Whether `after` is this council with some seats moved between two blocs, and nothing else
+// changed.
+pub spec fn Council.transfers(self, after: Council, seats: Int, from: Int, to: Int) -> Bool {
+  after.majority == @majority and after.seats.size == @seats.size and every bloc, had in @seats {
+    after.seats[bloc] == had + if bloc == from { -seats } else if bloc == to { seats } else { 0 }
+  }
+}
 
 // ## Changes
 
 // A leader may move a seat between their own blocs, give one away or take one from a rival.
 pub fn Council.move_seat(edit self, leader: Leader, from: Bloc, to: Bloc) {
-  claim succeeds
-    == (old @has(from)
-      and old @has(to)
-      and from != to
-      and old @seats[from] > 1
-      and (blocs.leader_of(from) == leader or blocs.leader_of(to) == leader))
-  claim if succeeds {
-    @seats
-      == (old @seats).with_item_at(from, old @seats[from] - 1).with_item_at(to, old @seats[to] + 1)
-  }
-
-  claim @majority == old @majority
+  claim succeeds == (old self).may_move_seat(leader, from, to)
+  claim if succeeds { (old self).transfers(self, 1, from, to) }
   claim if fails { self == old self }
 
   @check_pair(from, to)
@@ -86,8 +134,13 @@ pub fn Council.move_seat(edit self, leader: Leader, from: Bloc, to: Bloc) {
 
 // Moves some of a bloc's seats to a new bloc with the same leader, and returns the new one.
 pub fn Council.split(edit self, leader: Leader, bloc: Bloc, seats: Int) -> Bloc {
+  claim succeeds == (old self).may_split(leader, bloc, seats)
+  claim if succeeds {
+    result == (old self).spare_bloc(leader) and (old self).transfers(self, seats, bloc, result)
+  }
+
+  // Nobody gains or loses a seat by it.
   claim every each in 0..@leaders { seats_held(@seats, each) == seats_held(old @seats, each) }
-  claim @majority == old @majority
   claim if fails { self == old self }
 
   if not @has(bloc) { fail Refusal.no_such_bloc }
@@ -101,8 +154,13 @@ pub fn Council.split(edit self, leader: Leader, bloc: Bloc, seats: Int) -> Bloc 
 }
 
 pub fn Council.merge(edit self, leader: Leader, kept: Bloc, absorbed: Bloc) {
+  claim succeeds == (old self).may_merge(leader, kept, absorbed)
+  claim if succeeds {
+    (old self).transfers(self, (old @seats)[absorbed], absorbed, kept)
+  }
+
+  // Nobody gains or loses a seat by it.
   claim every each in 0..@leaders { seats_held(@seats, each) == seats_held(old @seats, each) }
-  claim @majority == old @majority
   claim if fails { self == old self }
 
   @check_pair(kept, absorbed)
@@ -115,6 +173,7 @@ pub fn Council.merge(edit self, leader: Leader, kept: Bloc, absorbed: Bloc) {
 }
 
 pub fn Council.set_majority(edit self, majority: Int) {
+  claim succeeds == (old self).may_have_majority(majority)
   claim @seats == old @seats
   claim @majority == if succeeds { majority } else { old @majority }
 
@@ -123,6 +182,8 @@ pub fn Council.set_majority(edit self, majority: Int) {
 }
 
 pub fn Council.check_new_majority(self, majority: Int) {
+  claim succeeds == @may_have_majority(majority)
+
   if not (@min_majority() <= majority <= @max_majority()) { fail Refusal.bad_majority }
   if majority == @majority { fail Refusal.same_majority }
 }
