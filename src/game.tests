@@ -94,6 +94,27 @@ test "exactly the majority is enough, and one seat less isn't" {
   }
 }
 
+test "two noes don't defeat a proposal that three other leaders can carry" {
+  var game = Game(5)
+  _ = game.play(0, :propose(30))
+  expect game.vote(1, false) == [:voted(1, false)]
+  expect game.vote(2, false) == [:voted(2, false)]
+  expect game.vote(3, true) == [:voted(3, true)]
+
+  (is_for, outcome) = each((true, Event.carried(30)), (false, Event.defeated(30)))
+  expect game.vote(4, is_for) == [:voted(4, is_for), outcome]
+}
+
+test "it's the seats that are counted, so two of four leaders can outvote the others" {
+  var game = Game(4)
+  _ = game.play(0, :move_seat(d, a))
+  game.pass(2)
+  _ = game.play(3, :propose(25))
+  expect game.vote(1, false) == [:voted(1, false)]
+  expect game.vote(2, false) == [:voted(2, false)]
+  expect game.vote(0, true)[..2] == [:voted(0, true), :carried(25)]
+}
+
 test "a round's last proposal is decided before the payout" {
   var game = Game(3)
   game.pass(2)
