@@ -20,16 +20,22 @@ pub fn Accounts.new(leaders: LeaderCount) -> Accounts {
 // What the next payout will share out.
 pub fn Accounts.treasury(self) -> Size { @carried + grant }
 
+// Whether `after` is these accounts with one more round paid. Each leader gets what their own blocs
+// earned, and nothing else.
+pub spec fn Accounts.is_credited_to(self, after: Accounts, payout: Payout) -> Bool {
+  after.carried == payout.remainder
+    and after.rounds_paid == @rounds_paid + 1
+    and after.earned.size == @earned.size
+    and payout.coins.size == 3 * @earned.size
+    and every leader, had in @earned {
+      after.earned[leader] == had + payout.coins[3 * leader..3 * leader + 3].sum()
+    }
+}
+
 pub fn Accounts.pay_round(edit self, council: Council) -> Payout {
   require @earned.size == council.leaders
-  claim result == treasury.share_out(old @carried + grant, council.seats, council.majority)
-  claim @carried == result.remainder and @rounds_paid == old @rounds_paid + 1
-
-  // Each leader gets what their own blocs earned, and nothing else.
-  claim @earned.size == council.leaders
-  claim every leader in 0..council.leaders {
-    @earned[leader] == (old @earned)[leader] + result.coins[3 * leader..3 * leader + 3].sum()
-  }
+  claim result.is_share_out(old @carried + grant, council.seats, council.majority)
+  claim (old self).is_credited_to(self, result)
 
   payout = treasury.share_out(@treasury(), council.seats, council.majority)
   var earned = copy @earned

@@ -1,8 +1,10 @@
 // One game, as a series of turns and rounds. It knows nothing of names, clocks or connections.
+part game_rules
+
 import ./accounts { Accounts }
 import ./blocs { Bloc, Leader, LeaderCount }
-import ./council { Council }
-import ./proposal { Proposal }
+import ./council { Council, seats_held }
+import ./proposal { Proposal, seats_cast }
 import ./refusal { Refusal }
 import ./treasury { Payout }
 
@@ -39,8 +41,16 @@ pub type Game {
 }
   // **Seats.** Nothing that happens in a game changes the total number of seats.
   claim every method { @council.seats.sum() == (old @council).seats.sum() }
+  // Only a turn or a vote changes the council.
+  claim every method except [play, vote, count_votes] { @council == old @council }
   // The treasury is paid out once for each round.
   claim @accounts.rounds_paid == @turns_taken / @council.leaders
+  // Each list has an item for each leader.
+  claim @accounts.earned.size == @council.leaders and @has_just_taken.size == @council.leaders
+  // An open proposal is one that could be carried, and that someone has yet to vote on.
+  claim if @proposal is some(open) {
+    @council.may_have_majority(open.majority) and is_undecided(open, @council)
+  }
 
 pub fn Game.new(leaders: LeaderCount) -> Game {
   Game {
@@ -94,6 +104,21 @@ pub fn Game.if_carried(self, open: Proposal) -> Council {
 
 // Takes a leader's turn, and returns what happened.
 pub fn Game.play(edit self, leader: Leader, action: Action) -> List<Event> {
+  // A legal turn is always accepted, and makes just the change that was asked for.
+  claim succeeds == (old self).allows(leader, action)
+  claim if succeeds { (old self).is_played_to(self, leader, action) }
+
+  // **Majority.** No turn changes it, unless the mover's own seats carry their proposal.
+  claim @council.majority == old @council.majority
+    or (action is :propose(_) and seats_held((old @council).seats, leader) >= old @council.majority)
+
+  // No rival loses more than one seat to a turn.
+  claim every each in 0..@council.leaders {
+    if each != leader {
+      seats_held(@council.seats, each) >= seats_held((old @council).seats, each) - 1
+    }
+  }
+
   // **Turns.** Only the leader whose turn it is can act, and a refused action costs nothing.
   claim if succeeds { leader == old @mover() and not old @is_over() }
   claim if fails { self == old self }
@@ -115,6 +140,24 @@ pub fn Game.play(edit self, leader: Leader, action: Action) -> List<Event> {
 
 // Casts all of a leader's seats for or against the open proposal, and returns what happened.
 pub fn Game.vote(edit self, leader: Leader, is_for: Bool) -> List<Event> {
+  // Everyone who has yet to vote may do so, and it's counted for the side that they chose.
+  claim succeeds
+    == (old @proposal is some(open) and leader < @council.leaders and open.awaits(leader))
+  claim if succeeds and old @proposal is some(open) {
+    (old self).settles_to(
+      self,
+      open.majority,
+      if is_for { open.ayes + [leader] } else { open.ayes },
+      if is_for { open.noes } else { open.noes + [leader] },
+    )
+  }
+
+  // **Majority.** It only changes when this yes brings the ayes up to the majority in force.
+  claim @council.majority == old @council.majority
+    or (is_for
+      and old @proposal is some(open)
+      and seats_cast(old @council, open.ayes + [leader]) >= old @council.majority)
+  claim @has_just_taken == old @has_just_taken
   claim if fails { self == old self }
 
   var open = copy @proposal else fail Refusal.no_vote
@@ -127,6 +170,10 @@ pub fn Game.vote(edit self, leader: Leader, is_for: Bool) -> List<Event> {
 
 // A proposal uses up the mover's turn, whichever way it goes.
 fn Game.count_votes(edit self, edit events: List<Event>, open: Proposal) {
+  proved require @council.may_have_majority(open.majority)
+  claim (old self).settles_to(self, open.majority, open.ayes, open.noes)
+  claim @has_just_taken == old @has_just_taken
+
   match open.outcome(@council) {
     :undecided => {
       @proposal = open
@@ -170,6 +217,10 @@ fn Game.apply(self, edit council: Council, leader: Leader, action: Action) -> Ev
 }
 
 fn Game.end_turn(edit self, edit events: List<Event>) {
+  proved require @proposal is none
+  claim (old self).ends_turn(self)
+  claim @council == old @council and @has_just_taken == old @has_just_taken
+
   if (@turns_taken + 1) % @council.leaders == 0 {
     treasury = @accounts.treasury()
     payout = @accounts.pay_round(@council)

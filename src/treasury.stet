@@ -4,15 +4,23 @@ import ./power
 // Each list has an item for each bloc.
 pub data Payout { powers: List<Size>, coins: List<Size>, remainder: Size }
 
+// Whether each bloc is paid its share of this treasury by its power on this council.
+pub spec fn Payout.is_share_out(self, treasury: Int, seats: [Size], majority: Int) -> Bool {
+  @powers.size == seats.size
+    and @coins.size == seats.size
+    and @powers.sum() > 0
+    and @coins.sum() + @remainder == treasury
+    and every bloc in 0..seats.size {
+      @powers[bloc] == power.power_of(seats, majority, bloc)
+        and @coins[bloc] == treasury * @powers[bloc] / @powers.sum()
+    }
+}
+
 // Pays each bloc its share, rounded down. What's left is carried forward, since giving an odd coin
 // to any one bloc would favor it over its equals.
 pub fn share_out(treasury: Size, seats: [Size], majority: Size) -> Payout {
   require 0 < majority <= seats.sum()
-  claim result.powers.size == seats.size and result.coins.size == seats.size
-  claim every bloc in 0..seats.size {
-    result.powers[bloc] == power.power_of(seats, majority, bloc)
-      and result.coins[bloc] == treasury * result.powers[bloc] / result.powers.sum()
-  }
+  claim result.is_share_out(treasury, seats, majority)
 
   // **Exact accounts.** No coin is made or lost, and only the odd coins are held back.
   claim result.coins.sum() + result.remainder == treasury

@@ -1,0 +1,94 @@
+// What a turn or a vote has to do, in the terms that the claims in game.stet use. None of it runs.
+part of game
+
+// Whoever began one round goes last in the next.
+spec fn Game.is_turn_of(self, leader: Int) -> Bool {
+  leaders = @council.leaders
+  rounds = if leaders == 3 { 6 } else if leaders == 4 { 8 } else { 10 }
+  @turns_taken < rounds * leaders
+    and leader == (@turns_taken / leaders + @turns_taken % leaders) % leaders
+}
+
+spec fn is_from_rival(leader: Int, action: Action) -> Bool {
+  action is :move_seat(from, _) and from / 3 != leader
+}
+
+spec fn Game.allows(self, leader: Int, action: Action) -> Bool {
+  @proposal is none and @is_turn_of(leader) and match action {
+    :move_seat(from, to) => @council.may_move_seat(leader, from, to)
+      and not (is_from_rival(leader, action) and @has_just_taken[leader])
+    :split(bloc, seats) => @council.may_split(leader, bloc, seats)
+    :merge(kept, absorbed) => @council.may_merge(leader, kept, absorbed)
+    :propose(majority) => @council.may_have_majority(majority)
+    :pass => true
+  }
+}
+
+// Whether `after` is this game once the leader has taken an action that it allows.
+spec fn Game.is_played_to(self, after: Game, leader: Leader, action: Action) -> Bool {
+  took_seat = is_from_rival(leader, action)
+  if after.has_just_taken != @has_just_taken.with_item_at(leader, took_seat) { return false }
+
+  (was, now) = (@council, after.council)
+  is_done = match action {
+    :move_seat(from, to) => was.transfers(now, 1, from, to)
+    :split(bloc, seats) => was.transfers(now, seats, bloc, was.spare_bloc(leader))
+    :merge(kept, absorbed) => was.transfers(now, was.seats[absorbed], absorbed, kept)
+    :propose(majority) => return @settles_to(after, majority, [leader], [])
+    :pass => now == was
+  }
+
+  is_done and @ends_turn(after)
+}
+
+spec fn is_undecided(open: Proposal, council: Council) -> Bool {
+  seats_cast(council, open.ayes)
+    < council.majority
+    <= council.seats.sum() - seats_cast(council, open.noes)
+}
+
+// Whether `after` is this game once these votes on a new majority have been counted. The proposal
+// is carried, or defeated, or else left open.
+spec fn Game.settles_to(self, after: Game, majority: Int, ayes: [Leader], noes: [Leader]) -> Bool {
+  if after.council.seats != @council.seats { return false }
+  if seats_cast(@council, ayes) >= @council.majority {
+    return after.council.majority == majority and @ends_turn(after)
+  }
+
+  if after.council.majority != @council.majority { return false }
+  if @council.seats.sum() - seats_cast(@council, noes) < @council.majority {
+    return @ends_turn(after)
+  }
+
+  after.proposal is some(open)
+    and open.majority == majority
+    and open.ayes == ayes
+    and open.noes == noes
+    and after.turns_taken == @turns_taken
+    and @pays_nothing(after)
+}
+
+spec fn Game.ends_turn(self, after: Game) -> Bool {
+  after.proposal is none
+    and after.turns_taken == @turns_taken + 1
+    and if after.turns_taken % @council.leaders == 0 {
+      @pays_round(after)
+    } else {
+      @pays_nothing(after)
+    }
+}
+
+spec fn Game.pays_nothing(self, after: Game) -> Bool {
+  after.accounts == @accounts and after.last_report == @last_report
+}
+
+// A round is paid on the council as it stands in `after`, which has the last turn's change.
+spec fn Game.pays_round(self, after: Game) -> Bool {
+  report = after.last_report else return false
+  report.after == after.council
+    and (if @last_report is some(previous) { report.before == previous.after })
+    and report.round == after.accounts.rounds_paid
+    and report.treasury == @accounts.carried + 1000
+    and report.payout.is_share_out(report.treasury, after.council.seats, after.council.majority)
+    and @accounts.is_credited_to(after.accounts, report.payout)
+}
