@@ -49,7 +49,9 @@ pub type Game {
   claim @accounts.earned.size == @council.leaders and @has_just_taken.size == @council.leaders
   // An open proposal is one that could be carried, and that someone has yet to vote on.
   claim if @proposal is some(open) {
-    @council.may_have_majority(open.majority) and is_undecided(open, @council)
+    @council.may_have_majority(open.majority)
+      and is_undecided(open, @council)
+      and @turns_taken < last_turn(@council.leaders)
   }
 
 pub fn Game.new(leaders: LeaderCount) -> Game {
@@ -63,10 +65,18 @@ pub fn Game.new(leaders: LeaderCount) -> Game {
 // The last turn of a round is the best one, so everyone gets it equally often.
 pub fn Game.rounds(self) -> Size { min_rounds.round_up(@council.leaders) }
 
-pub fn Game.is_over(self) -> Bool { @accounts.rounds_paid >= @rounds() }
+pub fn Game.is_over(self) -> Bool {
+  claim result == (@turns_taken >= last_turn(@council.leaders))
+
+  @accounts.rounds_paid >= @rounds()
+}
 
 // This round's order of play. Whoever began the round before goes last.
 pub fn Game.order(self) -> List<Leader> {
+  // Everyone has one turn in each round.
+  claim result.size == @council.leaders
+  claim every leader: Leader { result.has(leader) == (leader < @council.leaders) }
+
   List.filled_by(@council.leaders, at => (@accounts.rounds_paid + at) % @council.leaders)
 }
 
@@ -74,15 +84,33 @@ pub fn Game.mover(self) -> Leader { @order()[@turns_taken % @council.leaders] }
 
 // The leaders that the game is waiting for.
 pub fn Game.awaited(self) -> List<Leader> {
+  // **No dead end.** Until the game is over, somebody can pass or vote, and these are the ones.
+  claim result.is_empty() == @is_over()
+  claim every leader: Leader {
+    result.has(leader) == (@allows(leader, :pass) or @allows_vote(leader))
+  }
+
   if @is_over() { return [] }
   open = @proposal else return [@mover()]
-  @order().filter(leader => open.awaits(leader))
+  proof proposal.each_seat_is_cast_once(open, @council)
+  voters = @order().filter(leader => open.awaits(leader))
+  prove every leader in 0..@council.leaders {
+    if open.awaits(leader) { voters.has(leader) }
+  }
+
+  voters
 }
 
 pub fn Game.may_take_seat(self, leader: Leader) -> Bool { not @has_just_taken[leader] }
 
 // The leaders with the most coins.
 pub fn Game.winners(self) -> List<Leader> {
+  claim every leader: Leader {
+    result.has(leader)
+      == (leader < @council.leaders
+        and every coins in @accounts.earned { coins <= @accounts.earned[leader] })
+  }
+
   earned = @accounts.earned
   @order().sorted().filter(leader => earned.all(coins => coins <= earned[leader]))
 }
@@ -141,8 +169,7 @@ pub fn Game.play(edit self, leader: Leader, action: Action) -> List<Event> {
 // Casts all of a leader's seats for or against the open proposal, and returns what happened.
 pub fn Game.vote(edit self, leader: Leader, is_for: Bool) -> List<Event> {
   // Everyone who has yet to vote may do so, and it's counted for the side that they chose.
-  claim succeeds
-    == (old @proposal is some(open) and leader < @council.leaders and open.awaits(leader))
+  claim succeeds == (old self).allows_vote(leader)
   claim if succeeds and old @proposal is some(open) {
     (old self).settles_to(
       self,
@@ -171,6 +198,7 @@ pub fn Game.vote(edit self, leader: Leader, is_for: Bool) -> List<Event> {
 // A proposal uses up the mover's turn, whichever way it goes.
 fn Game.count_votes(edit self, edit events: List<Event>, open: Proposal) {
   proved require @council.may_have_majority(open.majority)
+    and @turns_taken < last_turn(@council.leaders)
   claim (old self).settles_to(self, open.majority, open.ayes, open.noes)
   claim @has_just_taken == old @has_just_taken
 

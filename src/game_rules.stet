@@ -1,11 +1,13 @@
 // What a turn or a vote has to do, in the terms that the claims in game.stet use. None of it runs.
 part of game
 
+// Three leaders play 6 rounds, four play 8 and five play 10.
+spec fn last_turn(leaders: Int) -> Int { 2 * leaders * leaders }
+
 // Whoever began one round goes last in the next.
 spec fn Game.is_turn_of(self, leader: Int) -> Bool {
   leaders = @council.leaders
-  rounds = if leaders == 3 { 6 } else if leaders == 4 { 8 } else { 10 }
-  @turns_taken < rounds * leaders
+  @turns_taken < last_turn(leaders)
     and leader == (@turns_taken / leaders + @turns_taken % leaders) % leaders
 }
 
@@ -22,6 +24,10 @@ spec fn Game.allows(self, leader: Int, action: Action) -> Bool {
     :propose(majority) => @council.may_have_majority(majority)
     :pass => true
   }
+}
+
+spec fn Game.allows_vote(self, leader: Leader) -> Bool {
+  @proposal is some(open) and leader < @council.leaders and open.awaits(leader)
 }
 
 // Whether `after` is this game once the leader has taken an action that it allows.

@@ -1,6 +1,6 @@
 part of proposal
 
-proof fn each_seat_is_cast_once(proposal: Proposal, council: Council) {
+pub proof fn each_seat_is_cast_once(proposal: Proposal, council: Council) {
   spec cast = seats_cast(council, proposal.ayes) + seats_cast(council, proposal.noes)
   claim cast <= council.seats.sum()
   claim if cast < council.seats.sum() {
