@@ -1,3 +1,5 @@
+import random
+
 const a = 0
 const b = 1
 const d = 3
@@ -163,4 +165,104 @@ test "a leader who isn't on the council has no vote" {
   var game = Game(3)
   _ = game.play(0, :propose(20))
   expect game.vote(3, true) fails :no_vote
+}
+
+// The claims say how the game changes. Players only hear of that through its events, so this keeps
+// a council of its own from those alone.
+data Listener {
+  seats: List<Int>,
+  majority: Int,
+  proposed: Int? = none,
+  turns: Int = 0,
+  rounds: Int = 0,
+}
+
+fn Listener.hear(edit self, event: Event) {
+  match event {
+    :moved_seat(_, from, to) => @transfer(1, from, to)
+    :split(_, bloc, breakaway, seats) => @transfer(seats, bloc, breakaway)
+    :merged(_, kept, absorbed) => @transfer(@seats[absorbed], absorbed, kept)
+    :passed(_) => @turns += 1
+    :proposed(_, majority) => @proposed = majority
+    :voted(_, _) => expect @proposed is not none
+    :carried(majority) | :defeated(majority) => {
+      expect @proposed.take() == majority
+      if event is :carried(_) { @majority = majority }
+      @turns += 1
+    }
+    :paid(report) => {
+      @rounds += 1
+      expect report.round == @rounds and @is_right_about(report.after)
+    }
+  }
+}
+
+fn Listener.transfer(edit self, seats: Int, from: Bloc, to: Bloc) {
+  @seats[from] -= seats
+  @seats[to] += seats
+  @turns += 1
+}
+
+fn Listener.is_right_about(self, council: Council) -> Bool {
+  @majority == council.majority and @seats == council.seats.map(seats => Int(seats))
+}
+
+// It may not be legal.
+fn any_action(council: Council, leader: Leader, edit rng: random.Rng) -> Action {
+  (own, other) = (3 * leader + rng.below(3), rng.below(council.seats.size))
+  match rng.below(8) {
+    0 => :move_seat(own, other)
+    1 | 2 => :move_seat(other, own)
+    3 | 4 => :split(own, rng.below(6))
+    5 => :merge(own, other)
+    6 => :propose(rng.below(council.total_seats()))
+    else => if rng.chance(0.1) { :pass } else { :merge(own, 3 * leader + rng.below(3)) }
+  }
+}
+
+fn actor(event: Event) -> Leader? {
+  match event {
+    :moved_seat(leader, _, _) | :split(leader, _, _, _) | :merged(leader, _, _) => leader
+    :proposed(leader, _) | :passed(leader) | :voted(leader, _) => leader
+    :carried(_) | :defeated(_) | :paid(_) => none
+  }
+}
+
+test "the events of a whole game tell all that happened, as try foretold it" (seed: u32) {
+  leaders = each(3, 4, 5)
+  var game = Game(leaders), rng = random.new(u64(seed))
+  var listener = Listener {
+    seats: game.council.seats.map(seats => Int(seats)),
+    majority: game.council.majority,
+  }
+
+  while rng.choice(game.awaited()) is some(leader) {
+    var events = List<Event>()
+    if game.proposal is none {
+      action = any_action(game.council, leader, edit rng)
+      foretold = game.preview(leader, action) catch _ {
+        expect game.play(leader, action) fails _
+        continue
+      }
+
+      events = game.play(leader, action)
+      expect foretold
+        == if game.proposal is some(open) { game.if_carried(open) } else { game.council }
+    } else {
+      is_for = rng.chance(0.6)
+      events = game.vote(leader, is_for)
+      expect events[0] == :voted(leader, is_for)
+    }
+
+    expect actor(events[0]) == leader
+    for event in events {
+      listener.hear(event)
+      if event is :paid(report) { expect report == game.last_report }
+    }
+
+    expect listener.is_right_about(game.council)
+    expect (listener.turns, listener.rounds) == (game.turns_taken, game.accounts.rounds_paid)
+  }
+
+  expect listener.rounds == 2 * leaders
 }
