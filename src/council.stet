@@ -53,6 +53,9 @@ pub fn Council.has(self, bloc: Bloc) -> Bool { bloc < @seats.size and @seats[blo
 
 // The blocs that have seats, in the order of their letters.
 pub fn Council.blocs(self) -> List<Bloc> {
+  claim every bloc: Bloc { result.has(bloc) == @is_seated(bloc) }
+  claim every i in 0..result.size, j in 0..i { result[j] < result[i] }
+
   List.filled_by(@seats.size, bloc => Bloc(bloc)).filter(bloc => @has(bloc))
 }
 
@@ -63,7 +66,12 @@ pub fn Council.seats_of(self, leader: Leader) -> Size {
 }
 
 // The number of coalitions that each bloc tips.
-pub fn Council.powers(self) -> List<Size> { power.count(@seats, @majority) }
+pub fn Council.powers(self) -> List<Size> {
+  claim result.size == @seats.size
+  claim every bloc, tips in result { tips == power.power_of(@seats, @majority, bloc) }
+
+  power.count(@seats, @majority)
+}
 
 // ## What's allowed
 // Only claims use these. They share no helper with the code, so that one slip can't change both.

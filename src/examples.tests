@@ -1,3 +1,5 @@
+import ./samples
+
 const a = 0
 const b = 1
 const d = 3
@@ -71,7 +73,7 @@ fn share(council: Council, bloc: Bloc) -> F64 {
 }
 
 fn expect_true_examples(before: Council, after: Council) {
-  for bloc in 0..9 {
+  for bloc in 0..after.seats.size {
     expect tipped_by(after, bloc).size == after.powers()[bloc]
 
     example = explain(before, after, bloc) else {
@@ -95,6 +97,20 @@ test "every changed share has an example, and it's true" (
 ) {
   before = changed(Council(3), earlier)
   expect_true_examples(before, changed(before, later))
+}
+
+test "with four or five leaders too, every changed share has a true example" (seed: u32) {
+  (before, after) = samples.councils(each(4, 5), seed)
+  expect_true_examples(before, after)
+}
+
+test "the last letter counts like any other" {
+  var council = Council(5)
+  _ = council.split(4, 12, 1)
+  _ = council.split(4, 12, 3)
+  partners = Coalition { members: (1 << a) | (1 << 14) }
+  expect (partners.blocs(), partners.seats(council)) == ([a, 14], 12)
+  expect partners.seats(Council(5)) is none
 }
 
 test "a bloc whose count rose as its share fell isn't its own explanation" {
