@@ -10,6 +10,13 @@ const max_examples = 3
 
 // Explains each gain and loss of a leader's own blocs.
 pub fn changes_for(leader: Leader, before: Council, after: Council) -> Text {
+  // None of the leader's three blocs is left out.
+  claim every bloc: Bloc {
+    if bloc / 3 == leader and change(before, after, bloc) returns some(text) {
+      result.contains(text)
+    }
+  }
+
   changes = blocs.led_by(leader).filter_map(bloc => change(before, after, bloc))
   if changes.is_empty() { "No change in your share of power." } else { changes.join("\n") }
 }
@@ -39,6 +46,8 @@ fn standing(council: Council, bloc: Bloc) -> Text {
 }
 
 fn change(before: Council, after: Council, bloc: Bloc) -> Text? {
+  claim (result is none) == (examples.share_change(before, after, bloc) == 0)
+
   example = try examples.explain(before, after, bloc)
   verb = if examples.trend(before, after, bloc) == :up { "gained" } else { "lost" }
   whose = if example.bloc == bloc {
