@@ -6,8 +6,15 @@ import cli
 import net
 import tasks
 import server/listener
+import ./keys { Key }
 import ./state { Shared }
 import ./talk
+import ./town { Town }
+
+// **Keys.** A key is only read to tell it to its owner, and to check one that's offered for a
+// place.
+claim never uses Key.expose except [Town.tell_key]
+claim never uses Key.matches except [Town.rejoin]
 
 data Options is cli.Cli {
   listen: net.Address,  // where players connect

@@ -190,6 +190,28 @@ test "a computer stands in for someone who's cut off, until they rejoin" with sc
   })
 }
 
+test "each player is told one key, which is for their own place" with scenarios {
+  with_server(() => {
+    town = found_town("ann", "Ann")
+    join("bob", town, "Bob")
+    join("cat", town, "Cat")
+    openings = [send("ann", "start"), receive("bob"), receive("cat")]
+    for at, name in ["Ann", "Bob", "Cat"] {
+      rejoin = rejoin_line(openings[at])
+      key = rejoin.trim_prefix("rejoin {town} ")
+      expect key.size == 32 and openings.count(opening => opening.contains(key)) == 1
+      expect send("{name} again", rejoin).contains("{name} is back.")
+    }
+  })
+}
+
+test "nobody holds two places, even with both keys" with scenarios {
+  with_server(() => {
+    expect send("bob", start_game()) == "No: you're already on a council.\n"
+    expect send("ann", "pass").starts_with("Ann passes.")
+  })
+}
+
 test "a wrong key gets nobody's place" with scenarios {
   with_server(() => {
     rejoin = start_game()

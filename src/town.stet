@@ -1,11 +1,10 @@
 // A town: the people on its council, their game, and what each of them is told.
-import codec
 import random
-import sha256
 import ./blocs { Leader, LeaderCount }
 import ./computer
 import ./explain
 import ./game { Event, Game }
+import ./keys { Key }
 import ./outboxes { ClientId }
 import ./protocol { Name, TownCommand }
 import ./refusal { Refusal }
@@ -21,7 +20,7 @@ const computer_names: List<Text> = ["Bot-Mabel", "Bot-Cyril", "Bot-Edna", "Bot-P
 pub data Message { client: ClientId, text: Text }
 
 // A computer plays for any member that has no client. A person can come back by their key.
-data Member { name: Text, client: ClientId? = none, key: Text? = none }
+data Member { name: Text, client: ClientId? = none, key: Key? = none }
 
 // Stands for what the game is waiting for, so that it's only asked once.
 data Question { turn: Size, is_vote: Bool }
@@ -70,7 +69,7 @@ pub fn Town.join(edit self, client: ClientId, name: Name) {
   if @members.any(member => member.name.equals_no_case_ascii(name)) { fail Refusal.name_is_taken }
 
   @announce("{name} has joined.")
-  @members.push(Member { name, client, key: codec.hex(Random.bytes(16)) })
+  @members.push(Member { name, client, key: Key() })
   @tell(@leader_at(client), "Welcome to {@name}, {name}. On the council: {@roll()}.")
   @tell(@leader_at(client), "Others can come with: join {@name} NAME")
   @tell(@leader_at(client), "Type start when everyone's here. Computers take any empty places.")
@@ -103,9 +102,8 @@ pub fn Town.leave(edit self, client: ClientId, parting: Parting) {
 // Returns the client that had this place until now, since a dead connection can take a while to
 // end.
 pub fn Town.rejoin(edit self, client: ClientId, key: Str) -> ClientId? {
-  leader = @members.find_where(
-    member => member.key is some(own) and sha256.constant_time_eq(own, key)
-  ) else fail Refusal.bad_key
+  leader = @members.find_where(member => member.key is some(own) and own.matches(key))
+    else fail Refusal.bad_key
 
   // Nobody can gain time by rejoining while the clock runs.
   if not @is_clock_running() { @waiting_since = Clock.monotonic() }
@@ -140,16 +138,26 @@ fn Town.start(edit self, leaders: LeaderCount) {
 
   game = Game(leaders)
   @announce("\nThe council of {@name} is in session.")
-  for leader in @present() {
-    key = @members[leader].key else panic("a person has a key")
-    @tell(leader, "If you're cut off, come back with: rejoin {@name} {key}")
-  }
+  for leader in @present() { @tell_key(leader) }
 
   @announce(view.balance(@names(), game.council, game.council))
   @announce("Put try before a move to see what it would do. Type help for examples.")
   @announce("\n{view.round_heading(@names(), game)}")
   @game = game
   @carry_on()
+}
+
+// This is the only function that may put a key into words.
+fn Town.tell_key(edit self, leader: Leader) {
+  // **Keys.** It tells that leader their own key, and nothing to anyone else.
+  claim before Key.expose(key) { key == (old @members)[leader].key }
+  claim identical(self, Town { ..old self, unsent: @unsent })
+  claim every message in @unsent {
+    (old @unsent).has(message) or message.client == @members[leader].client
+  }
+
+  key = @members[leader].key else panic("a person has a key")
+  @tell(leader, "If you're cut off, come back with: rejoin {@name} {key.expose()}")
 }
 
 fn Town.play(edit self, step: fn(edit Game) -> List<Event> fails Refusal) {

@@ -30,6 +30,8 @@ type Step =
   | move_seat(Client, AnyBloc, AnyBloc)
   | propose(Client, Number)
   | vote(Client, Bool)
+  | look_around(Client, AnyBloc)
+  | guess_key(Client)
   | pass_all
   | run_out_of_time
 
@@ -44,13 +46,22 @@ fn Town.take_step(edit self, step: Step) {
     :join(client) => if not @has(client) { @join(client, "P{client}") }
     :leave(client, parting) => if @has(client) { @leave(client, parting) }
     :rejoin(client, leader) => {
-      key = copy (@members.get(leader) else return).key else return
+      key = ((@members.get(leader) else return).key else return).expose()
       if not @has(client) { _ = @rejoin(client, key) }
     }
     :start(client, leaders) => @run_if_here(client, :start(leaders))
     :move_seat(client, from, to) => @run_if_here(client, :play(:move_seat(from, to)))
     :propose(client, majority) => @run_if_here(client, :play(:propose(majority)))
     :vote(client, is_for) => @run_if_here(client, :vote(is_for))
+    :look_around(client, bloc) => for command in [
+      TownCommand.say("hi"),
+      :board,
+      :preview(:pass),
+      :why(bloc),
+    ] {
+      @run_if_here(client, command)
+    }
+    :guess_key(client) => if not @has(client) { _ = @rejoin(client, "0".repeat(32)) }
     :pass_all => for client in 0..3 {
       @run_if_here(client, :play(:pass)) catch _ {}
     }
@@ -71,5 +82,30 @@ test "whoever comes and goes, a game only waits for people who are there" (steps
       expect town.members.size == game.council.leaders
       expect not game.awaited().is_empty() and game.awaited().all(each => town.present().has(each))
     }
+  }
+}
+
+// What each client is told in a step, with their own key blanked out, and any refusal.
+fn Town.hear_step(edit self, step: Step) -> (List<Message>, Refusal?) {
+  var refusal: Refusal? = none
+  @take_step(step) catch why { refusal = why }
+
+  var messages = @take_messages()
+  for edit message in messages {
+    if @members.first_where(member => member.client == message.client)?.key is some(own) {
+      message.text = message.text.replace(own.expose(), "KEY")
+    }
+  }
+
+  (messages, refusal)
+}
+
+test "nothing that a player is told depends on anyone else's key" (steps: List<Step>) {
+  // These differ only in the keys that they draw.
+  var town = Town("Mudby", seed: 1), twin = Town("Mudby", seed: 1)
+  opening: List<Step> = [Step.join(0), Step.join(1), Step.join(2), Step.start(0, each(3, 5))]
+  for step in opening + steps {
+    expect town.hear_step(step) == twin.hear_step(step)
+    expect town.roll() == twin.roll()
   }
 }
