@@ -35,6 +35,20 @@ pub type Town {
   rng: random.Rng,
   unsent: List<Message> = [],
 } where members.size <= blocs.max_leaders
+  // **Places.** During a game, only a key gets anyone a place, and nobody's key is changed for
+  // another.
+  claim every method except [rejoin] {
+    if old @game is not none and @game is not none { keeps_places(old @members, @members) }
+  }
+
+spec fn client_at(members: [Member], leader: Leader) -> ClientId? { members.get(leader)?.client }
+
+spec fn keeps_places(was: [Member], now: [Member]) -> Bool {
+  now.size == was.size and every at, member in now {
+    (member.client is none or member.client == was[at].client)
+      and (member.key is none or member.key == was[at].key)
+  }
+}
 
 pub fn Town.new(name: Str, seed: u64) -> Town { Town { name, rng: random.new(seed) } }
 
@@ -102,6 +116,16 @@ pub fn Town.leave(edit self, client: ClientId, parting: Parting) {
 // Returns the client that had this place until now, since a dead connection can take a while to
 // end.
 pub fn Town.rejoin(edit self, client: ClientId, key: Str) -> ClientId? {
+  // **Places.** A key always works, and is good for its own place alone.
+  claim succeeds == any member in old @members { member.key is some(own) and own.matches(key) }
+  claim if fails { @members == old @members }
+  claim if @game is not none {
+    @members.size == (old @members).size and every at, had in old @members {
+      @members[at] == had
+        or (had.key is some(own) and own.matches(key) and @members[at] == Member { ..had, client })
+    }
+  }
+
   leader = @members.find_where(member => member.key is some(own) and own.matches(key))
     else fail Refusal.bad_key
 
@@ -117,6 +141,10 @@ pub fn Town.rejoin(edit self, client: ClientId, key: Str) -> ClientId? {
 // ## Commands
 
 pub fn Town.run(edit self, client: ClientId, command: TownCommand) {
+  // **Own place.** A command never plays or votes for anyone else who's connected.
+  claim before Game.play(_, leader, _) { (client_at(old @members, leader) else client) == client }
+  claim before Game.vote(_, leader, _) { (client_at(old @members, leader) else client) == client }
+
   leader = @leader_at(client)
   match command {
     :say(words) => @announce("<{@members[leader].name}> {words}")
@@ -171,6 +199,17 @@ fn Town.play(edit self, step: fn(edit Game) -> List<Event> fails Refusal) {
 
 // Has the computers play until a person is needed or the game is over.
 fn Town.carry_on(edit self) {
+  claim if @game is not none { old @game is not none and @members == old @members }
+
+  // A computer never plays or votes for someone who's connected.
+  claim before Game.play(_, leader, _) { client_at(old @members, leader) is none }
+  claim before Game.vote(_, leader, _) { client_at(old @members, leader) is none }
+
+  // **No stalling.** A game that anyone's connected to never waits for someone who isn't.
+  claim if @game is some(game) and not @is_deserted() {
+    not game.is_over() and game.awaited().all(leader => @members[leader].client is not none)
+  }
+
   while not @is_deserted() {
     edit game = @game else return
     if game.is_over() { return @finish() }
@@ -238,6 +277,14 @@ pub fn Town.is_overdue(self) -> Bool {
 
 // If time is up, a late turn is a pass, and a late vote is a no.
 pub fn Town.call_time(edit self) {
+  claim before Game.play(_, leader, action) {
+    action is :pass or client_at(old @members, leader) is none
+  }
+
+  claim before Game.vote(_, leader, is_for) {
+    not is_for or client_at(old @members, leader) is none
+  }
+
   if @is_deserted() or not @is_overdue() { return }
   @announce("Time's up.")
   for leader in @current_game().awaited() {
