@@ -14,3 +14,103 @@ test "abandoned games can't use up the names of towns" {
   expect state.towns.size() == town_names.all.size
   expect state.towns.at(home).roll() == "Ann"
 }
+
+// With so few, random steps often meet.
+type Client = Int where 0 <= it < 4
+
+type Step =
+  | found(Client)
+  | join(Client, host: Client)
+  | start(Client)
+  | pass(Client)
+  | leave(Client)
+  | reconnect(Client)
+  | use_key(Client, owner: Client)
+
+// All that a player knows, going by what they've been told. `id` is their connection.
+data Player { id: ClientId, town: Text? = none, name: Text = "", rejoin: (Text, Text)? = none }
+
+fn connect() -> ClientId {
+  shared_state.change(Shared, (state, tx) => state.connect(edit tx))
+}
+
+fn hang_up(id: ClientId) {
+  shared_state.change(Shared, (state, tx) => state.disconnect(edit tx, id))
+}
+
+fn send(id: ClientId, command: Command) {
+  _ = shared_state.change(Shared, (state, tx) => state.run(edit tx, id, command)) catch _ {}
+}
+
+fn Player.reconnect(edit self) {
+  hang_up(@id)
+  (@id, @town) = (connect(), none)
+  expect @output().text == "{manual.welcome}\n"
+}
+
+fn Player.output(self) -> Outbox {
+  shared_state.change(Shared, (state, _) => state.take_output(@id))
+}
+
+// Reads what has arrived. `rejoined` is the town that the player has just offered a key to.
+fn Player.listen(edit self, rejoined: Text?) {
+  outbox = @output()
+  for line in outbox.text.lines() {
+    match line.words().list() {
+      ["Welcome", "to", town, name, ..] =>
+        (@town, @name) = (copy town.trim_suffix(","), copy name.trim_suffix("."))
+      [name, "is", "back."] if @town is none => (@town, @name) = (rejoined, copy name)
+      ["If", "you're", "cut", "off,", _, _, _, "rejoin", town, key] =>
+        @rejoin = (copy town, copy key)
+      else => {}
+    }
+  }
+
+  if outbox.is_last { @reconnect() }
+}
+
+test "whoever comes and goes, a player speaks as themselves, to just their own town" (
+  steps: List<Step>,
+) with Shared = new() {
+  var players = List.filled_by(4, _ => Player { id: connect() })
+  opening: List<Step> = [:found(0), :join(1, 0), :start(0), :found(2)]
+  for step in opening + steps {
+    var rejoined: Text? = none
+    match step {
+      :found(who) => send(players[who].id, :new("P{who}"))
+      :join(who, host) => send(players[who].id, :join(players[host].town else "", "P{who}"))
+      :start(who) => send(players[who].id, :in_town(:start(none)))
+      :pass(who) => send(players[who].id, :in_town(:play(:pass)))
+      :leave(who) => {
+        send(players[who].id, :leave)
+        players[who].town = none
+        _ = players[who].output()
+      }
+      :reconnect(who) => players[who].reconnect()
+      :use_key(who, owner) => if players[owner].rejoin is some((town, key)) {
+        rejoined = town
+        send(players[who].id, :rejoin(town, key))
+      }
+    }
+
+    for edit player in players { player.listen(rejoined) }
+
+    for speaker in players {
+      send(speaker.id, :in_town(:say("hi")))
+      for hearer in players {
+        is_beside = speaker.town is not none and hearer.town == speaker.town
+        expect hearer.output().text == if is_beside { "<{speaker.name}> hi\n" } else { "" }
+      }
+
+      expect speaker.town is none
+        or players.count(each => (each.town, each.name) == (speaker.town, speaker.name)) == 1
+    }
+  }
+}
+
+test "a long list of towns is cut short" with Shared = new() {
+  for _ in 0..22 { send(connect(), :new("Ann")) }
+
+  lines = shared_state.read(Shared, state => state.list_towns()).lines().map(line => copy line)
+  expect lines.size == 22 and lines[21] == "  and 2 more"
+}

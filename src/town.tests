@@ -1,3 +1,5 @@
+import tasks
+
 const ann = 1
 const bob = 2
 const cat = 3
@@ -15,6 +17,16 @@ test "a vote that comes too late never lands on a computer's next proposal" {
   town.run(cat, :play(:propose(20)))
   town.run(ann, :vote(true))
   expect town.run(bob, :vote(true)) fails :no_vote
+}
+
+test "a game can't be started with fewer places than people, or looked at before it starts" {
+  var town = Town("Mudby", seed: 1)
+  for client in 1..=4 { town.join(client, "P{client}") }
+
+  expect town.run(ann, :start(3)) fails :bad_size
+  expect town.run(ann, each(TownCommand.board, :why(0), :preview(:pass))) fails :not_started
+  town.run(ann, :start(none))
+  expect town.game?.council.leaders == 4
 }
 
 // With only three clients, random steps often meet.
@@ -83,6 +95,42 @@ test "whoever comes and goes, a game only waits for people who are there" (steps
       expect not game.awaited().is_empty() and game.awaited().all(each => town.present().has(each))
     }
   }
+}
+
+fn Town.question(self) -> (Size, Bool)? {
+  @game.map(game => (game.turns_taken, game.proposal is not none))
+}
+
+test "nothing that players do puts the clock back, and the clock alone ends a game" (
+  steps: List<Step>,
+) {
+  var town = Town("Mudby", seed: 1)
+  leaders = each(3, 5)
+  for step in [Step.join(0), Step.join(1), Step.join(2), Step.start(0, leaders)] {
+    town.take_step(step)
+  }
+
+  for step in steps {
+    _ = tasks.sleep(1s)
+    before = copy town
+    town.take_step(step) catch _ { continue }
+    if before.present().size >= 2
+        and town.present().size >= 2
+        and town.game is not none
+        and town.question() == before.question() {
+      expect town.waiting_since == before.waiting_since
+    }
+  }
+
+  // A turn takes two minutes at most, and a vote one more.
+  game = copy town.game else return
+  if town.present().size < 2 { return }
+  for _ in 0..3 * (game.rounds() * game.council.leaders - game.turns_taken) {
+    _ = tasks.sleep(1m)
+    town.call_time()
+  }
+
+  expect town.game is none
 }
 
 // What each client is told in a step, with their own key blanked out, and any refusal.
