@@ -2,9 +2,11 @@
 """Fills the built server with players, and has them all play a whole game at once.
 
 Every council has five people, who split until it has the most blocs that it can, and then play at
-random. Each payout is checked, as a player sees it, against a count made here.
+random. Each payout is checked, as a player sees it, against a count made here. So are the examples
+that explain it to each player, and nobody may see another's key.
 """
 import asyncio
+import fractions
 import functools
 import itertools
 import os
@@ -18,6 +20,13 @@ PORT = int(os.environ["PORT"])
 
 PAYOUT = re.compile(r"== Payout .*?needs (\d+)(.*?)Of (\d+) coins, (\d+) are paid out and (\d+)", re.S)
 ROW = re.compile(r"^  [A-O] .*? P(\d) +(\d+) +(\d+) +\S+ +(\d+)$", re.M)
+LETTERS = "ABCDEFGHIJKLMNO"
+BLOC = re.compile(r"^  ([A-O]) .*? P\d +(\d+) +(\d+) ", re.M)
+STORIES = re.compile(r"carried forward\.\n(.*?)^Coins: ", re.S | re.M)
+STORY = re.compile(
+    r"([A-O]) \(.*\) (gained|lost) power\. For example, (?:it|its share moved because ([A-O]))"
+    r" (now|no longer) tips (.*):\n  was: (.*)\n  now: (.*)\n"
+)
 
 
 @functools.cache
@@ -53,8 +62,54 @@ def check(transcript):
     assert {int(who): int(n) for who, n in re.findall(r"P(\d) (\d+)", purses)} == dict(enumerate(earned))
 
 
+class Council:
+    """Has each bloc's seats and its share of the power, by letter."""
+
+    def __init__(self, majority, rows):
+        self.majority = int(majority)
+        self.seats = {bloc: int(size) for bloc, size, _ in rows if int(size) > 0}
+        whole = sum(int(count) for _, _, count in rows)
+        self.share = {bloc: fractions.Fraction(int(count), whole) for bloc, _, count in rows}
+
+    def check_sum(self, line, bloc, partners):
+        """Returns whether the bloc tips its partners, once the line has been found to say so."""
+        if not all(each in self.seats for each in [bloc, *partners]):
+            assert line.startswith("there's no bloc"), line
+            return False
+        without = sum(self.seats[each] for each in partners)
+        sums = [without] if partners else []
+        if without < self.majority:
+            sums.append(without + self.seats[bloc])
+        assert list(map(int, re.findall(r"\d+", line))) == [*sums, self.majority], line
+        assert ("reaches" in line) == (sums[-1] >= self.majority), line
+        return without < self.majority <= sums[-1]
+
+
+def check_examples(transcripts):
+    councils = [Council(23, [(bloc, 9, 6) for bloc in LETTERS[::3]])]
+    for majority, table, *_ in PAYOUT.findall(transcripts[0]):
+        councils.append(Council(majority, BLOC.findall(re.sub(r"\(was .*?\)", "", table))))
+
+    for leader, transcript in enumerate(transcripts):
+        told = STORIES.findall(transcript)
+        assert len(told) == ROUNDS
+        for was, now, text in zip(councils, councils[1:], told):
+            gains = {bloc: now.share.get(bloc, 0) - was.share.get(bloc, 0) for bloc in blocs_of(leader)}
+            stories = STORY.findall(text)
+            assert [story[0] for story in stories] == [bloc for bloc in gains if gains[bloc]], text
+            for bloc, verb, other, when, partners, sum_was, sum_now in stories:
+                partners = [] if partners == "a vote alone" else partners.split("+")
+                assert (verb == "gained") == (gains[bloc] > 0) == ((when == "now") == (not other)), text
+                assert was.check_sum(sum_was, other or bloc, partners) == (when != "now"), text
+                assert now.check_sum(sum_now, other or bloc, partners) == (when == "now"), text
+
+
+def blocs_of(leader):
+    return LETTERS[3 * leader :][:3]
+
+
 def moves(leader, rng):
-    own, every = "ABCDEFGHIJKLMNO"[3 * leader :][:3], "ABCDEFGHIJKLMNO"
+    own, every = blocs_of(leader), LETTERS
     yield from [f"split {own[0]} 3"] * 2
     while True:
         a, b = rng.sample(own, 2)
@@ -104,7 +159,7 @@ async def play_game(seed, players):
     players[0][1].write(b"start\n")
     transcripts = await asyncio.gather(*(play(at, *player, rng) for at, player in enumerate(players)))
     assert all(PAYOUT.findall(each) == PAYOUT.findall(transcripts[0]) for each in transcripts)
-    return transcripts[0]
+    return transcripts
 
 
 async def play_all():
@@ -119,8 +174,13 @@ resource.setrlimit(resource.RLIMIT_NOFILE, (min(most_files, 4096), most_files))
 server = subprocess.Popen([os.environ["PROGRAM"], "--listen", f"127.0.0.1:{PORT}"], stdout=subprocess.PIPE)
 try:
     assert server.stdout.readline().startswith(b"listening on")
-    for game in asyncio.run(asyncio.wait_for(play_all(), 120)):
-        check(game)
+    games = asyncio.run(asyncio.wait_for(play_all(), 120))
+    for game in games:
+        check(game[0])
+        check_examples(game)
+
+    keys = [re.findall(r"[0-9a-f]{32}", transcript) for game in games for transcript in game]
+    assert all(len(seen) == 1 for seen in keys) and len({seen[0] for seen in keys}) == len(keys)
     server.terminate()
     assert server.wait(10) == 0
 finally:
