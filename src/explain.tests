@@ -30,6 +30,18 @@ test "why shows what a bloc tips now, and how that changed" {
   expect why(Game(3), each(b, 14)) fails :no_such_bloc
 }
 
+test "why tells of the last round as it ended, whatever has happened since" {
+  var game = game_with_a_worthless_bloc()
+  _ = game.play(1, :move_seat(a, d))
+  expect why(game, d) == """
+    D (Dog Walkers) tips 1 coalition:
+      A+G = 18, and with D = 27, which reaches 19
+    In round 1, D (Dog Walkers) lost power. For example, it no longer tips A:
+      was: A = 9, and with D = 18, which reaches 14
+      now: A = 10, and with D = 18, which falls short of 19
+    """
+}
+
 test "a gain is explained by a coalition that used to win without the bloc" {
   expect changes_for(0, Council(3), game_with_a_worthless_bloc().council) == """
     A (Anglers) gained power. For example, it now tips D+G:

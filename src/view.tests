@@ -1,3 +1,6 @@
+import ./samples
+import ./treasury
+
 const names: List<Text> = ["Ann", "Bob", "Cat"]
 
 test "a balance with nothing to compare is plain" {
@@ -41,3 +44,60 @@ expect event(names, :split(0, 0, 1, 1))
   == "Ann splits 1 seat from A (Anglers) to form B (Bellringers)."
 
 expect event(names, :merged(0, 0, 1)) == "Ann merges B (Bellringers) into A (Anglers)."
+
+expect event(names, :defeated(19)) == "Defeated. The majority won't be 19."
+expect event(names, :voted(2, false)) == "Cat votes no."
+
+test "a round's heading counts the coins that were carried forward, and a prompt warns a taker" {
+  var game = Game(3)
+  _ = game.play(0, :move_seat(3, 0))
+  for leader in [1, 2, 1, 2] { _ = game.play(leader, :pass) }
+
+  expect round_heading(names, game) == "== Round 2 of 6, for 1001 coins. Order: Bob, Cat, Ann =="
+  expect prompt(names, game, 0).ends_with("or pass. You can't take a rival's seat this turn.")
+}
+
+const five_names: List<Text> = names + ["Dan", "Eve"]
+
+expect result(five_names, Game(5))
+  == "== The council rises. Ann, Bob, Cat, Dan and Eve share the win! =="
+
+// Reads a share such as "33.3%", and checks that it's right to the nearest tenth.
+fn is_share(shown: Str, powers: [Size], bloc: Int) -> Bool {
+  if powers[bloc] == 0 { return shown == "none" }
+  tenths = (shown.strip_suffix("%") else return false).replace(".", "").to_int() else return false
+  2 * (tenths * powers.sum() - 1000 * powers[bloc]).abs() <= powers.sum()
+}
+
+// Reads a cell such as `10 (was 9)` from the front of a row, as what it was and what it is.
+fn read_cell(edit words: List<Text>) -> (Text, Text) {
+  now = words.remove(0)
+  if words[0] != "(was" { return (now, now) }
+  was = copy words[1].trim_suffix(")")
+  words.remove_range(0, 2)
+  (was, now)
+}
+
+test "a payout has a true row for each bloc that's on the council or has just left it" (seed: u32) {
+  (before, after) = samples.councils(each(3, 4, 5), seed)
+  payout = treasury.share_out(1003, after.seats, after.majority)
+  lines = event(five_names, :paid(Report { round: 2, before, after, treasury: 1003, payout }))
+    .lines()
+    .map(line => copy line)
+  var rows = copy lines[4..lines.size - 1]
+  for bloc, seats in after.seats {
+    if seats == 0 and before.seats[bloc] == 0 { continue }
+    row = rows.remove(0)
+    (label, cells) = row.cut_text("  {five_names[bloc / 3]} ")
+    expect label.trim() == "{"ABCDEFGHIJKLMNO"[bloc..bloc + 1]} {blocs.name(bloc)}"
+
+    var words = (cells else "").words().map(word => copy word)
+    expect read_cell(edit words) == ("{before.seats[bloc]}", "{seats}")
+    expect words.remove(0) == "{payout.powers[bloc]}"
+    (was, now) = read_cell(edit words)
+    expect is_share(was, before.powers(), bloc) and is_share(now, payout.powers, bloc)
+    expect words == ["{payout.coins[bloc]}"]
+  }
+
+  expect rows.is_empty()
+}
