@@ -101,6 +101,7 @@ test "three people play a round, and each acts only for themselves" with scenari
   with_server(() => {
     town = town_in(start_game())
     expect send("dan", "join {town} Dan").ends_with("No: that council's game has already begun.\n")
+    expect send("dan", "towns").starts_with("No town is waiting")
     expect send("bob", "start") == "No: that council's game has already begun.\n"
     expect send("bob", "move A D") == "No: it isn't your turn.\n"
     expect send("ann", "split D 4") == "No: you don't lead that bloc.\n"
@@ -253,6 +254,7 @@ test "a deserted game waits half an hour, just as it was" with scenarios {
     _ = found_town("ann", "Ann")
     rejoin = rejoin_line(send("ann", "start"))
     board = send("ann", "board")
+    wait(10m)  // The half hour begins when she goes, and not with her turn.
     close("ann")
     wait(29m)
     expect send("ann", rejoin).ends_with("Ann is back.\n{board}")
@@ -309,6 +311,21 @@ test "there's no clock for someone who's alone with the computers" with scenario
     _ = send("ann", "start")
     wait(5m)
     expect receive("ann") == ""
+  })
+}
+
+test "someone who was thinking alone has a whole turn once a rival comes back" with scenarios {
+  with_server(() => {
+    join("bob", found_town("ann", "Ann"), "Bob")
+    _ = send("ann", "start")
+    rejoin = rejoin_line(receive("bob"))
+    close("bob")
+    wait(5m)
+    _ = send("bob", rejoin)
+    wait(110s)
+    expect receive("ann") == "Bob has gone offline. A computer stands in.\nBob is back.\n"
+    wait(11s)
+    expect receive("ann").starts_with("Time's up.\nAnn passes.")
   })
 }
 

@@ -15,6 +15,20 @@ test "abandoned games can't use up the names of towns" {
   expect state.towns.at(home).roll() == "Ann"
 }
 
+test "the town that was deserted longest is the first to give up its name" {
+  var state = State {}, tx = Tx.for_test(), founded = List<Text>()
+  for _ in 0..=town_names.all.size {
+    _ = tasks.sleep(1s)
+    client = state.connect(edit tx)
+    state.run(edit tx, client, :new("Eve"))
+    founded.push(state.town_of.at(client))
+    state.run(edit tx, client, :in_town(:start(none)))
+    state.disconnect(edit tx, client)
+  }
+
+  expect founded.last() == founded.first()
+}
+
 // With so few, random steps often meet.
 type Client = Int where 0 <= it < 4
 

@@ -131,6 +131,9 @@ test "nothing that players do puts the clock back, and the clock alone ends a ga
   }
 
   expect town.game is none
+
+  // Only the people who are still there stay for another.
+  expect town.members.size == town.present().size
 }
 
 // What each client is told in a step, with their own key blanked out, and any refusal.
