@@ -53,11 +53,6 @@ pub fn Coalition.seats(self, council: Council) -> Size? {
 
   var total = 0
   for bloc in 0..blocs.max_count {
-    invariant total == range_list(0, bloc).sum(each => seats_brought(self, council, each))
-    invariant every each in 0..bloc {
-      if @includes(each) { council.is_seated(each) }
-    }
-
     if not @has(bloc) { continue }
     if not council.has(bloc) { return none }
     total += council.seats[bloc]
@@ -84,14 +79,11 @@ pub fn tipped_by(council: Council, bloc: Bloc) -> List<Coalition> {
   // Grows the losing coalitions by one bloc at a time, and keeps each one's seats beside it.
   var losing: List<(Size, Size)> = [(0, 0)]
   others = council.blocs()
-  proof starts_empty(council, bloc)
   for done, other in others {
     invariant every entry in losing { is_losing(council, bloc, others[..done], entry.0, entry.1) }
 
     if other == bloc { continue }
-    spec smaller = losing
     for at in 0..losing.size {
-      invariant smaller.is_prefix_of(losing)
       invariant every entry in losing {
         is_losing(council, bloc, others[..done + 1], entry.0, entry.1)
       }

@@ -93,12 +93,7 @@ pub fn Game.awaited(self) -> List<Leader> {
   if @is_over() { return [] }
   open = @proposal else return [@mover()]
   proof proposal.each_seat_is_cast_once(open, @council)
-  voters = @order().filter(leader => open.awaits(leader))
-  prove every leader in 0..@council.leaders {
-    if open.awaits(leader) { voters.has(leader) }
-  }
-
-  voters
+  @order().filter(leader => open.awaits(leader))
 }
 
 pub fn Game.may_take_seat(self, leader: Leader) -> Bool { not @has_just_taken[leader] }

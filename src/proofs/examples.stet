@@ -13,8 +13,6 @@ spec fn is_losing(council: Council, bloc: Bloc, added: [Bloc], members: Size, se
     }
 }
 
-proof fn starts_empty(council: Council, bloc: Bloc) { claim is_losing(council, bloc, [], 0, 0) }
-
 proof fn one_more_bloc(council: Council, members: Size, other: Bloc) {
   require members < 1 << 15
 
@@ -25,7 +23,6 @@ proof fn one_more_bloc(council: Council, members: Size, other: Bloc) {
     now.seats_on(council) == was.seats_on(council) + (council.seats.get(other) else 0)
   }
 
-  prove every bloc in 0..15 { now.includes(bloc) == (was.includes(bloc) or bloc == other) }
   sum_differs_at(
     range_list(0, 15),
     other,

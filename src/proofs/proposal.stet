@@ -10,13 +10,11 @@ pub proof fn each_seat_is_cast_once(proposal: Proposal, council: Council) {
   cast_by_leader(council, proposal.ayes)
   cast_by_leader(council, proposal.noes)
   prove council.seats.sum()
-      == seats_held(council.seats, 0)
-        + seats_held(council.seats, 1)
-        + seats_held(council.seats, 2)
-        + seats_held(council.seats, 3)
-        + seats_held(council.seats, 4) by {
-    cases council.leaders
-  }
+    == seats_held(council.seats, 0)
+      + seats_held(council.seats, 1)
+      + seats_held(council.seats, 2)
+      + seats_held(council.seats, 3)
+      + seats_held(council.seats, 4)
 
   prove every leader in 0..5 {
     cast_by(council, proposal.ayes, leader) + cast_by(council, proposal.noes, leader)
