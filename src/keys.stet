@@ -6,7 +6,7 @@ import sha256
 pub type Key { text: Text }
 
 pub fn Key.new() -> Key {
-  claim Random.bytes(16) returned _
+  claim any Random.bytes(count) returned bytes { count == 16 and result.text == codec.hex(bytes) }
 
   Key { text: codec.hex(Random.bytes(16)) }
 }

@@ -118,6 +118,10 @@ pub fn Town.leave(edit self, client: ClientId, parting: Parting) {
 pub fn Town.rejoin(edit self, client: ClientId, key: Str) -> ClientId? {
   // **Places.** A key always works, and is good for its own place alone.
   claim succeeds == any member in old @members { member.key is some(own) and own.matches(key) }
+  claim if succeeds {
+    any member in @members { member.client == client }
+  }
+
   claim if fails { @members == old @members }
   claim if @game is not none {
     @members.size == (old @members).size and every at, had in old @members {
@@ -200,6 +204,7 @@ fn Town.play(edit self, step: fn(edit Game) -> List<Event> fails Refusal) {
 // Has the computers play until a person is needed or the game is over.
 fn Town.carry_on(edit self) {
   claim if @game is not none { old @game is not none and @members == old @members }
+  claim every member in old @members { member.client is none or @members.has(member) }
 
   // A computer never plays or votes for someone who's connected.
   claim before Game.play(_, leader, _) { client_at(old @members, leader) is none }
