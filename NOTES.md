@@ -19,6 +19,8 @@ SPEC.md is a short brief. These are the answers that were chosen, and the owner 
 5. Nobody plays out of turn, no rival plays in my place, and no rival can put me off the council.
 6. An example that explains my gain or loss is true.
 7. A player who goes quiet or drops out can't stop my game from finishing.
+8. A legal turn is accepted and does just what it says, and only a carried vote changes the majority.
+9. Nobody else is told my key.
 
 ## Other rules that a player would notice
 - Three leaders play 6 rounds, four play 8 and five play 10. Whoever began one round goes last in the

@@ -37,20 +37,56 @@ round the treasury is shared out, and the most coins at the end wins. Here Bob r
 Games are kept in memory, so they end when the server does. Connections aren't encrypted.
 
 ## What's proved
+The proofs are about the game and its town, and about calls that don't panic. They start after a line
+has been parsed and matched to a connection's town, and stop before the result is put into words.
+
+**Seats and pay**
 - The total number of seats never changes during a game, and every leader always has a seat.
 - A bloc's power is exactly the number of coalitions that it tips. A bloc never has less power or pay
   than one that's no bigger, so blocs of equal size have equal power and equal pay.
 - A bloc's pay is its share of the treasury by power, rounded down, so one that tips nothing earns
   nothing. Each leader is credited with just what their own blocs earned.
-- The payouts and the remainder add up to exactly the treasury. There's one payout for each round,
-  and every coin that was granted is with a leader or carried forward.
-- A turn can only be taken for the leader whose turn it is, and a refused turn or vote leaves the
-  game as it was. Nobody votes twice on a proposal.
-- The majority is always over half of the seats, and at most three quarters.
+- The payouts and the remainder add up to exactly the treasury. Each round is paid once, on the
+  council as it stands at the end, and every coin that was granted is with a leader or carried forward.
+- The winners are just the leaders with the most coins.
+
+**Turns and votes**
+- A turn is accepted exactly when it's that leader's turn and the move is legal, and it makes just
+  that change. That covers the order of play, whose blocs may be split or merged, and the limit on
+  taking seats. A refused turn or vote leaves the game as it was.
+- Every leader can vote on an open proposal, and only once. It's carried as soon as the ayes hold the
+  majority in force, and defeated only when the remaining seats couldn't carry it.
+- Only a carried proposal changes the majority. It's always over half of the seats, and at most three
+  quarters.
+- Until the last turn has been taken, there's always someone who can pass or vote.
+
+**Examples**
+- Whenever a bloc's share of power changes, the example that's found is true: the bloc that it names
+  tips that coalition before or after, and not both. The coalitions that `why` lists are ones that the
+  bloc tips, and a coalition's seats are those of all its blocs.
+- A leader's explanation has the passage for each of their blocs whose share changed.
+
+**Places and keys**
+- No command, and no computer, plays or votes for someone else who's connected. For them, the clock
+  only ever passes or votes no.
+- When the computers have finished playing, a game that anyone's connected to is only waiting for
+  people who are connected.
+- During a game, only a place's key gives it to another connection, and a town always accepts that
+  key. A key is 16 random bytes.
+- One function alone can put a key into words, and it addresses them to that key's owner. Only
+  `rejoin` can test a guess against one. This says nothing of timing, or of someone who can read the
+  network.
 
 ## What's only tested
-- That a round is paid on the council as it stands at the end, and that what players are shown
-  matches it. test/play.py has 1,000 players finish 200 games at once, and recounts each payout.
-- That every change in a bloc's share of power has an example, and that the example is true.
-- The order of turns, the result of a vote, and the limit on taking seats.
-- That a connection acts only for its own leader, and rejoining, the clock and the computer players.
+- The words and tables: that they match the game, and that the sums in an example are written out
+  truly. The tests read them back for councils of three to five leaders. test/play.py has 1,000
+  players finish 200 games at once, and recounts each payout and each of its examples.
+- That the events which players are told of are the ones that happened, and that `try` foretells them.
+- That the search for an example always finds one. If it didn't, it would panic and not make one up.
+  Also that `why` counts all of a bloc's coalitions.
+- That a line is parsed rightly and reaches its sender's own town, and that a message reaches just the
+  connection that it's addressed to. That each player is told their key, and that nothing they're told
+  depends on another's.
+- When the clock runs out, that no player can put it back while another is waiting, and that it ends
+  a game in which nobody speaks.
+- The computers' choices, joining and leaving, and the limits on lines and connections.
