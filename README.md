@@ -38,7 +38,7 @@ Games are kept in memory, so they end when the server does. Connections aren't e
 
 ## What's proved
 The proofs are about the game and its town, and about calls that don't panic. They start after a line
-has been parsed and matched to a connection's town, and stop before the result is put into words.
+has been parsed and matched to a connection's town, and don't cover the wording of what's sent back.
 
 **Seats and pay**
 - The total number of seats never changes during a game, and every leader always has a seat.

@@ -211,7 +211,7 @@ fn Town.carry_on(edit self) {
   claim before Game.vote(_, leader, _) { client_at(old @members, leader) is none }
 
   // **No stalling.** A game that anyone's connected to never waits for someone who isn't.
-  claim if @game is some(game) and not @is_deserted() {
+  claim if @game is some(game) and @members.any(member => member.client is not none) {
     not game.is_over() and game.awaited().all(leader => @members[leader].client is not none)
   }
 
