@@ -368,6 +368,21 @@ test "a flood of talk is slowed, and none of it is lost" with scenarios {
   })
 }
 
+test "a rival who keeps rejoining to talk can't cut off a player on a slow link" with scenarios {
+  with_server(() => {
+    rejoin = start_game()
+    close("cat")
+    _ = send("ann", "pass")
+
+    // Each connection has a fresh burst, and Bob reads none of it for a few seconds.
+    burst = "say {"a".repeat(500)}\n".repeat(49)
+    for attempt in 0..10 { _ = send_raw("ann {attempt}", "{rejoin}\n{burst}") }
+
+    expect not write_bytes("bob", "", 1s).is_closed()
+    expect send("bob", "pass").starts_with("Bob passes.")
+  })
+}
+
 test "a shutdown says goodbye, and doesn't wait for an idle player" with scenarios {
   with_server(() => {
     connect("ann")
