@@ -37,6 +37,7 @@ type Step =
   | join(Client, host: Client)
   | start(Client)
   | pass(Client)
+  | say(Client)
   | leave(Client)
   | reconnect(Client)
   | use_key(Client, owner: Client)
@@ -83,30 +84,37 @@ fn Player.listen(edit self, rejoined: Text?) {
   if outbox.is_last { @reconnect() }
 }
 
+// Returns the town that a key was offered to, if any.
+fn take_step(edit players: [Player], step: Step) -> Text? {
+  var rejoined: Text? = none
+  match step {
+    :found(who) => send(players[who].id, :new("P{who}"))
+    :join(who, host) => send(players[who].id, :join(players[host].town else "", "P{who}"))
+    :start(who) => send(players[who].id, :in_town(:start(none)))
+    :pass(who) => send(players[who].id, :in_town(:play(:pass)))
+    :say(who) => send(players[who].id, :in_town(:say("a".repeat(500))))
+    :leave(who) => {
+      send(players[who].id, :leave)
+      players[who].town = none
+      _ = players[who].output()
+    }
+    :reconnect(who) => players[who].reconnect()
+    :use_key(who, owner) => if players[owner].rejoin is some((town, key)) {
+      rejoined = town
+      send(players[who].id, :rejoin(town, key))
+    }
+  }
+
+  rejoined
+}
+
 test "whoever comes and goes, a player speaks as themselves, to just their own town" (
   steps: List<Step>,
 ) with Shared = new() {
   var players = List.filled_by(4, _ => Player { id: connect() })
   opening: List<Step> = [:found(0), :join(1, 0), :start(0), :found(2)]
   for step in opening + steps {
-    var rejoined: Text? = none
-    match step {
-      :found(who) => send(players[who].id, :new("P{who}"))
-      :join(who, host) => send(players[who].id, :join(players[host].town else "", "P{who}"))
-      :start(who) => send(players[who].id, :in_town(:start(none)))
-      :pass(who) => send(players[who].id, :in_town(:play(:pass)))
-      :leave(who) => {
-        send(players[who].id, :leave)
-        players[who].town = none
-        _ = players[who].output()
-      }
-      :reconnect(who) => players[who].reconnect()
-      :use_key(who, owner) => if players[owner].rejoin is some((town, key)) {
-        rejoined = town
-        send(players[who].id, :rejoin(town, key))
-      }
-    }
-
+    rejoined = take_step(edit players, step)
     for edit player in players { player.listen(rejoined) }
 
     for speaker in players {
@@ -120,6 +128,33 @@ test "whoever comes and goes, a player speaks as themselves, to just their own t
         or players.count(each => (each.town, each.name) == (speaker.town, speaker.name)) == 1
     }
   }
+}
+
+test "whatever others do, and however often, a player who's behind isn't cut off" (
+  steps: List<Step>,
+) with Shared = new() {
+  set_time_limit(120s)
+  var players = List.filled_by(4, _ => Player { id: connect() })
+  _ = take_step(edit players, :found(0))
+  for who in 1..each(2, 4) {
+    players[0].listen(none)
+    _ = take_step(edit players, :join(who, 0))
+  }
+
+  // Ann has 60 of her 64 KB waiting, which leaves room for a game to get as far as her turn.
+  ann = connect()
+  send(ann, :join(players[0].town else panic("it was just founded"), "Ann"))
+  for _ in 0..(60 << 10) / (manual.help.size + 1) { send(ann, :help) }
+
+  if each(false, true) { _ = take_step(edit players, :start(0)) }
+  for _ in 0..200 {
+    for step in steps.first_items(6) {
+      rejoined = take_step(edit players, step)
+      for edit player in players { player.listen(rejoined) }
+    }
+  }
+
+  expect not shared_state.change(Shared, (state, _) => state.take_output(ann)).is_last
 }
 
 test "a long list of towns is cut short" with Shared = new() {
