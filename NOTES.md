@@ -21,6 +21,7 @@ SPEC.md is a short brief. These are the answers that were chosen, and the owner 
 7. A player who goes quiet or drops out can't stop my game from finishing.
 8. A legal turn is accepted and does just what it says, and only a carried vote changes the majority.
 9. Nobody else is told my key.
+10. Nobody can get me disconnected by talking, or by coming and going.
 
 ## Other rules that a player would notice
 - Three leaders play 6 rounds, four play 8 and five play 10. Whoever began one round goes last in the
@@ -41,5 +42,8 @@ SPEC.md is a short brief. These are the answers that were chosen, and the owner 
   are still connected stay for another.
 - A computer votes for a proposal unless it would lose power. It makes no proposal straight after a
   vote that people were asked about, so that a late answer can't land on it.
-- The server takes 1,000 connections. A line is at most 512 bytes, and after a burst of 50, lines are
-  slowed to ten a second. A connection ends after an hour of silence, or if 64 KB is waiting for it.
+- The server takes 1,000 connections. A line is at most 512 bytes, and after a burst of 50, a
+  connection's lines are slowed to ten a second. A connection ends after an hour of silence, if it
+  takes none of what's being sent for a minute, or if 64 KB is waiting for it.
+- While 16 KB is waiting for a player, talk and comings and goings are left out, and they're told so.
+  They still get everything about the game.

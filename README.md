@@ -89,4 +89,5 @@ has been parsed and matched to a connection's town, and don't cover the wording 
   depends on another's.
 - When the clock runs out, that no player can put it back while another is waiting, and that it ends
   a game in which nobody speaks.
+- That others can't get a player on a slow link disconnected by talking, or by coming and going.
 - The computers' choices, joining and leaving, and the limits on lines and connections.

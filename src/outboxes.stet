@@ -4,12 +4,13 @@ import shared_state { Table, Tx, Visitor }
 import tasks
 
 const max_outbox_size = 64 << 10  // A client that falls further behind than this is disconnected.
+const max_size_for_chatter = 16 << 10  // The rest of an outbox is kept for the game.
 const output_added = tasks.Notify.new()
 
 pub type ClientId = Int
 
 // If `is_last` is set, the connection ends once the text has been sent.
-pub data Outbox { text: Text = "", is_last: Bool = false }
+pub data Outbox { text: Text = "", is_last: Bool = false, has_skipped_chatter: Bool = false }
 
 pub type Outboxes { table: Table<ClientId, Outbox> = Table(), next_id: ClientId = 0 }
 
@@ -44,6 +45,21 @@ pub fn Outboxes.tell(edit self, edit tx: Tx, client: ClientId, text: Str) {
   @add(edit tx, client, text, is_last: false)
 }
 
+// For text that other people can cause without limit. A client that's behind goes without it, so
+// that nobody else can fill its outbox.
+pub fn Outboxes.offer_chatter(edit self, edit tx: Tx, client: ClientId, text: Str) {
+  edit outbox = @table.at_to_edit(client)
+  if outbox.text.size < max_size_for_chatter { return @add(edit tx, client, text, is_last: false) }
+  if outbox.has_skipped_chatter { return }
+  outbox.has_skipped_chatter = true
+  @add(
+    edit tx,
+    client,
+    "You're behind, so some talk and comings and goings are left out.",
+    is_last: false,
+  )
+}
+
 // Tells a client one last thing, and then ends its connection.
 pub fn Outboxes.dismiss(edit self, edit tx: Tx, client: ClientId, text: Str) {
   @add(edit tx, client, text, is_last: true)
@@ -66,4 +82,18 @@ test "a client that doesn't read is dismissed, and its outbox stops growing" {
   expect outbox.is_last
   expect outbox.text
     == "{"x".repeat(1023)}\n".repeat(64) + "You've fallen too far behind. Goodbye.\n"
+}
+
+test "a client that's behind is told once that chatter is left out, and misses nothing else" {
+  var outboxes = Outboxes(), tx = Tx.for_test()
+  client = outboxes.open()
+  for _ in 0..2 {
+    for _ in 0..100 { outboxes.offer_chatter(edit tx, client, "x".repeat(1023)) }
+
+    outboxes.tell(edit tx, client, "Your turn.")
+    outboxes.offer_chatter(edit tx, client, "x")
+    expect outboxes.take_output(client).text
+      == "{"x".repeat(1023)}\n".repeat(16)
+        + "You're behind, so some talk and comings and goings are left out.\nYour turn.\n"
+  }
 }

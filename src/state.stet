@@ -112,7 +112,12 @@ fn State.leave(edit self, edit tx: Tx, client: ClientId, parting: Parting) {
 fn State.change_town<E>(edit self, edit tx: Tx, name: Str, change: fn(edit Town) fails E) {
   edit town = @towns.at_to_edit(name)
   change(edit town)
-  for message in town.take_messages() { @outboxes.tell(edit tx, message.client, message.text) }
+  for message in town.take_messages() {
+    match message.kind {
+      :news => @outboxes.tell(edit tx, message.client, message.text)
+      :chatter => @outboxes.offer_chatter(edit tx, message.client, message.text)
+    }
+  }
 
   if town.is_abandoned() { @towns.remove(name) }
 }

@@ -147,7 +147,7 @@ test "whatever others do, and however often, a player who's behind isn't cut off
   for _ in 0..(60 << 10) / (manual.help.size + 1) { send(ann, :help) }
 
   if each(false, true) { _ = take_step(edit players, :start(0)) }
-  for _ in 0..200 {
+  for _ in 0..400 {
     for step in steps.first_items(6) {
       rejoined = take_step(edit players, step)
       for edit player in players { player.listen(rejoined) }

@@ -11,7 +11,7 @@ import ./state { Shared }
 
 const max_line_size = 512
 
-// Lines that come faster than this wait their turn, so that nobody can flood another's outbox.
+// A connection's lines that come faster than this wait their turn.
 const pace = rate_limit.BucketLimit { n: 10, per: 1s, burst: 50 }
 
 pub const options: listener.Options = listener.Options {

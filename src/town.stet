@@ -17,7 +17,11 @@ const time_to_return = 30m  // How long a game is kept once everyone has lost th
 // No person's name has a hyphen.
 const computer_names: List<Text> = ["Bot-Mabel", "Bot-Cyril", "Bot-Edna", "Bot-Percy"]
 
-pub data Message { client: ClientId, text: Text }
+// A game soon has to wait for each player, so there's only so much news. Chatter is whatever others
+// can repeat at will, and a player who's behind may miss it.
+pub type MessageKind = news | chatter
+
+pub data Message { client: ClientId, text: Text, kind: MessageKind }
 
 // A computer plays for any member that has no client. A person can come back by their key.
 data Member { name: Text, client: ClientId? = none, key: Key? = none }
@@ -82,7 +86,7 @@ pub fn Town.join(edit self, client: ClientId, name: Name) {
   if not @is_open() { fail Refusal.town_is_full }
   if @members.any(member => member.name.equals_no_case_ascii(name)) { fail Refusal.name_is_taken }
 
-  @announce("{name} has joined.")
+  @announce("{name} has joined.", :chatter)
   @members.push(Member { name, client, key: Key() })
   @tell(@leader_at(client), "Welcome to {@name}, {name}. On the council: {@roll()}.")
   @tell(@leader_at(client), "Others can come with: join {@name} NAME")
@@ -97,7 +101,7 @@ pub fn Town.leave(edit self, client: ClientId, parting: Parting) {
   name = @members[leader].name
   if @game is none {
     _ = @members.remove(leader)
-    return @announce("{name} has left.")
+    return @announce("{name} has left.", :chatter)
   }
 
   @members[leader].client = none
@@ -106,7 +110,7 @@ pub fn Town.leave(edit self, client: ClientId, parting: Parting) {
       @members[leader].key = none
       @announce("{name} has left. A computer takes over.")
     }
-    :for_now => @announce("{name} has gone offline. A computer stands in.")
+    :for_now => @announce("{name} has gone offline. A computer stands in.", :chatter)
   }
 
   if @is_deserted() { @waiting_since = Clock.monotonic() }
@@ -136,7 +140,7 @@ pub fn Town.rejoin(edit self, client: ClientId, key: Str) -> ClientId? {
   // Nobody can gain time by rejoining while the clock runs.
   if not @is_clock_running() { @waiting_since = Clock.monotonic() }
   previous = replace(edit @members[leader].client, client)
-  @announce("{@members[leader].name} is back.")
+  @announce("{@members[leader].name} is back.", :chatter)
   if @game is some(game) { @tell(leader, view.board(@names(), game, leader)) }
   @carry_on()
   previous
@@ -151,7 +155,7 @@ pub fn Town.run(edit self, client: ClientId, command: TownCommand) {
 
   leader = @leader_at(client)
   match command {
-    :say(words) => @announce("<{@members[leader].name}> {words}")
+    :say(words) => @announce("<{@members[leader].name}> {words}", :chatter)
     :start(leaders) => @start(leaders else max(@members.size, blocs.min_leaders))
     :board => @tell(leader, view.board(@names(), @game else fail Refusal.not_started, leader))
     :why(bloc) => @tell(leader, explain.why(@game else fail Refusal.not_started, bloc))
@@ -312,10 +316,10 @@ pub fn Town.call_time(edit self) {
 
 pub fn Town.take_messages(edit self) -> List<Message> { replace(edit @unsent, []) }
 
-fn Town.tell(edit self, leader: Leader, text: Str) {
-  if @members[leader].client is some(client) { @unsent.push(Message { client, text }) }
+fn Town.tell(edit self, leader: Leader, text: Str, kind: MessageKind = :news) {
+  if @members[leader].client is some(client) { @unsent.push(Message { client, text, kind }) }
 }
 
-fn Town.announce(edit self, text: Str) {
-  for leader in @present() { @tell(leader, text) }
+fn Town.announce(edit self, text: Str, kind: MessageKind = :news) {
+  for leader in @present() { @tell(leader, text, kind) }
 }

@@ -160,3 +160,14 @@ test "nothing that a player is told depends on anyone else's key" (steps: List<S
     expect town.roll() == twin.roll()
   }
 }
+
+test "a player who's behind can only miss talk, and who came and went" (steps: List<Step>) {
+  var town = Town("Mudby", seed: 1)
+  opening: List<Step> = [Step.join(0), Step.join(1), Step.join(2), Step.start(0, each(3, 5))]
+  endings = ["> hi", " has joined.", " has left.", " A computer stands in.", " is back."]
+  for step in opening + steps {
+    for message in town.hear_step(step).0 {
+      expect (message.kind is :chatter) == endings.any(ending => message.text.ends_with(ending))
+    }
+  }
+}
