@@ -4,6 +4,7 @@ import shared_state { SharedState, Table, Tx, Visitor }
 import tasks
 import ./manual
 import ./outboxes { ClientId, Outbox, Outboxes }
+import ./paused { PausedGame, Source }
 import ./protocol { Command, Name }
 import ./refusal { Refusal }
 import ./town { Parting, Town }
@@ -17,20 +18,25 @@ pub type State {
   outboxes: Outboxes = Outboxes(),
   towns: Table<Text, Town> = Table(),
   town_of: Table<ClientId, Text> = Table(),  // For each client that's on a council.
+  source_of: Table<ClientId, Source> = Table(),
+  last_left_from: Table<Text, Source> = Table(),  // For each town that anyone has left.
 }
 
 fn State.visit_tables(edit self, edit visitor: Visitor) {
   @outboxes.visit(edit visitor)
   @towns.visit(edit visitor)
   @town_of.visit(edit visitor)
+  @source_of.visit(edit visitor)
+  @last_left_from.visit(edit visitor)
 }
 
 pub fn new() -> SharedState<State> { shared_state.new(State {}, State.visit_tables) }
 
 // ## Connections
 
-pub fn State.connect(edit self, edit tx: Tx) -> ClientId {
+pub fn State.connect(edit self, edit tx: Tx, source: Source) -> ClientId {
   client = @outboxes.open()
+  @source_of.put(client, source)
   @outboxes.tell(edit tx, client, manual.welcome)
   client
 }
@@ -38,6 +44,7 @@ pub fn State.connect(edit self, edit tx: Tx) -> ClientId {
 // It's safe to call this twice, as a cleanup may.
 pub fn State.disconnect(edit self, edit tx: Tx, client: ClientId) {
   if @town_of.has(client) { @leave(edit tx, client, :for_now) }
+  @source_of.remove(client)
   @outboxes.close(client)
 }
 
@@ -104,6 +111,7 @@ fn State.rejoin(edit self, edit tx: Tx, client: ClientId, typed_town: Str, key: 
 }
 
 fn State.leave(edit self, edit tx: Tx, client: ClientId, parting: Parting) {
+  @last_left_from.put(@town_of.at(client), @source_of.at(client))
   @change_town(edit tx, @town_of.at(client), town => town.leave(client, parting))
   @town_of.remove(client)
 }
@@ -119,7 +127,12 @@ fn State.change_town<E>(edit self, edit tx: Tx, name: Str, change: fn(edit Town)
     }
   }
 
-  if town.is_abandoned() { @towns.remove(name) }
+  if town.is_abandoned() { @drop_town(name) }
+}
+
+fn State.drop_town(edit self, name: Str) {
+  @towns.remove(name)
+  @last_left_from.remove(name)
 }
 
 // ## Timers
@@ -150,16 +163,21 @@ fn State.find_town(self, typed: Str) -> Text {
   fail Refusal.no_such_town
 }
 
-// If every name is in use, the town that has been deserted longest gives its name up.
+// If every name is in use, a paused game gives its name up.
 fn State.free_town_name(edit self) -> Text {
   unused = town_names.all.filter(name => not @towns.has(name))
   if not unused.is_empty() { return unused[Random.below(unused.size)] }
 
-  deserted = @towns.keys_where((_, town) => town.is_deserted())
-  oldest = copy deserted.min_by(name => @towns.at(name).waiting_since)
-    else panic("there are more names than connections")
-  @towns.remove(oldest)
-  oldest
+  // There are more names than connections, so some town is deserted.
+  games = @towns.keys_where((_, town) => town.is_deserted()).map(town => PausedGame {
+    town,
+    source: @last_left_from.at(town),
+    since: @towns.at(town).waiting_since,
+  })
+
+  name = games[paused.first_to_go(games)].town
+  @drop_town(name)
+  name
 }
 
 fn State.list_towns(self) -> Text {

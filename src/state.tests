@@ -1,11 +1,11 @@
 test "abandoned games can't use up the names of towns" {
   var state = State {}, tx = Tx.for_test()
-  resident = state.connect(edit tx)
+  resident = state.connect(edit tx, source: 0)
   state.run(edit tx, resident, :new("Ann"))
   home = copy state.town_of.at(resident)
 
   for _ in 0..town_names.all.size + 10 {
-    client = state.connect(edit tx)
+    client = state.connect(edit tx, source: 0)
     state.run(edit tx, client, :new("Eve"))
     state.run(edit tx, client, :in_town(:start(none)))
     state.disconnect(edit tx, client)
@@ -19,7 +19,7 @@ test "the town that was deserted longest is the first to give up its name" {
   var state = State {}, tx = Tx.for_test(), founded = List<Text>()
   for _ in 0..=town_names.all.size {
     _ = tasks.sleep(1s)
-    client = state.connect(edit tx)
+    client = state.connect(edit tx, source: 0)
     state.run(edit tx, client, :new("Eve"))
     founded.push(state.town_of.at(client))
     state.run(edit tx, client, :in_town(:start(none)))
@@ -46,7 +46,7 @@ type Step =
 data Player { id: ClientId, town: Text? = none, name: Text = "", rejoin: (Text, Text)? = none }
 
 fn connect() -> ClientId {
-  shared_state.change(Shared, (state, tx) => state.connect(edit tx))
+  shared_state.change(Shared, (state, tx) => state.connect(edit tx, source: 0))
 }
 
 fn hang_up(id: ClientId) {

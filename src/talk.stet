@@ -31,7 +31,8 @@ fn disconnect(id: ClientId) {
 }
 
 pub fn handle_connection(edit connection: listener.Connection) {
-  client = Client { id: shared_state.change(Shared, (state, tx) => state.connect(edit tx)) }
+  source = connection.source()
+  client = Client { id: shared_state.change(Shared, (state, tx) => state.connect(edit tx, source)) }
   var allowance = rate_limit.Bucket.full(pace, Clock.monotonic()), has_spoken = false
   loop {
     outbox = shared_state.change(Shared, (state, _) => state.take_output(client.id))
