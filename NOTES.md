@@ -22,6 +22,7 @@ SPEC.md is a short brief. These are the answers that were chosen, and the owner 
 8. A legal turn is accepted and does just what it says, and only a carried vote changes the majority.
 9. Nobody else is told my key.
 10. Nobody can get me disconnected by talking, or by coming and going.
+11. A stranger at another address can't crowd out my paused game by abandoning more of their own.
 
 ## Other rules that a player would notice
 - Three leaders play 6 rounds, four play 8 and five play 10. Whoever began one round goes last in the
@@ -36,8 +37,9 @@ SPEC.md is a short brief. These are the answers that were chosen, and the owner 
   pass, and a late vote is a no.
 - A computer plays for anyone who quits or is cut off, until they `rejoin` with the key that they were
   given at the start. A wrong key ends the connection. `leave` gives a place up for good.
-- A game that nobody's connected to is paused for 30 minutes and then dropped. It may go sooner if all
-  1,024 town names are in use.
+- A game that nobody's connected to is paused for 30 minutes and then dropped. If all 1,024 town names
+  are in use, a new town takes the name of a paused game: the oldest of the address that has left the
+  most. A game counts for the address of its last player to go.
 - Anyone on a council may start its game, and nobody can join once it has begun. Afterward, those who
   are still connected stay for another.
 - A computer votes for a proposal unless it would lose power. It makes no proposal straight after a

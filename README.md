@@ -73,6 +73,7 @@ has been parsed and matched to a connection's town, and don't cover the wording 
   people who are connected.
 - During a game, only a place's key gives it to another connection, and a town always accepts that
   key. A key is 16 random bytes.
+- When a paused game has to make room for a new town, it's one from the address that has left the most.
 - One function alone can put a key into words, and it addresses them to that key's owner. Only
   `rejoin` can test a guess against one. This says nothing of timing, or of someone who can read the
   network.
@@ -90,4 +91,5 @@ has been parsed and matched to a connection's town, and don't cover the wording 
 - When the clock runs out, that no player can put it back while another is waiting, and that it ends
   a game in which nobody speaks.
 - That others can't get a player on a slow link disconnected by talking, or by coming and going.
+- That a paused game is counted for the right address, and is otherwise kept for half an hour.
 - The computers' choices, joining and leaving, and the limits on lines and connections.

@@ -20,5 +20,21 @@ pub fn first_to_go(games: [PausedGame]) -> Size {
     left_by(games, game.source) <= left_by(games, games[result].source)
   }
 
-  games.find_min_by(game => game.since) else panic("there's a game")
+  // Of the addresses that have left the most, it's the game that has waited longest.
+  claim every game in games {
+    if left_by(games, game.source) == left_by(games, games[result].source) {
+      games[result].since <= game.since
+    }
+  }
+
+  var counts = Map<Source, Int>()
+  for done, game in games {
+    invariant every source: Source {
+      (counts.get(source) else 0) == left_by(games[..done], source)
+    }
+
+    counts.increment(game.source)
+  }
+
+  games.find_min_by(game => (-counts[game.source], game.since)) else panic("there's a game")
 }

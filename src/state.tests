@@ -29,6 +29,16 @@ test "the town that was deserted longest is the first to give up its name" {
   expect founded.last() == founded.first()
 }
 
+test "nothing is kept of a client or a town that has gone" {
+  var state = State {}, tx = Tx.for_test()
+  client = state.connect(edit tx, source: 7)
+  state.run(edit tx, client, :new("Ann"))
+  for _ in 0..2 { state.disconnect(edit tx, client) }
+
+  expect state.towns.is_empty() and state.last_left_from.is_empty()
+  expect state.town_of.is_empty() and state.source_of.is_empty()
+}
+
 // With so few, random steps often meet.
 type Client = Int where 0 <= it < 4
 
