@@ -42,6 +42,21 @@ test "why tells of the last round as it ended, whatever has happened since" {
     """
 }
 
+test "why explains the loss of a bloc that has been merged away" {
+  var game = Game(3)
+  _ = game.play(0, :split(a, 4))
+  _ = game.play(1, :split(d, 4))
+  for leader in [2, 1, 2] { _ = game.play(leader, :pass) }
+
+  _ = game.play(0, :merge(a, b))
+  expect why(game, b) == """
+    B (Bellringers) is no longer on the council.
+    In round 2, B (Bellringers) lost power. For example, it no longer tips A+D:
+      was: A+D = 10, and with B = 14, which reaches 14
+      now: there's no bloc B
+    """
+}
+
 test "a gain is explained by a coalition that used to win without the bloc" {
   expect changes_for(0, Council(3), game_with_a_worthless_bloc().council) == """
     A (Anglers) gained power. For example, it now tips D+G:
