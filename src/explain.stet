@@ -23,6 +23,12 @@ pub fn changes_for(leader: Leader, before: Council, after: Council) -> Text {
 
 // What a bloc tips now, and what happened to it in the last round that was paid.
 pub fn why(game: Game, bloc: Bloc) -> Text {
+  // Any bloc's gain or loss can be asked about.
+  claim if game.last_report is some(report)
+      and change(report.before, report.after, bloc) returns some(text) {
+    succeeds and result.contains(text)
+  }
+
   if not game.council.has(bloc) { fail Refusal.no_such_bloc }
   now = standing(game.council, bloc)
   if game.last_report is some(report) and change(report.before, report.after, bloc) is some(text) {
