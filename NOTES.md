@@ -32,7 +32,7 @@ SPEC.md is a short brief. These are the answers that were chosen, and the owner 
   be merged, and a bloc's last seat can't be moved.
 - A proposer votes yes, and each leader casts all of their seats. A vote closes as soon as its result
   is certain, and uses the turn either way.
-- A payout explains your own blocs' changes. `why` explains anyone's.
+- A payout explains your own blocs' changes. Until the game ends, `why` explains anyone's.
 - While two or more people are connected, a turn has two minutes and a vote has one. A late turn is a
   pass, and a late vote is a no.
 - A computer plays for anyone who quits or is cut off, until they `rejoin` with the key that they were

@@ -64,7 +64,8 @@ has been parsed and matched to a connection's town, and don't cover the wording 
 - Whenever a bloc's share of power changes, the example that's found is true: the bloc that it names
   tips that coalition before or after, and not both. The coalitions that `why` lists are ones that the
   bloc tips, and a coalition's seats are those of all its blocs.
-- A leader's explanation has the passage for each of their blocs whose share changed.
+- A leader's explanation covers each of their blocs whose share changed. During a game, `why` covers
+  any bloc whose share changed in the last round, even one that has since been merged away.
 
 **Places and keys**
 - No command, and no computer, plays or votes for someone else who's connected. For them, the clock

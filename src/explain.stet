@@ -29,16 +29,18 @@ pub fn why(game: Game, bloc: Bloc) -> Text {
     succeeds and result.contains(text)
   }
 
-  if not game.council.has(bloc) { fail Refusal.no_such_bloc }
-  now = standing(game.council, bloc)
-  if game.last_report is some(report) and change(report.before, report.after, bloc) is some(text) {
-    return "{now}\nIn round {report.round}, {text}"
+  if game.last_report is some(report)
+      and (report.before.has(bloc) or report.after.has(bloc))
+      and change(report.before, report.after, bloc) is some(text) {
+    return "{standing(game.council, bloc)}\nIn round {report.round}, {text}"
   }
 
-  now
+  if not game.council.has(bloc) { fail Refusal.no_such_bloc }
+  standing(game.council, bloc)
 }
 
 fn standing(council: Council, bloc: Bloc) -> Text {
+  if not council.has(bloc) { return "{view.title(bloc)} is no longer on the council." }
   tipped = examples.tipped_by(council, bloc)
   if tipped.is_empty() {
     return "{view.title(bloc)} tips no coalition, so it earns nothing. Each one either reaches "

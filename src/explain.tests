@@ -27,7 +27,7 @@ test "why shows what a bloc tips now, and how that changed" {
       now: A = 10, and with D = 18, which falls short of 19
     """
   expect why(Game(5), a).starts_with("A (Anglers) tips 6 coalitions, such as:")
-  expect why(Game(3), each(b, 14)) fails :no_such_bloc
+  expect why(each(Game(3), game_with_a_worthless_bloc()), each(b, 14)) fails :no_such_bloc
 }
 
 test "why tells of the last round as it ended, whatever has happened since" {
