@@ -368,6 +368,14 @@ test "a flood of talk is slowed, and none of it is lost" with scenarios {
   })
 }
 
+test "lines that are too long are slowed too" with scenarios {
+  with_server(() => {
+    _ = found_town("ann", "Ann")
+    replies = write_bytes("ann", "{"a".repeat(600)}\n".repeat(100), 10ms).bytes().utf8_lossy()
+    expect replies.count("No: that line is too long.") <= 51
+  })
+}
+
 test "a rival who keeps rejoining to talk can't cut off a player on a slow link" with scenarios {
   with_server(() => {
     rejoin = start_game()
