@@ -376,6 +376,20 @@ test "lines that are too long are slowed too" with scenarios {
   })
 }
 
+test "every kind of line counts against the pace" with scenarios {
+  with_server(() => {
+    join("bob", found_town("ann", "Ann"), "Bob")
+    line = each("", " \r", "towns", "hlep", "pass", "say \u{1b}", "a".repeat(512), "a".repeat(513))
+
+    // Of these 100 lines, 50 are a burst, and the rest take five seconds.
+    _ = write_bytes("ann", "{line}\n".repeat(99) + "say done\n", 10ms)
+    wait(3s)
+    expect receive("bob") == ""
+    wait(2s)
+    expect receive("bob") == "<Ann> done\n"
+  })
+}
+
 test "a rival who keeps rejoining to talk can't cut off a player on a slow link" with scenarios {
   with_server(() => {
     rejoin = start_game()
