@@ -44,6 +44,7 @@ pub fn handle_connection(edit connection: listener.Connection) {
       // A first line that long may be a browser's, which the listener hasn't recognized yet.
       if not has_spoken { fail listener.EndReason.too_long }
       connection.skip_line()
+      keep_pace(edit connection, edit allowance)
       refuse(client.id, :too_long)
       continue
     }
