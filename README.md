@@ -54,6 +54,7 @@ has been parsed and matched to a connection's town, and don't cover the wording 
 - A turn is accepted exactly when it's that leader's turn and the move is legal, and it makes just
   that change. That covers the order of play, whose blocs may be split or merged, and the limit on
   taking seats. A refused turn or vote leaves the game as it was.
+- A player's turn or vote is put to the game just as they gave it, and `start` can't restart a game.
 - Every leader can vote on an open proposal, and only once. It's carried as soon as the ayes hold the
   majority in force, and defeated only when the remaining seats couldn't carry it.
 - Only a carried proposal changes the majority. It's always over half of the seats, and at most three
@@ -73,7 +74,8 @@ has been parsed and matched to a connection's town, and don't cover the wording 
 - When the computers have finished playing, a game that anyone's connected to is only waiting for
   people who are connected.
 - During a game, only a place's key gives it to another connection, and a town always accepts that
-  key. A key is 16 random bytes.
+  key. A player who's cut off keeps their key, and nobody else's going costs them their place. A key
+  is 16 random bytes.
 - When a paused game has to make room for a new town, it's one from the address that has left the most.
 - One function alone can put a key into words, and it addresses them to that key's owner. Only
   `rejoin` can test a guess against one. This says nothing of timing, or of someone who can read the

@@ -44,6 +44,10 @@ pub type Town {
   claim every method except [rejoin] {
     if old @game is not none and @game is not none { keeps_places(old @members, @members) }
   }
+  // Nobody loses their place or their key, except by leaving.
+  claim every method except [leave, rejoin] {
+    if old @game is not none and @game is not none { @members == old @members }
+  }
 
 spec fn client_at(members: [Member], leader: Leader) -> ClientId? { members.get(leader)?.client }
 
@@ -97,6 +101,15 @@ pub type Parting = for_good | for_now
 
 // During a game, a computer plays on for whoever has gone, unless nobody's left to watch.
 pub fn Town.leave(edit self, client: ClientId, parting: Parting) {
+  // **Places.** Nobody else's is touched, and someone who's only cut off keeps their key.
+  claim if @game is not none {
+    every at, had in old @members {
+      @members.get(at) is some(now)
+        and (had.client == client or now == had)
+        and (parting is :for_good or now.key == had.key)
+    }
+  }
+
   leader = @leader_at(client)
   name = @members[leader].name
   if @game is none {
@@ -149,9 +162,32 @@ pub fn Town.rejoin(edit self, client: ClientId, key: Str) -> ClientId? {
 // ## Commands
 
 pub fn Town.run(edit self, client: ClientId, command: TownCommand) {
-  // **Own place.** A command never plays or votes for anyone else who's connected.
-  claim before Game.play(_, leader, _) { (client_at(old @members, leader) else client) == client }
-  claim before Game.vote(_, leader, _) { (client_at(old @members, leader) else client) == client }
+  // **Own place.** A command never plays or votes for anyone else who's connected, and for its
+  // sender, only as they typed it.
+  claim before Game.play(_, leader, action) {
+    if client_at(old @members, leader) is some(owner) {
+      owner == client and command == :play(action)
+    }
+  }
+
+  claim before Game.vote(_, leader, is_for) {
+    if client_at(old @members, leader) is some(owner) {
+      owner == client and command == :vote(is_for)
+    }
+  }
+
+  // A turn or a vote is always put to the game, which alone can refuse it.
+  claim if old @game is not none and command is :play(_) {
+    any Game.play(_, leader, _) returned _ {
+      succeeds and client_at(old @members, leader) == client
+    } or any Game.play(_, leader, _) failed { fails and client_at(old @members, leader) == client }
+  }
+
+  claim if old @game is not none and command is :vote(_) {
+    any Game.vote(_, leader, _) returned _ {
+      succeeds and client_at(old @members, leader) == client
+    } or any Game.vote(_, leader, _) failed { fails and client_at(old @members, leader) == client }
+  }
 
   leader = @leader_at(client)
   match command {
@@ -168,6 +204,9 @@ pub fn Town.run(edit self, client: ClientId, command: TownCommand) {
 }
 
 fn Town.start(edit self, leaders: LeaderCount) {
+  // A game that's being played is never started over.
+  claim if old @game is not none { fails and self == old self }
+
   if @game is not none { fail Refusal.already_started }
   if leaders < @members.size { fail Refusal.bad_size }
   for name in computer_names[..leaders - @members.size] { @members.push(Member { name }) }
