@@ -9,6 +9,14 @@ SPEC.md is a short brief. These are the answers that were chosen, and the owner 
   every bloc equal and can hardly be undone.
 - **When does a game end?** After a fixed number of rounds. The most coins wins.
 - **Do games outlive the server?** No. They're short, and are kept in memory.
+- **Which proposal does a `yes` answer?** The one that's open when it arrives. So if a rival settles
+  one vote and at once proposes again, a slower player's answer lands on the new proposal, and can
+  carry it. Requiring `yes 15`, or keeping a vote open until everyone has answered, would stop that.
+- **Should a game wait for someone who's cut off?** It doesn't. A rival who's left alone with the
+  computers can finish it in seconds, and then `rejoin` doesn't even give the result. The alternative
+  is a short pause before the computer stands in.
+- **Can a nuisance be shut out?** No. Any stranger may join a town and start its game, and nobody can
+  be muted. A flood of talk can scroll a prompt away, or delay it on a very slow link.
 
 ## What must always hold
 1. The total number of seats never changes.

@@ -33,7 +33,7 @@ fn is_name(text: Str) -> Bool {
     and text.bytes.all(byte => byte.is_letter() or byte.is_digit())
 }
 
-// Names and speech keep their capitals. In the rest of a command, case doesn't matter.
+// Names, keys and speech are taken as they're typed. In the rest of a command, case doesn't matter.
 pub fn parse(line: Str) -> Command {
   (verb, rest) = line.trim().cut(' ')
   after_verb = rest else ""
