@@ -74,9 +74,10 @@ has been parsed and matched to a connection's town, and don't cover the wording 
 - When the computers have finished playing, a game that anyone's connected to is only waiting for
   people who are connected.
 - During a game, only a place's key gives it to another connection, and a town always accepts that
-  key. A player who's cut off keeps their key, and nobody else's going costs them their place. A key
-  is 16 random bytes.
-- When a paused game has to make room for a new town, it's one from the address that has left the most.
+  key. A player who's cut off keeps their key, and one who leaves disturbs nobody else's place or key.
+  A key is 16 random bytes.
+- When a paused game has to make room for a new town, the one that's chosen is from the address that
+  has left the most.
 - One function alone can put a key into words, and it addresses them to that key's owner. Only
   `rejoin` can test a guess against one. This says nothing of timing, or of someone who can read the
   network.
@@ -94,5 +95,6 @@ has been parsed and matched to a connection's town, and don't cover the wording 
 - When the clock runs out, that no player can put it back while another is waiting, and that it ends
   a game in which nobody speaks.
 - That others can't get a player on a slow link disconnected by talking, or by coming and going.
-- That a paused game is counted for the right address, and is otherwise kept for half an hour.
+- That a paused game counts for the right address, and is kept for half an hour unless it's chosen to
+  make room.
 - The computers' choices, joining and leaving, and the limits on lines and connections.
