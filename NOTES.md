@@ -1,22 +1,12 @@
 # Notes
 
 ## Open questions
-SPEC.md is a short brief. These are the answers that were chosen, and the owner may want others.
-- **Whose seat may be moved?** One of the two blocs has to be the mover's. Taking a rival's seat is
-  allowed, but not on two turns running, since otherwise it's nearly always the best move.
-- **What becomes of a proposed majority?** The council votes on it, under the majority in force. It
-  may be from just over half of the seats to three quarters. Unanimity is left out, because it makes
-  every bloc equal and can hardly be undone.
-- **When does a game end?** After a fixed number of rounds. The most coins wins.
-- **Do games outlive the server?** No. They're short, and are kept in memory.
 - **Which proposal does a `yes` answer?** The one that's open when it arrives. So if a rival settles
   one vote and at once proposes again, a slower player's answer lands on the new proposal, and can
   carry it. Requiring `yes 15`, or keeping a vote open until everyone has answered, would stop that.
 - **Should a game wait for someone who's cut off?** It doesn't. A rival who's left alone with the
   computers can finish it in seconds, and then `rejoin` doesn't even give the result. The alternative
   is a short pause before the computer stands in.
-- **Can a nuisance be shut out?** No. Any stranger may join a town and start its game, and nobody can
-  be muted. A flood of talk can scroll a prompt away, or delay it on a very slow link.
 
 ## What must always hold
 1. The total number of seats never changes.
@@ -33,11 +23,14 @@ SPEC.md is a short brief. These are the answers that were chosen, and the owner 
 11. A stranger at another address can't crowd out my paused game by abandoning more of their own.
 
 ## Other rules that a player would notice
-- Three leaders play 6 rounds, four play 8 and five play 10. Whoever began one round goes last in the
-  next. Leaders who tie share the win, and the last round's remainder goes to nobody.
+- The rounds are fixed: three leaders play 6, four play 8 and five play 10. Whoever began one round
+  goes last in the next. Leaders who tie share the win, and the last round's remainder goes to nobody.
 - The treasury gets 1,000 coins a round. Power and pay are worked out for each bloc, not each leader.
 - The first leader's blocs are A to C, the second's D to F, and so on. Only a leader's own blocs can
   be merged, and a bloc's last seat can't be moved.
+- A rival's seat may be taken, but not on two turns running.
+- A proposed majority is voted on, under the majority in force. It may be from just over half of the
+  seats to three quarters.
 - A proposer votes yes, and each leader casts all of their seats. A vote closes as soon as its result
   is certain, and uses the turn either way.
 - A payout explains your own blocs' changes. Until the game ends, `why` explains anyone's.
@@ -48,8 +41,9 @@ SPEC.md is a short brief. These are the answers that were chosen, and the owner 
 - A game that nobody's connected to is paused for 30 minutes and then dropped. If all 1,024 town names
   are in use, a new town takes the name of a paused game: the oldest of the address that has left the
   most. A game counts for the address of its last player to go.
-- Anyone on a council may start its game, and nobody can join once it has begun. Afterward, those who
-  are still connected stay for another.
+- Games are kept in memory only.
+- Nobody can be muted or kept out. Anyone may join a town and start its game, but nobody can join once
+  it has begun. Afterward, those who are still connected stay for another.
 - A computer votes for a proposal unless it would lose power. It makes no proposal straight after a
   vote that people were asked about, so that a late answer can't land on it.
 - The server takes 1,000 connections. A line is at most 512 bytes, and after a burst of 50, a

@@ -34,7 +34,8 @@ round the treasury is shared out, and the most coins at the end wins. Here Bob r
       was: A = 9, and with D = 18, which reaches 14
       now: A = 10, and with D = 18, which falls short of 19
 
-Games are kept in memory, so they end when the server does. Connections aren't encrypted.
+Games are kept in memory, so they end when the server does. Connections aren't encrypted. Nobody can be
+muted or kept out: any stranger may join a town, talk in it and start its game.
 
 ## What's proved
 The proofs are about the game and its town, and about calls that don't panic. They start after a line
