@@ -139,6 +139,17 @@ test "try is private, and changes nothing" with scenarios {
   })
 }
 
+test "a yes that was meant for one proposal doesn't carry the next" with scenarios {
+  with_server(() => {
+    _ = start_game()
+    _ = send("ann", "propose 15")
+    wait(61s)
+    _ = send("bob", "propose 20")
+    _ = send("cat", "yes")
+    expect send("bob", "board").contains("A vote needs 14 of the 27 seats.")
+  })
+}
+
 test "two votes at once decide a proposal once" with scenarios {
   with_server(() => {
     _ = start_game()
