@@ -15,7 +15,7 @@ pub fn act(
 ) -> List<Event> {
   if game.proposal is some(open) {
     is_for = is_content(leader, game.council, game.if_carried(open))
-    return game.vote(leader, is_for)
+    return game.vote(leader, is_for, open.majority)
   }
 
   game.play(leader, choose(game, leader, edit rng, may_propose))

@@ -9,7 +9,7 @@ fn game_with_a_worthless_bloc() -> Game {
   var game = Game(3)
   _ = game.play(0, :move_seat(d, a))
   _ = game.play(1, :propose(19))
-  _ = game.vote(0, true)
+  _ = game.vote(0, true, 19)
   _ = game.play(2, :pass)
   game
 }

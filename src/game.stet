@@ -162,9 +162,13 @@ pub fn Game.play(edit self, leader: Leader, action: Action) -> List<Event> {
 }
 
 // Casts all of a leader's seats for or against the open proposal, and returns what happened.
-pub fn Game.vote(edit self, leader: Leader, is_for: Bool) -> List<Event> {
+pub fn Game.vote(edit self, leader: Leader, is_for: Bool, named: Int?) -> List<Event> {
+  // **Named majority.** A vote never counts on, or brings in, any but the one that it names.
+  claim if succeeds { old @proposal is some(open) and named == open.majority }
+  claim @council.majority == old @council.majority or named == @council.majority
+
   // Everyone who has yet to vote may do so, and it's counted for the side that they chose.
-  claim succeeds == (old self).allows_vote(leader)
+  claim succeeds == ((old self).allows_vote(leader) and named == (old @proposal)?.majority)
   claim if succeeds and old @proposal is some(open) {
     (old self).settles_to(
       self,

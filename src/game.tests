@@ -65,19 +65,19 @@ test "a proposal is carried as soon as it has the majority in force" {
   expect game.play(0, :propose(20)) == [:proposed(0, 20)]
   expect game.awaited() == [1, 2] and game.council.majority == 14
   expect game.play(0, :pass) fails :vote_is_open
-  expect game.vote(0, true) fails :no_vote
+  expect game.vote(0, true, 20) fails :no_vote
 
-  expect game.vote(2, true) == [:voted(2, true), :carried(20)]
+  expect game.vote(2, true, 20) == [:voted(2, true), :carried(20)]
   expect game.awaited() == [1] and game.council.majority == 20
-  expect game.vote(1, false) fails :no_vote
+  expect game.vote(1, false, 20) fails :no_vote
 }
 
 test "a defeated proposal changes nothing, and uses the turn" {
   var game = Game(3)
   _ = game.play(0, :propose(20))
-  expect game.vote(1, false) == [:voted(1, false)]
-  expect game.vote(1, true) fails :no_vote
-  expect game.vote(2, false) == [:voted(2, false), :defeated(20)]
+  expect game.vote(1, false, 20) == [:voted(1, false)]
+  expect game.vote(1, true, 20) fails :no_vote
+  expect game.vote(2, false, 20) == [:voted(2, false), :defeated(20)]
   expect game.awaited() == [1] and game.council == Council(3)
 }
 
@@ -85,26 +85,26 @@ test "exactly the majority is enough, and one seat less isn't" {
   majority = each(18, 19)
   var game = Game(3)
   _ = game.play(0, :propose(majority))
-  _ = game.vote(1, true)
+  _ = game.vote(1, true, majority)
   _ = game.play(1, :propose(14))
   if majority == 18 {
-    expect game.vote(0, false) == [:voted(0, false)]
-    expect game.vote(2, true) == [:voted(2, true), :carried(14)]
+    expect game.vote(0, false, 14) == [:voted(0, false)]
+    expect game.vote(2, true, 14) == [:voted(2, true), :carried(14)]
   } else {
-    expect game.vote(0, true) == [:voted(0, true)]
-    expect game.vote(2, false) == [:voted(2, false), :defeated(14)]
+    expect game.vote(0, true, 14) == [:voted(0, true)]
+    expect game.vote(2, false, 14) == [:voted(2, false), :defeated(14)]
   }
 }
 
 test "two noes don't defeat a proposal that three other leaders can carry" {
   var game = Game(5)
   _ = game.play(0, :propose(30))
-  expect game.vote(1, false) == [:voted(1, false)]
-  expect game.vote(2, false) == [:voted(2, false)]
-  expect game.vote(3, true) == [:voted(3, true)]
+  expect game.vote(1, false, 30) == [:voted(1, false)]
+  expect game.vote(2, false, 30) == [:voted(2, false)]
+  expect game.vote(3, true, 30) == [:voted(3, true)]
 
   (is_for, outcome) = each((true, Event.carried(30)), (false, Event.defeated(30)))
-  expect game.vote(4, is_for) == [:voted(4, is_for), outcome]
+  expect game.vote(4, is_for, 30) == [:voted(4, is_for), outcome]
 }
 
 test "it's the seats that are counted, so two of four leaders can outvote the others" {
@@ -112,9 +112,9 @@ test "it's the seats that are counted, so two of four leaders can outvote the ot
   _ = game.play(0, :move_seat(d, a))
   game.pass(2)
   _ = game.play(3, :propose(25))
-  expect game.vote(1, false) == [:voted(1, false)]
-  expect game.vote(2, false) == [:voted(2, false)]
-  expect game.vote(0, true)[..2] == [:voted(0, true), :carried(25)]
+  expect game.vote(1, false, 25) == [:voted(1, false)]
+  expect game.vote(2, false, 25) == [:voted(2, false)]
+  expect game.vote(0, true, 25)[..2] == [:voted(0, true), :carried(25)]
 }
 
 test "a round's last proposal is decided before the payout" {
@@ -122,7 +122,7 @@ test "a round's last proposal is decided before the payout" {
   game.pass(2)
   _ = game.play(2, :propose(19))
   expect game.last_report is none
-  _ = game.vote(0, true)
+  _ = game.vote(0, true, 19)
   expect game.last_report?.payout.powers == [1, 0, 0, 1, 0, 0, 1, 0, 0]
 }
 
@@ -145,7 +145,7 @@ fn Game.take_step(edit self, step: Step) -> List<Event> {
     :merge(kept, absorbed) => @play(@mover(), :merge(kept, absorbed))
     :propose(majority) => @play(@mover(), :propose(majority))
     :pass => @play(@mover(), :pass)
-    :vote(leader, is_for) => @vote(leader, is_for)
+    :vote(leader, is_for) => @vote(leader, is_for, @proposal?.majority)
   }
 }
 
@@ -164,7 +164,7 @@ test "whatever is tried, the totals hold and the game can go on" (steps: List<St
 test "a leader who isn't on the council has no vote" {
   var game = Game(3)
   _ = game.play(0, :propose(20))
-  expect game.vote(3, true) fails :no_vote
+  expect game.vote(3, true, 20) fails :no_vote
 }
 
 // The claims say how the game changes. Players only hear of that through its events, so this keeps
@@ -250,7 +250,7 @@ test "the events of a whole game tell all that happened, as try foretold it" (se
         == if game.proposal is some(open) { game.if_carried(open) } else { game.council }
     } else {
       is_for = rng.chance(0.6)
-      events = game.vote(leader, is_for)
+      events = game.vote(leader, is_for, game.proposal?.majority)
       expect events[0] == :voted(leader, is_for)
     }
 

@@ -25,7 +25,7 @@ pub type TownCommand =
   | why(Bloc)
   | preview(Action)
   | play(Action)
-  | vote(is_for: Bool)
+  | vote(is_for: Bool, majority: Int?)
 
 fn is_name(text: Str) -> Bool {
   1 <= text.size <= 12
@@ -56,8 +56,8 @@ pub fn parse(line: Str) -> Command {
     ("why", _) => fail Refusal.bad_letter
     ("try", []) => fail Refusal.bad_action
     ("try", _) => :in_town(:preview(parse_action(after_verb)))
-    ("yes", []) => :in_town(:vote(true))
-    ("no", []) => :in_town(:vote(false))
+    ("yes", _) => :in_town(:vote(true, named_majority(words)))
+    ("no", _) => :in_town(:vote(false, named_majority(words)))
     else => :in_town(:play(parse_action(line)))
   }
 }
@@ -72,6 +72,12 @@ fn parse_action(text: Str) -> Action {
     ["move" | "split" | "merge" | "propose", ..] => fail Refusal.bad_action
     else => fail Refusal.unknown_command
   }
+}
+
+// A vote that doesn't name one number still goes to the game, which knows what it should have been.
+fn named_majority(words: [Str]) -> Int? {
+  [word] = words else return none
+  word.to_int()
 }
 
 fn parse_bloc(word: Str) -> Bloc { blocs.from_letter(word) else fail Refusal.bad_letter }

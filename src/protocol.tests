@@ -12,6 +12,15 @@ expect parse("move A P") fails :bad_letter
 expect parse("propose 99999999999999999999") fails :bad_number
 expect parse("start 6") fails :bad_size
 
+expect parse("YES  15") == :in_town(:vote(true, 15))
+expect parse("no 20") == :in_town(:vote(false, 20))
+
+test "a vote names one whole number, or else no majority at all" {
+  rest = each("", "many", "15 15", "15.0", "99999999999999999999")
+  expect parse("yes {rest}") == :in_town(:vote(true, none))
+  expect parse("no {rest}") == :in_town(:vote(false, none))
+}
+
 test "a name is short and plain" {
   expect parse("new abcdefghijk2") == :new("abcdefghijk2")
   expect parse("new {each("abcdefghijklm", "2nd", "ann:", "é", "a\u{1b}[2J")}") fails :bad_name

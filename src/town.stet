@@ -170,9 +170,9 @@ pub fn Town.run(edit self, client: ClientId, command: TownCommand) {
     }
   }
 
-  claim before Game.vote(_, leader, is_for) {
+  claim before Game.vote(_, leader, is_for, named) {
     if client_at(old @members, leader) is some(owner) {
-      owner == client and command == :vote(is_for)
+      owner == client and command == :vote(is_for, named)
     }
   }
 
@@ -183,7 +183,7 @@ pub fn Town.run(edit self, client: ClientId, command: TownCommand) {
     } or any Game.play(_, leader, _) failed { fails and client_at(old @members, leader) == client }
   }
 
-  claim if old @game is not none and command is :vote(_) {
+  claim if old @game is not none and command is :vote(_, _) {
     any Game.vote(_, leader, _) returned _ {
       succeeds and client_at(old @members, leader) == client
     } or any Game.vote(_, leader, _) failed { fails and client_at(old @members, leader) == client }
@@ -199,7 +199,7 @@ pub fn Town.run(edit self, client: ClientId, command: TownCommand) {
       @tell(leader, view.preview(@names(), @game else fail Refusal.not_started, leader, action))
     }
     :play(action) => @play(game => game.play(leader, action))
-    :vote(is_for) => @play(game => game.vote(leader, is_for))
+    :vote(is_for, named) => @play(game => game.vote(leader, is_for, named))
   }
 }
 
@@ -338,7 +338,10 @@ pub fn Town.call_time(edit self) {
   for leader in @current_game().awaited() {
     edit game = @game else panic("a game is being played")
     events = {
-      if game.proposal is none { game.play(leader, :pass) } else { game.vote(leader, false) }
+      match game.proposal?.majority {
+        none => game.play(leader, :pass)
+        some(majority) => game.vote(leader, false, majority)
+      }
     } catch _ {
       panic("the game is waiting for this leader")
     }

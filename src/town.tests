@@ -15,8 +15,8 @@ test "a vote that comes too late never lands on a computer's next proposal" {
 
   // The computer votes at once, Ann's vote decides it, and then it's the computer's turn.
   town.run(cat, :play(:propose(20)))
-  town.run(ann, :vote(true))
-  expect town.run(bob, :vote(true)) fails :no_vote
+  town.run(ann, :vote(true, 20))
+  expect town.run(bob, :vote(true, 20)) fails :no_vote
 }
 
 test "a game can't be started with fewer places than people, or looked at before it starts" {
@@ -64,7 +64,7 @@ fn Town.take_step(edit self, step: Step) {
     :start(client, leaders) => @run_if_here(client, :start(leaders))
     :move_seat(client, from, to) => @run_if_here(client, :play(:move_seat(from, to)))
     :propose(client, majority) => @run_if_here(client, :play(:propose(majority)))
-    :vote(client, is_for) => @run_if_here(client, :vote(is_for))
+    :vote(client, is_for) => @run_if_here(client, :vote(is_for, @game?.proposal?.majority))
     :look_around(client, bloc) => for command in [
       TownCommand.say("hi"),
       :board,

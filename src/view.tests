@@ -19,7 +19,7 @@ test "a round is told move by move, and its payout shows what changed" {
 
   events = game.play(0, :move_seat(3, 0))
     + game.play(1, :propose(19))
-    + game.vote(0, true)
+    + game.vote(0, true, 19)
     + game.play(2, :pass)
   expect events.map(each => event(names, each)).join("\n") == """
     Ann moves a seat from D (Dog Walkers) to A (Anglers).
