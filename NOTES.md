@@ -1,9 +1,6 @@
 # Notes
 
 ## Open questions
-- **Which proposal does a `yes` answer?** The one that's open when it arrives. So if a rival settles
-  one vote and at once proposes again, a slower player's answer lands on the new proposal, and can
-  carry it. Requiring `yes 15`, or keeping a vote open until everyone has answered, would stop that.
 - **Should a game wait for someone who's cut off?** It doesn't. A rival who's left alone with the
   computers can finish it in seconds, and then `rejoin` doesn't even give the result. The alternative
   is a short pause before the computer stands in.
@@ -21,6 +18,7 @@
 9. Nobody else is told my key.
 10. Nobody can get me disconnected by talking, or by coming and going.
 11. A stranger at another address can't crowd out my paused game by abandoning more of their own.
+12. My vote is never counted on a majority other than the one that I named.
 
 ## Other rules that a player would notice
 - The rounds are fixed: three leaders play 6, four play 8 and five play 10. Whoever began one round
@@ -33,6 +31,8 @@
   seats to three quarters.
 - A proposer votes yes, and each leader casts all of their seats. A vote closes as soon as its result
   is certain, and uses the turn either way.
+- While a player's vote is awaited, a `yes` or `no` with anything but the open proposal's number is
+  refused with what to type. They can still vote, and the clock runs on.
 - A payout explains your own blocs' changes. Until the game ends, `why` explains anyone's.
 - While two or more people are connected, a turn has two minutes and a vote has one. A late turn is a
   pass, and a late vote is a no.

@@ -17,8 +17,11 @@ Each leader begins with one bloc of 9 seats, and may have up to three. A turn is
 | `move D A` | move a seat from bloc D to bloc A, one of which is yours |
 | `split A 4` | take 4 seats out of your bloc A to form a new one |
 | `merge A B` | put all of your bloc B into your bloc A |
-| `propose 19` | ask the council to vote, `yes` or `no`, on a majority of 19 |
+| `propose 19` | ask the council to vote on a majority of 19 |
 | `pass` | do nothing |
+
+A vote names its majority, as in `yes 19` or `no 19`, so a slow answer can't count on a different one.
+But a late vote still counts on a new proposal of the same number.
 
 `try split A 4` shows what a move would do, and `why A` shows coalitions that a bloc tips. After each
 round the treasury is shared out, and the most coins at the end wins. Here Bob regrets his proposal:
@@ -58,6 +61,8 @@ has been parsed and matched to a connection's town, and don't cover the wording 
 - A player's turn or vote is put to the game just as they gave it, and `start` can't restart a game.
 - Every leader can vote on an open proposal, and only once. It's carried as soon as the ayes hold the
   majority in force, and defeated only when the remaining seats couldn't carry it.
+- A vote only counts if it names the majority in the proposal that awaits it. Otherwise, if that
+  leader's vote is awaited, the refusal has the right number.
 - Only a carried proposal changes the majority. It's always over half of the seats, and at most three
   quarters.
 - Until the last turn has been taken, there's always someone who can pass or vote.

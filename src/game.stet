@@ -169,6 +169,10 @@ pub fn Game.vote(edit self, leader: Leader, is_for: Bool, named: Int?) -> List<E
 
   // Everyone who has yet to vote may do so, and it's counted for the side that they chose.
   claim succeeds == ((old self).allows_vote(leader) and named == (old @proposal)?.majority)
+  claim if fails and (old self).allows_vote(leader) and old @proposal is some(open) {
+    fails Refusal.wrong_majority(open.majority)
+  }
+
   claim if succeeds and old @proposal is some(open) {
     (old self).settles_to(
       self,
@@ -189,6 +193,7 @@ pub fn Game.vote(edit self, leader: Leader, is_for: Bool, named: Int?) -> List<E
   var open = copy @proposal else fail Refusal.no_vote
   if leader >= @council.leaders { fail Refusal.no_vote }
   open.record(leader, is_for)
+  if named != open.majority { fail Refusal.wrong_majority(open.majority) }
   var events: List<Event> = [:voted(leader, is_for)]
   @count_votes(edit events, open)
   events

@@ -109,10 +109,11 @@ test "three people play a round, and each acts only for themselves" with scenari
       == "Ann moves a seat from D (Dog Walkers) to A (Anglers).\nWaiting for Bob to move.\n"
 
     _ = send("bob", "propose 19")
-    expect receive("cat")
-      .ends_with("> A majority of 19 would take your power from 33.3% to 50.0%. Vote yes or no.\n")
-    expect send("cat", "no") == "Cat votes no.\n"
-    expect send("ann", "yes").contains("Ann votes yes.\nCarried. The majority is now 19.\n")
+    expect receive("cat").ends_with(
+      "> A majority of 19 would take your power from 33.3% to 50.0%. Vote yes 19 or no 19.\n"
+    )
+    expect send("cat", "no 19") == "Cat votes no.\n"
+    expect send("ann", "yes 19").contains("Ann votes yes.\nCarried. The majority is now 19.\n")
 
     expect send("cat", "pass")
       .contains("G (Gardeners) gained power. For example, it now tips A+D:\n")
@@ -150,15 +151,75 @@ test "a yes that was meant for one proposal doesn't carry the next" with scenari
   })
 }
 
+test "a vote for the last majority is refused, and the new one can still be voted on"
+    with scenarios {
+  with_server(() => {
+    _ = start_game()
+    _ = send("ann", "propose 15")
+    expect send("bob", "yes 15\npropose 20").contains("Carried. The majority is now 15.")
+    catch_up()
+    expect send("cat", "yes 15") == "No: the proposal is a majority of 20. Type yes 20 or no 20.\n"
+    expect send("cat", "no 20") == "Cat votes no.\n"
+    expect send("ann", "no 20").contains("Ann votes no.\nDefeated. The majority won't be 20.\n")
+
+    board = send("ann", "board")
+    expect board.contains("A vote needs 15 of") and board.ends_with("Waiting for Cat to move.\n")
+  })
+}
+
+test "a vote has to name the open proposal, and nobody else hears of a slip" with scenarios {
+  with_server(() => {
+    _ = start_game()
+    _ = send("ann", "propose 15")
+    expect receive("bob").ends_with("Vote yes 15 or no 15.\n")
+    catch_up()
+    for slip in ["yes", "no", "yes 16", "yes many", "yes 15 15"] {
+      expect send("bob", slip) == "No: the proposal is a majority of 15. Type yes 15 or no 15.\n"
+    }
+
+    expect receive("ann") == "" and receive("cat") == ""
+    expect send("ann", "yes") == "No: there's no proposal that's waiting for your vote.\n"
+    expect send("bob", "YES 15").starts_with("Bob votes yes.\nCarried.")
+    expect send("cat", "no 15").ends_with("No: there's no proposal that's waiting for your vote.\n")
+  })
+}
+
+test "a refused vote doesn't put the clock back" with scenarios {
+  with_server(() => {
+    _ = start_game()
+    _ = send("ann", "propose 15")
+    wait(55s)
+    _ = send("bob", "yes")
+    wait(6s)
+    expect receive("bob").starts_with("Time's up.\nBob votes no.")
+  })
+}
+
+test "a vote that races a rival's next proposal never counts on it" with scenarios {
+  with_server(() => {
+    _ = start_game()
+    _ = send("ann", "propose 15")
+    lines = [("bob", "yes 15\npropose 20"), ("cat", "yes 15")]
+    _ = simulate(only: [], () => tasks.map(lines, ((person, line)) => send(person, line)))
+    expect send("ann", "board").ends_with("Vote yes 20 or no 20.\n")
+  })
+}
+
 test "two votes at once decide a proposal once" with scenarios {
   with_server(() => {
     _ = start_game()
     _ = send("ann", "propose 19")
     catch_up()
-    replies = simulate(only: [], () => tasks.map(["bob", "cat"], person => send(person, "yes")))
+    replies = simulate(only: [], () => tasks.map(["bob", "cat"], person => send(person, "yes 19")))
     expect replies.count(reply => reply.contains("No: there's no proposal")) == 1
     expect receive("ann").count("Carried.") == 1
   })
+}
+
+// Passes, or votes no in the words of the prompt that was seen last.
+fn idle_answer(seen: Str) -> Text {
+  prompt = seen.lines().last() else panic("there's no prompt")
+  if prompt.cut_text(" or no ").1 is some(rest) { "no {rest.trim_suffix(".")}" } else { "pass" }
 }
 
 test "one person plays a whole game against computers, and then another" with scenarios {
@@ -168,7 +229,7 @@ test "one person plays a whole game against computers, and then another" with sc
     for (leaders, rounds) in [(3, 6), (5, 10)] {
       var seen = send("ann", "start {leaders}")
       while not seen.ends_with("Type start to play again, or leave.\n") {
-        reply = send("ann", if seen.ends_with("Vote yes or no.\n") { "no" } else { "pass" })
+        reply = send("ann", idle_answer(seen))
         expect not reply.starts_with("No:")
         seen.add(reply)
       }
@@ -298,7 +359,7 @@ test "a late vote is a no, until the proposal is decided" with scenarios {
 
     // With a majority of 19, one no is enough.
     _ = send("bob", "propose 19")
-    _ = send("ann", "yes")
+    _ = send("ann", "yes 19")
     _ = send("cat", "propose 14")
     wait(61s)
     expect receive("cat").starts_with("Time's up.\nAnn votes no.\nDefeated.")

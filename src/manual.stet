@@ -20,7 +20,7 @@ pub const help = """
     propose 16         ask the council to make the majority 16
     pass
   When the council votes
-    yes, no
+    yes 16, no 16      vote on the proposal, naming its majority
   At any time
     board              show the balance of power and everyone's coins
     try move D A       see what a move, split, merge or proposal would do, for free

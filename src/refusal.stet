@@ -1,32 +1,65 @@
 // Why a command was turned down. A refused command changes nothing.
-pub table Refusal  | message: Str {
-  unknown_command  | "that isn't a command. Type help for the list."
-  bad_name         | "a name is 1 to 12 letters or digits, and begins with a letter."
-  already_seated   | "you're already on a council."
-  no_such_bloc     | "there's no such bloc on the council."
-  same_bloc        | "name two different blocs."
-  not_your_bloc    | "you don't lead that bloc."
-  neither_is_yours | "one of the two blocs has to be yours."
-  last_seat        | "a bloc's last seat can't be moved."
-  bad_split        | "each half of a split needs at least one seat."
-  too_many_blocs   | "you can lead three blocs at most."
-  bad_majority     | "a majority is over half of the seats, and at most three quarters."
-  same_majority    | "that's the majority already."
-  not_your_turn    | "it isn't your turn."
-  took_last_turn   | "you took a rival's seat on your last turn, so you can't on this one."
-  vote_is_open     | "the council is voting. Wait for the result."
-  no_vote          | "there's no proposal that's waiting for your vote."
-  not_seated       | "you aren't on a council. Type new NAME, or towns."
-  no_such_town     | "there's no such town. Type towns for the list."
-  town_is_full     | "that council is full."
-  name_is_taken    | "someone on that council has that name."
-  bad_speech       | "say needs some words, with no control characters."
-  bad_number       | "that isn't a number."
-  bad_size         | "a council has 3 to 5 leaders, counting everyone who's here."
-  not_started      | "no game is being played. Type start when everyone's here."
-  already_started  | "that council's game has already begun."
-  bad_letter       | "name a bloc by its letter, such as A."
-  bad_action       | "write it like one of these: move D A, split A 4, merge A B, propose 16."
-  bad_key          | "no place is being kept under that key. Goodbye."
-  too_long         | "that line is too long."
+pub type Refusal =
+  | unknown_command
+  | bad_name
+  | already_seated
+  | no_such_bloc
+  | same_bloc
+  | not_your_bloc
+  | neither_is_yours
+  | last_seat
+  | bad_split
+  | too_many_blocs
+  | bad_majority
+  | same_majority
+  | not_your_turn
+  | took_last_turn
+  | vote_is_open
+  | no_vote
+  | wrong_majority(open: Size)
+  | not_seated
+  | no_such_town
+  | town_is_full
+  | name_is_taken
+  | bad_speech
+  | bad_number
+  | bad_size
+  | not_started
+  | already_started
+  | bad_letter
+  | bad_action
+  | bad_key
+  | too_long
+
+pub table Refusal.message(self) -> Text {
+  :unknown_command      => "that isn't a command. Type help for the list."
+  :bad_name             => "a name is 1 to 12 letters or digits, and begins with a letter."
+  :already_seated       => "you're already on a council."
+  :no_such_bloc         => "there's no such bloc on the council."
+  :same_bloc            => "name two different blocs."
+  :not_your_bloc        => "you don't lead that bloc."
+  :neither_is_yours     => "one of the two blocs has to be yours."
+  :last_seat            => "a bloc's last seat can't be moved."
+  :bad_split            => "each half of a split needs at least one seat."
+  :too_many_blocs       => "you can lead three blocs at most."
+  :bad_majority         => "a majority is over half of the seats, and at most three quarters."
+  :same_majority        => "that's the majority already."
+  :not_your_turn        => "it isn't your turn."
+  :took_last_turn       => "you took a rival's seat on your last turn, so you can't on this one."
+  :vote_is_open         => "the council is voting. Wait for the result."
+  :no_vote              => "there's no proposal that's waiting for your vote."
+  :wrong_majority(open) => "the proposal is a majority of {open}. Type yes {open} or no {open}."
+  :not_seated           => "you aren't on a council. Type new NAME, or towns."
+  :no_such_town         => "there's no such town. Type towns for the list."
+  :town_is_full         => "that council is full."
+  :name_is_taken        => "someone on that council has that name."
+  :bad_speech           => "say needs some words, with no control characters."
+  :bad_number           => "that isn't a number."
+  :bad_size             => "a council has 3 to 5 leaders, counting everyone who's here."
+  :not_started          => "no game is being played. Type start when everyone's here."
+  :already_started      => "that council's game has already begun."
+  :bad_letter           => "name a bloc by its letter, such as A."
+  :bad_action           => "write it like one of these: move D A, split A 4, merge A B, propose 16."
+  :bad_key              => "no place is being kept under that key. Goodbye."
+  :too_long             => "that line is too long."
 }

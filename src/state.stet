@@ -53,7 +53,7 @@ pub fn State.has_output(self, client: ClientId) -> Bool { @outboxes.has_output(c
 pub fn State.take_output(edit self, client: ClientId) -> Outbox { @outboxes.take_output(client) }
 
 pub fn State.refuse(edit self, edit tx: Tx, client: ClientId, refusal: Refusal) {
-  reply = "No: {refusal.message}"
+  reply = "No: {refusal.message()}"
 
   // A connection gets one guess at a key.
   if refusal is :bad_key { return @outboxes.dismiss(edit tx, client, reply) }

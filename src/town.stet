@@ -264,7 +264,7 @@ fn Town.carry_on(edit self) {
     leader = game.awaited().first_where(each => @members[each].client is none) else return @ask()
 
     // Someone may still be answering a vote that was decided without them, and their answer mustn't
-    // land on a new proposal.
+    // land on a new proposal of the same number.
     may_propose = @asked?.is_vote != true
     events = computer.act(edit game, leader, edit @rng, may_propose) catch _ {
       panic("a computer's play is legal")

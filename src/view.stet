@@ -53,7 +53,7 @@ fn status(names: [Text], game: Game, leader: Leader) -> Text {
   if not game.awaited().has(leader) { return waiting_line(names, game) }
   if game.proposal is some(open) {
     change = effect(leader, game.council, game.if_carried(open))
-    return "> A majority of {open.majority} would {change}. Vote yes or no."
+    return "> A majority of {open.majority} would {change}. Vote yes {open.majority} or no {open.majority}."
   }
 
   limit = if game.may_take_seat(leader) { "" } else { " You can't take a rival's seat this turn." }

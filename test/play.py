@@ -136,9 +136,9 @@ async def play(leader, reader, writer, rng):
         line = (await reader.readline()).decode()
         assert line, "the server hung up"
         transcript += line
-        is_late_vote = line.startswith("No: there's no proposal")
+        is_late_vote = line.startswith(("No: there's no proposal", "No: the proposal is"))
         if line.startswith("> A majority"):
-            writer.write(rng.choice([b"yes\n", b"no\n"]))
+            writer.write((rng.choice(re.findall(r"(?:yes|no) \d+", line)) + "\n").encode())
         elif line.startswith("> Your turn") or (line.startswith("No: ") and not is_late_vote):
             writer.write(f"{next(next_move)}\n".encode())
     return transcript
