@@ -251,6 +251,32 @@ test "a computer takes over from someone who leaves on their turn" with scenario
   })
 }
 
+// Starts a game of Ann, Bob and a computer, in which it's Ann's turn. Returns the line by which Bob
+// can rejoin.
+fn start_game_of_two() -> Text {
+  join("bob", found_town("ann", "Ann"), "Bob")
+  expect send("ann", "start").ends_with(anns_turn)
+  rejoin_line(receive("bob"))
+}
+
+const bobs_turn = "> Your turn, Bob: move, split, merge, propose or pass.\n"
+
+test "a game waits for someone who's cut off, and they play on when they rejoin" with scenarios {
+  with_server(() => {
+    rejoin = start_game_of_two()
+    close("bob")
+    expect receive("ann").starts_with("Bob has gone offline")
+    expect send("ann", "pass") == "Ann passes.\nWaiting for Bob to move.\n"
+    expect send("ann", "pass") == "No: it isn't your turn.\n"
+
+    wait(30s)
+    board = send("bob", rejoin)
+    expect board.contains("== Round 1 of 6") and board.ends_with(bobs_turn)
+    expect send("bob", "split D 4")
+      .starts_with("Bob splits 4 seats from D (Dog Walkers) to form E (Egg Farmers).\n")
+  })
+}
+
 test "a computer stands in for someone who's cut off, until they rejoin" with scenarios {
   with_server(() => {
     rejoin = start_game()
