@@ -1,0 +1,204 @@
+// Players come and go at random in one game, which runs on the server's own timer. It's judged only
+// by what they type and read.
+import shared_state
+import tasks
+import ./outboxes { ClientId }
+import ./protocol
+import ./state { Shared }
+
+const names: List<Text> = ["Ann", "Bob", "Cat"]
+const tick = 1s  // The timer may be this late.
+
+type Who = Int where 0 <= it < 3
+
+// These often end between a deadline and the timer's next tick.
+table Pause     | length: Duration {
+  moment        | 400ms
+  half_minute   | 30s
+  just_in_time  | 59800ms
+  just_too_late | 60200ms
+}
+
+type Step = drop(Who) | quit(Who) | rejoin(Who) | pass(Who) | propose(Who) | vote(Who) | wait(Pause)
+
+data Player {
+  id: ClientId?,  // Their connection.
+  rejoin_line: Text,
+  connected_at: MonotonicTime,
+  safe_until: MonotonicTime = MonotonicTime.distant_future(),  // From a computer standing in.
+}
+
+// `status` is the last line of the board, which names whoever the game is waiting for. `asked_at`
+// is when this turn or vote was seen to begin.
+data Session { players: List<Player>, status: Text = "", asked_at: MonotonicTime }
+
+fn connect() -> ClientId {
+  shared_state.change(Shared, (state, tx) => state.connect(edit tx, source: 0))
+}
+
+fn hang_up(id: ClientId) {
+  shared_state.change(Shared, (state, tx) => state.disconnect(edit tx, id))
+}
+
+fn send(id: ClientId, line: Str) {
+  {
+    command = protocol.parse(line)
+    shared_state.change(Shared, (state, tx) => state.run(edit tx, id, command))
+  } catch refusal {
+    shared_state.change(Shared, (state, tx) => state.refuse(edit tx, id, refusal))
+  }
+}
+
+fn receive(id: ClientId) -> Text {
+  shared_state.change(Shared, (state, _) => state.take_output(id)).text
+}
+
+fn text_between(text: Str, before: Str, after: Str) -> Text {
+  (text.cut_text(before).1 else panic("it isn't there")).cut_text(after).0
+}
+
+// With two people, a computer is third.
+fn Session.new(people: Int) -> Session {
+  ids = List.filled_by(people, _ => connect())
+  send(ids[0], "new Ann")
+  town = text_between(receive(ids[0]), "Welcome to ", ",")
+  for who in 1..people { send(ids[who], "join {town} {names[who]}") }
+
+  send(ids[0], "start")
+  now = Clock.monotonic()
+  players = ids.map(id => Player {
+    id,
+    rejoin_line: text_between(receive(id), "come back with: ", "\n"),
+    connected_at: now,
+  })
+
+  var session = Session { players, asked_at: now }
+  session.look()
+  session
+}
+
+fn Session.take_step(edit self, step: Step) {
+  match step {
+    :drop(who) => @go_offline(who, safe_for: 60s)
+    :quit(who) => {
+      if @players.get(who)?.id is some(id) { send(id, "quit") }
+      @go_offline(who, safe_for: 0s)
+    }
+    :rejoin(who) => @rejoin(who)
+    :pass(who) => @type_line(who, "pass")
+    :propose(who) => @type_line(who, "propose 15")
+    :vote(who) => @type_line(who, "no 15")
+    :wait(pause) => @let_time_pass(pause.length)
+  }
+
+  @listen(typist: none)
+  @look()
+}
+
+fn Session.go_offline(edit self, who: Who, safe_for: Duration) {
+  if who >= @players.size { return }
+  hang_up(@players[who].id.take() else return)
+  @players[who].safe_until = Clock.monotonic() + safe_for
+}
+
+fn Session.rejoin(edit self, who: Who) {
+  if who >= @players.size { return }
+  edit player = @players[who]
+  id = connect()
+  send(id, player.rejoin_line)
+  match replace(edit player.id, id) {
+    some(previous) => hang_up(previous)
+    none => player.connected_at = Clock.monotonic()
+  }
+
+  player.safe_until = MonotonicTime.distant_future()
+}
+
+fn Session.type_line(edit self, who: Who, line: Str) {
+  send(@players.get(who)?.id else return, line)
+  @listen(typist: who)
+}
+
+fn Session.let_time_pass(edit self, length: Duration) {
+  until = Clock.monotonic() + length
+  while Clock.monotonic() < until {
+    _ = tasks.sleep(min(tick, until - Clock.monotonic()))
+    @listen(typist: none)
+    @expect_no_stalling()
+  }
+}
+
+fn Session.look(edit self) {
+  @status = ""
+  id = @players.first_where(player => player.id is not none)?.id else return
+  send(id, "board")
+  @status = receive(id).lines().last() else panic("there's always a reply")
+}
+
+fn Session.time_allowed(self) -> Duration {
+  if @status.contains("majority") { 1m } else { 2m }
+}
+
+// Checks that whatever was played for anyone but `typist` was allowed to be.
+fn Session.listen(edit self, typist: Who?) {
+  now = Clock.monotonic()
+  heard = @players.filter_map(player => player.id).map(id => receive(id))
+  news = heard.first() else ""
+  var is_time_up = false
+  for line in news.lines() {
+    if line == "Time's up." {
+      expect now - @asked_at >= @time_allowed() - tick
+      is_time_up = true
+    }
+
+    [name, verb, ..] = line.words().list() else continue
+    is_turn = verb is "passes." | "moves" | "splits" | "merges" | "proposes"
+    if (is_turn or verb == "votes") and names.find(name) is some(who) and who != typist {
+      is_by_clock = is_time_up and (verb == "passes." or line.ends_with(" votes no."))
+      expect is_by_clock or now >= @players[who].safe_until
+    }
+
+    if is_turn or name is "Carried." | "Defeated." { (@asked_at, is_time_up) = (now, false) }
+  }
+
+  if not news.is_empty() { @look() }
+}
+
+// Nobody who's connected waits for a rival for longer than the clock, or that rival's minute,
+// allows.
+fn Session.expect_no_stalling(self) {
+  late = Clock.monotonic() - tick
+  for who, awaited in @players {
+    if not @status.contains(names[who]) { continue }
+    expect late <= awaited.safe_until
+    for other, waiting in @players {
+      if other == who or waiting.id is none { continue }
+      expect late - max(@asked_at, waiting.connected_at) <= @time_allowed()
+    }
+  }
+}
+
+fn with_timer(work: fn()) { tasks.cancel_when(work, state.keep_time) }
+
+test "however people come and go, each has their minute, and nobody is kept waiting" (
+  steps: List<Step>,
+) with Shared = state.new() {
+  people = each(2, 3)
+  with_timer(() => {
+    var session = Session(people)
+    for step in steps { session.take_step(step) }
+  })
+}
+
+test "whatever a rival does over and over, the game goes on" (steps: List<Step>, pause: Pause)
+    with Shared = state.new() {
+  with_timer(() => {
+    var session = Session(2)
+    session.take_step(:pass(0))
+    for _ in 0..4 {
+      for step in [Step.drop(1), Step.wait(pause), Step.rejoin(1)] + steps.first_items(3) {
+        session.take_step(step)
+      }
+    }
+  })
+}
