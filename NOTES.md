@@ -1,9 +1,9 @@
 # Notes
 
 ## Open questions
-- **Should a game wait for someone who's cut off?** It doesn't. A rival who's left alone with the
-  computers can finish it in seconds, and then `rejoin` doesn't even give the result. The alternative
-  is a short pause before the computer stands in.
+- **Does a short pause use up a turn?** It doesn't. If everyone drops at once, the clock stops. If
+  someone's back while two or more are still within their minute, it goes on from where it stopped.
+  Otherwise the turn or vote gets its whole time again, once there's a rival to keep waiting.
 
 ## What must always hold
 1. The total number of seats never changes.
@@ -13,12 +13,14 @@
 4. The payouts and the remainder carried forward add up to exactly the treasury.
 5. Nobody plays out of turn, no rival plays in my place, and no rival can put me off the council.
 6. An example that explains my gain or loss is true.
-7. A player who goes quiet or drops out can't stop my game from finishing.
+7. A player who goes quiet, drops out, or drops and rejoins over and over can't stop my game from
+   finishing.
 8. A legal turn is accepted and does just what it says, and only a carried vote changes the majority.
 9. Nobody else is told my key.
 10. Nobody can get me disconnected by talking, or by coming and going.
 11. A stranger at another address can't crowd out my paused game by abandoning more of their own.
 12. My vote is never counted on a majority other than the one that I named.
+13. If my connection drops and I'm back within a minute, no computer has played or voted for me.
 
 ## Other rules that a player would notice
 - The rounds are fixed: three leaders play 6, four play 8 and five play 10. Whoever began one round
@@ -34,13 +36,17 @@
 - While a player's vote is awaited, a `yes` or `no` with anything but the open proposal's number is
   refused with what to type. They can still vote, and the clock runs on.
 - A payout explains your own blocs' changes. Until the game ends, `why` explains anyone's.
-- While two or more people are connected, a turn has two minutes and a vote has one. A late turn is a
-  pass, and a late vote is a no.
-- A computer plays for anyone who quits or is cut off, until they `rejoin` with the key that they were
-  given at the start. A wrong key ends the connection. `leave` gives a place up for good.
-- A game that nobody's connected to is paused for 30 minutes and then dropped. If all 1,024 town names
-  are in use, a new town takes the name of a paused game: the oldest of the address that has left the
-  most. A game counts for the address of its last player to go.
+- While two or more people are connected or within their minute, a turn has two minutes in all and a
+  vote has one. A late turn is a pass, and a late vote is a no.
+- When a connection ends during a game, other than by `quit` or `leave`, the others are told, and no
+  computer plays or votes for that player for 60 seconds. Play goes on until it needs them, and then
+  waits. Each drop begins a new minute, which runs on even if the game is paused.
+- After that minute, or at once after `quit`, a computer plays for them until they `rejoin` with the
+  key that they were given at the start. A wrong key ends the connection. `leave` gives a place up
+  for good.
+- A game that nobody's connected to is paused, with nothing played, for 30 minutes and then dropped.
+  If all 1,024 town names are in use, a new town takes the name of a paused game: the oldest of the
+  address that has left the most. A game counts for the address of its last player to go.
 - Games are kept in memory only.
 - Nobody can be muted or kept out. Anyone may join a town and start its game, but nobody can join once
   it has begun. Afterward, those who are still connected stay for another.

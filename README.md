@@ -37,6 +37,9 @@ round the treasury is shared out, and the most coins at the end wins. Here Bob r
       was: A = 9, and with D = 18, which reaches 14
       now: A = 10, and with D = 18, which falls short of 19
 
+If you're cut off, come back with the `rejoin` line that you were given at the start. No computer plays
+for you for a minute, though the clock still runs: two minutes for a turn, and one for a vote.
+
 Games are kept in memory, so they end when the server does. Connections aren't encrypted. Nobody can be
 muted or kept out: any stranger may join a town, talk in it and start its game.
 
@@ -75,10 +78,12 @@ has been parsed and matched to a connection's town, and don't cover the wording 
   any bloc whose share changed in the last round, even one that has since been merged away.
 
 **Places and keys**
-- No command, and no computer, plays or votes for someone else who's connected. For them, the clock
-  only ever passes or votes no.
+- No command, and no computer, plays or votes for someone else who's connected, or whose place is
+  held. For them, the clock only ever passes or votes no.
+- The place of someone who's cut off is held for 60 seconds, unless they rejoin or the game ends.
+  Nobody else's is. Telling a drop from `quit`, and the timer that ends a hold, are only tested.
 - When the computers have finished playing, a game that anyone's connected to is only waiting for
-  people who are connected.
+  people who are connected, or whose places are held.
 - During a game, only a place's key gives it to another connection, and a town always accepts that
   key. A player who's cut off keeps their key, and one who leaves disturbs nobody else's place or key.
   A key is 16 random bytes.
@@ -98,8 +103,8 @@ has been parsed and matched to a connection's town, and don't cover the wording 
 - That a line is parsed rightly and reaches its sender's own town, and that a message reaches just the
   connection that it's addressed to. That each player is told their key, and that nothing they're told
   depends on another's.
-- When the clock runs out, that no player can put it back while another is waiting, and that it ends
-  a game in which nobody speaks.
+- When the clock runs out, that no player can put it back while another is waiting, even by dropping
+  and rejoining, and that it ends a game in which nobody speaks. That nothing is played in a pause.
 - That others can't get a player on a slow link disconnected by talking, or by coming and going.
 - That a paused game counts for the right address, and is kept for half an hour unless it's chosen to
   make room.

@@ -6,6 +6,7 @@ import cli
 import net
 import tasks
 import server/listener
+import ./computer
 import ./keys { Key }
 import ./state { Shared }
 import ./talk
@@ -15,6 +16,9 @@ import ./town { Town }
 // place.
 claim never uses Key.expose except [Town.tell_key]
 claim never uses Key.matches except [Town.rejoin]
+
+// **Holds.** A computer only plays from the one place that checks whom it may play for.
+claim never uses computer.act except [Town.carry_on]
 
 data Options is cli.Cli {
   listen: net.Address,  // where players connect

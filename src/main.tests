@@ -259,13 +259,14 @@ fn start_game_of_two() -> Text {
   rejoin_line(receive("bob"))
 }
 
+const bob_is_cut_off = "Bob has gone offline. No computer will play for them for a minute.\n"
 const bobs_turn = "> Your turn, Bob: move, split, merge, propose or pass.\n"
 
 test "a game waits for someone who's cut off, and they play on when they rejoin" with scenarios {
   with_server(() => {
     rejoin = start_game_of_two()
     close("bob")
-    expect receive("ann").starts_with("Bob has gone offline")
+    expect receive("ann") == bob_is_cut_off
     expect send("ann", "pass") == "Ann passes.\nWaiting for Bob to move.\n"
     expect send("ann", "pass") == "No: it isn't your turn.\n"
 
@@ -277,15 +278,125 @@ test "a game waits for someone who's cut off, and they play on when they rejoin"
   })
 }
 
-test "a computer stands in for someone who's cut off, until they rejoin" with scenarios {
+test "a computer stands in a minute after someone's cut off, until they rejoin" with scenarios {
+  with_server(() => {
+    rejoin = start_game_of_two()
+    close("bob")
+    expect receive("ann") == bob_is_cut_off
+    _ = send("ann", "pass")
+    wait(58s)
+    expect receive("ann") == ""
+    wait(2s)
+    news = receive("ann")
+    expect news.starts_with("Bob hasn't come back. A computer stands in.\nBob ")
+    expect news.contains("\n> ")
+
+    connect("bob")
+    expect send("bob", rejoin).starts_with("Bob is back.\n== Round ")
+    expect send("bob", "say hello") == "<Bob> hello\n"
+  })
+}
+
+test "a computer stands in at once for someone who quits or leaves" with scenarios {
+  with_server(() => {
+    _ = start_game_of_two()
+    (line, notice) = each(
+      ("quit", "Bob has gone offline. A computer stands in.\n"),
+      ("leave", "Bob has left. A computer takes over.\n"),
+    )
+
+    _ = send("bob", line)
+    close("bob")
+    expect receive("ann") == notice
+    expect send("ann", "pass").starts_with("Ann passes.\nBob ")
+  })
+}
+
+test "the clock votes no for someone who's cut off, if it runs out first" with scenarios {
+  with_server(() => {
+    _ = start_game()
+    _ = send("ann", "propose 15")
+    _ = send("cat", "no 15")
+    wait(40s)
+    close("bob")
+    wait(18s)
+    expect receive("ann") == "Cat votes no.\n{bob_is_cut_off}"
+    wait(3s)
+    expect receive("ann").starts_with("Time's up.\nBob votes no.\nDefeated.")
+  })
+}
+
+test "a turn has two minutes in all, however often its player drops and rejoins" with scenarios {
+  with_server(() => {
+    rejoin = start_game_of_two()
+    _ = send("ann", "pass")
+    wait(10s)
+    for away in [50s, 49s] {
+      close("bob")
+      wait(away)
+      expect send("bob", rejoin).ends_with(bobs_turn)
+      wait(1s)
+    }
+
+    close("bob")
+    wait(7s)
+    expect receive("ann") == "{bob_is_cut_off}Bob is back.\n".repeat(2) + bob_is_cut_off
+    wait(3s)
+    expect receive("ann").starts_with("Time's up.\nBob passes.")
+  })
+}
+
+test "the minute of someone who's cut off runs on through a pause" with scenarios {
   with_server(() => {
     rejoin = start_game()
-    close("ann")
-    expect receive("bob").starts_with("Ann has gone offline. A computer stands in.\nAnn ")
+    wait(100s)
+    for person in people { close(person) }
 
-    connect("ann")
-    expect send("ann", rejoin).starts_with("Ann is back.\n== Round 1 of 6")
-    expect send("ann", "say hello") == "<Ann> hello\n"
+    wait(50s)
+    expect send("ann", rejoin).ends_with(anns_turn)
+    expect send("ann", "pass") == "Ann passes.\nWaiting for Bob to move.\n"
+    wait(11s)
+    expect receive("ann").starts_with("Bob hasn't come back. A computer stands in.\n")
+  })
+}
+
+test "a turn goes on from where it was paused, if its rivals may still come back" with scenarios {
+  with_server(() => {
+    rejoin = start_game()
+    wait(100s)
+    for person in people { close(person) }
+
+    wait(30s)
+    _ = send("ann", rejoin)
+    wait(15s)  // Reading the opening took two seconds, and hearing nothing takes one.
+    expect receive("ann") == ""
+    wait(3s)
+    expect receive("ann").starts_with("Time's up.\nAnn passes.")
+  })
+}
+
+test "nothing is played when a minute or the clock runs out in a paused game" with scenarios {
+  with_server(() => {
+    rejoin = start_game()
+    board = send("ann", "board")
+    for person in people { close(person) }
+
+    wait(5m)
+    expect send("ann", rejoin).ends_with("Ann is back.\n{board}")
+    expect send("ann", "pass").starts_with("Ann passes.\nBob ")
+  })
+}
+
+test "a drop that races a rival's move and a return never lets a computer in" with scenarios {
+  with_server(() => {
+    rejoin = start_game_of_two()
+    _ = simulate(only: [], () => {
+      tasks.all(() => close("bob"), () => send("ann", "pass"), () => send("bob again", rejoin))
+    })
+
+    wait(90s)
+    board = send("bob again", "board")
+    expect board.contains("== Round 1 of 6") and board.ends_with(bobs_turn)
   })
 }
 
@@ -421,7 +532,8 @@ test "someone who was thinking alone has a whole turn once a rival comes back" w
     wait(5m)
     _ = send("bob", rejoin)
     wait(110s)
-    expect receive("ann") == "Bob has gone offline. A computer stands in.\nBob is back.\n"
+    expect receive("ann")
+      == "{bob_is_cut_off}Bob hasn't come back. A computer stands in.\nBob is back.\n"
     wait(11s)
     expect receive("ann").starts_with("Time's up.\nAnn passes.")
   })

@@ -44,5 +44,6 @@ pub const rules = """
   a proposal uses your turn.
 
   When other people are waiting, you have two minutes for a turn and one for a vote. After
-  that you pass, or vote no.
+  that you pass, or vote no. If you're cut off, you have a minute to rejoin before a
+  computer stands in, and the clock runs on.
   """

@@ -43,7 +43,7 @@ pub fn State.connect(edit self, edit tx: Tx, source: Source) -> ClientId {
 
 // It's safe to call this twice, as a cleanup may.
 pub fn State.disconnect(edit self, edit tx: Tx, client: ClientId) {
-  if @town_of.has(client) { @leave(edit tx, client, :for_now) }
+  if @town_of.has(client) { @leave(edit tx, client, :cut_off) }
   @source_of.remove(client)
   @outboxes.close(client)
 }
@@ -66,7 +66,10 @@ pub fn State.run(edit self, edit tx: Tx, client: ClientId, command: Command) {
   match command {
     :help => @outboxes.tell(edit tx, client, manual.help)
     :rules => @outboxes.tell(edit tx, client, manual.rules)
-    :quit => @outboxes.dismiss(edit tx, client, "Goodbye.")
+    :quit => {
+      if @town_of.has(client) { @leave(edit tx, client, :for_now) }
+      @outboxes.dismiss(edit tx, client, "Goodbye.")
+    }
     :towns => @outboxes.tell(edit tx, client, @list_towns())
     :new(name) => {
       town = @free_town_name()
@@ -153,7 +156,9 @@ pub fn keep_time() {
 }
 
 fn State.call_time(edit self, edit tx: Tx, name: Str) {
-  if @towns.has(name) { @change_town(edit tx, name, town => town.call_time()) }
+  if @towns.has(name) {
+    @change_town(edit tx, name, town => town.call_time(Clock.monotonic()))
+  }
 }
 
 // ## Finding towns
@@ -172,7 +177,7 @@ fn State.free_town_name(edit self) -> Text {
   games = @towns.keys_where((_, town) => town.is_deserted()).map(town => PausedGame {
     town,
     source: @last_left_from.at(town),
-    since: @towns.at(town).waiting_since,
+    since: @towns.at(town).deserted_since,
   })
 
   name = games[paused.first_to_go(games)].town

@@ -12,6 +12,7 @@ import ./view
 
 const turn_time = 2m
 const vote_time = 1m
+const hold_time = 60s       // How long no computer plays for someone who's been cut off.
 const time_to_return = 30m  // How long a game is kept once everyone has lost their connection.
 
 // No person's name has a hyphen.
@@ -23,8 +24,21 @@ pub type MessageKind = news | chatter
 
 pub data Message { client: ClientId, text: Text, kind: MessageKind }
 
-// A computer plays for any member that has no client. A person can come back by their key.
-data Member { name: Text, client: ClientId? = none, key: Key? = none }
+// A person can come back by their key. If they were cut off, their place is held for a while.
+data Member {
+  name: Text,
+  client: ClientId? = none,
+  key: Key? = none,
+  held_until: MonotonicTime? = none,
+}
+
+// A computer plays for any other member. A hold counts until call_time ends it, even if that's
+// late. Otherwise someone who rejoined in between would find the clock stopped, and restart it.
+fn Member.is_playing(self) -> Bool { @client is not none or @held_until is not none }
+
+fn Member.is_hold_over(self, now: MonotonicTime) -> Bool {
+  @held_until is some(until) and until <= now
+}
 
 // Stands for what the game is waiting for, so that it's only asked once.
 data Question { turn: Size, is_vote: Bool }
@@ -34,8 +48,8 @@ pub type Town {
   members: List<Member> = [],  // During a game, there's one for each leader.
   game: Game? = none,
   asked: Question? = none,
-  // For an answer, or a return.
-  pub readonly waiting_since: MonotonicTime = MonotonicTime.distant_past(),
+  waiting_since: MonotonicTime = MonotonicTime.distant_past(),  // For an answer.
+  pub readonly deserted_since: MonotonicTime = MonotonicTime.distant_past(),
   rng: random.Rng,
   unsent: List<Message> = [],
 } where members.size <= blocs.max_leaders
@@ -46,10 +60,43 @@ pub type Town {
   }
   // Nobody loses their place or their key, except by leaving.
   claim every method except [leave, rejoin] {
+    if old @game is not none and @game is not none { same_but_for_holds(old @members, @members) }
+  }
+  // **Holds.** Only time or a return ends one, and only a place without a connection has one.
+  claim every method except [leave, rejoin, call_time, end_holds] {
     if old @game is not none and @game is not none { @members == old @members }
   }
+  claim every member in @members { member.client is none or member.held_until is none }
 
 spec fn client_at(members: [Member], leader: Leader) -> ClientId? { members.get(leader)?.client }
+
+spec fn hold_at(members: [Member], leader: Leader) -> MonotonicTime? {
+  members.get(leader)?.held_until
+}
+
+spec fn is_free(members: [Member], leader: Leader) -> Bool {
+  client_at(members, leader) is none and hold_at(members, leader) is none
+}
+
+// Whether a computer may play for this leader at that time.
+spec fn is_vacant(members: [Member], leader: Int, now: MonotonicTime) -> Bool {
+  if members.get(leader) is some(member) {
+    member.client is none and if member.held_until is some(until) { until <= now }
+  }
+}
+
+spec fn same_but_for_holds(was: [Member], now: [Member]) -> Bool {
+  now.size == was.size and every at, member in now {
+    member == Member { ..was[at], held_until: member.held_until }
+  }
+}
+
+spec fn frees_only_vacant(was: [Member], after: [Member], now: MonotonicTime) -> Bool {
+  after.size == was.size and every at, member in after {
+    member == was[at]
+      or (is_vacant(was, at, now) and member == Member { ..was[at], held_until: none })
+  }
+}
 
 spec fn keeps_places(was: [Member], now: [Member]) -> Bool {
   now.size == was.size and every at, member in now {
@@ -65,7 +112,9 @@ pub fn Town.is_open(self) -> Bool { @game is none and @members.size < blocs.max_
 pub fn Town.is_deserted(self) -> Bool { @present().is_empty() }
 
 pub fn Town.is_abandoned(self) -> Bool {
-  @is_deserted() and (@members.all(member => member.key is none) or @is_overdue())
+  @is_deserted()
+    and (@members.all(member => member.key is none)
+      or Clock.monotonic() - @deserted_since >= time_to_return)
 }
 
 pub fn Town.roll(self) -> Text { @names().join(", ") }
@@ -97,9 +146,10 @@ pub fn Town.join(edit self, client: ClientId, name: Name) {
   @tell(@leader_at(client), "Type start when everyone's here. Computers take any empty places.")
 }
 
-pub type Parting = for_good | for_now
+// These are `leave`, `quit`, and any other end of a connection.
+pub type Parting = for_good | for_now | cut_off
 
-// During a game, a computer plays on for whoever has gone, unless nobody's left to watch.
+// During a game, a computer plays on for whoever chose to go, unless nobody's left to watch.
 pub fn Town.leave(edit self, client: ClientId, parting: Parting) {
   // **Places.** Nobody else's is touched, and someone who's only cut off keeps their key.
   claim if @game is not none {
@@ -108,6 +158,24 @@ pub fn Town.leave(edit self, client: ClientId, parting: Parting) {
         and (had.client == client or now == had)
         and (parting is :for_good or now.key == had.key)
     }
+  }
+
+  // **Holds.** Someone who's cut off has a minute, and anyone else who goes has none.
+  claim if @game is not none {
+    any at, had in old @members {
+      had.client == client and @members[at].client is none and match @members[at].held_until {
+        some(until) => parting is :cut_off
+          and any Clock.monotonic() returned now { until == now + 60s }
+        none => parting is not :cut_off
+      }
+    }
+  }
+
+  claim before computer.act(_, leader) {
+    hold_at(old @members, leader) is none
+      and if client_at(old @members, leader) is some(owner) {
+        owner == client and parting is not :cut_off
+      }
   }
 
   leader = @leader_at(client)
@@ -124,9 +192,13 @@ pub fn Town.leave(edit self, client: ClientId, parting: Parting) {
       @announce("{name} has left. A computer takes over.")
     }
     :for_now => @announce("{name} has gone offline. A computer stands in.", :chatter)
+    :cut_off => {
+      @members[leader].held_until = Clock.monotonic() + hold_time
+      @announce("{name} has gone offline. No computer will play for them for a minute.", :chatter)
+    }
   }
 
-  if @is_deserted() { @waiting_since = Clock.monotonic() }
+  if @is_deserted() { @deserted_since = Clock.monotonic() }
   @carry_on()
 }
 
@@ -143,15 +215,23 @@ pub fn Town.rejoin(edit self, client: ClientId, key: Str) -> ClientId? {
   claim if @game is not none {
     @members.size == (old @members).size and every at, had in old @members {
       @members[at] == had
-        or (had.key is some(own) and own.matches(key) and @members[at] == Member { ..had, client })
+        or (had.key is some(own)
+          and own.matches(key)
+          and @members[at] == Member { ..had, client, held_until: none })
     }
   }
 
   leader = @members.find_where(member => member.key is some(own) and own.matches(key))
     else fail Refusal.bad_key
 
-  // Nobody can gain time by rejoining while the clock runs.
-  if not @is_clock_running() { @waiting_since = Clock.monotonic() }
+  // Nobody can gain time by rejoining while there's a clock, but a pause doesn't use any up.
+  if not @has_clock() {
+    @waiting_since = Clock.monotonic()
+  } else if @is_deserted() {
+    @waiting_since += Clock.monotonic() - @deserted_since
+  }
+
+  @members[leader].held_until = none
   previous = replace(edit @members[leader].client, client)
   @announce("{@members[leader].name} is back.", :chatter)
   if @game is some(game) { @tell(leader, view.board(@names(), game, leader)) }
@@ -175,6 +255,10 @@ pub fn Town.run(edit self, client: ClientId, command: TownCommand) {
       owner == client and command == :vote(is_for, named)
     }
   }
+
+  // **Holds.** Nor does it for anyone whose place is held.
+  claim before Game.play(_, leader, _) { hold_at(old @members, leader) is none }
+  claim before Game.vote(_, leader, _) { hold_at(old @members, leader) is none }
 
   // A turn or a vote is always put to the game, which alone can refuse it.
   claim if old @game is not none and command is :play(_) {
@@ -249,19 +333,25 @@ fn Town.carry_on(edit self) {
   claim if @game is not none { old @game is not none and @members == old @members }
   claim every member in old @members { member.client is none or @members.has(member) }
 
-  // A computer never plays or votes for someone who's connected.
-  claim before Game.play(_, leader, _) { client_at(old @members, leader) is none }
-  claim before Game.vote(_, leader, _) { client_at(old @members, leader) is none }
+  // A computer never plays or votes for someone who's connected, or whose place is held.
+  claim before Game.play(_, leader, _) { old @game is not none and is_free(old @members, leader) }
+  claim before Game.vote(_, leader, _) { old @game is not none and is_free(old @members, leader) }
+  claim before computer.act(_, leader) { old @game is not none and is_free(old @members, leader) }
 
-  // **No stalling.** A game that anyone's connected to never waits for someone who isn't.
+  // **No stalling.** A game that anyone's connected to only waits for such people.
   claim if @game is some(game) and @members.any(member => member.client is not none) {
-    not game.is_over() and game.awaited().all(leader => @members[leader].client is not none)
+    not game.is_over()
+      and game.awaited().all(
+        leader => @members[leader].client is not none or @members[leader].held_until is not none
+      )
   }
 
   while not @is_deserted() {
+    invariant @members == old @members and (@game is none or old @game is not none)
+
     edit game = @game else return
     if game.is_over() { return @finish() }
-    leader = game.awaited().first_where(each => @members[each].client is none) else return @ask()
+    leader = game.awaited().first_where(each => not @members[each].is_playing()) else return @ask()
 
     // Someone may still be answering a vote that was decided without them, and their answer mustn't
     // land on a new proposal of the same number.
@@ -314,26 +404,78 @@ fn Town.finish(edit self) {
 
 // Someone who's alone with the computers keeps nobody waiting, and may think for as long as they
 // like.
-fn Town.is_clock_running(self) -> Bool { @game is not none and @present().size >= 2 }
-
-pub fn Town.is_overdue(self) -> Bool {
-  waited = Clock.monotonic() - @waiting_since
-  if @is_deserted() { return waited >= time_to_return }
-  if not @is_clock_running() { return false }
-  waited >= if @current_game().proposal is none { turn_time } else { vote_time }
+fn Town.has_clock(self) -> Bool {
+  @game is not none and @members.count(member => member.is_playing()) >= 2
 }
 
-// If time is up, a late turn is a pass, and a late vote is a no.
-pub fn Town.call_time(edit self) {
+// When the turn or the vote has to be over.
+fn Town.deadline(self) -> MonotonicTime {
+  if @is_deserted() or not @has_clock() { return MonotonicTime.distant_future() }
+  @waiting_since + if @current_game().proposal is none { turn_time } else { vote_time }
+}
+
+pub fn Town.is_overdue(self) -> Bool {
+  now = Clock.monotonic()
+  @is_abandoned() or @deadline() <= now or @members.any(member => member.is_hold_over(now))
+}
+
+pub fn Town.call_time(edit self, now: MonotonicTime) {
+  // For someone who's connected, or still within their minute, it only passes or votes no.
   claim before Game.play(_, leader, action) {
-    action is :pass or client_at(old @members, leader) is none
+    action is :pass or is_vacant(old @members, leader, now)
   }
 
-  claim before Game.vote(_, leader, is_for) {
-    not is_for or client_at(old @members, leader) is none
+  claim before Game.vote(_, leader, is_for) { not is_for or is_vacant(old @members, leader, now) }
+
+  // **Holds.** None ends early, and until it ends, no computer stands in.
+  claim before computer.act(_, leader) { is_vacant(old @members, leader, now) }
+  claim if @game is not none {
+    old @game is not none and frees_only_vacant(old @members, @members, now)
   }
 
-  if @is_deserted() or not @is_overdue() { return }
+  // A hold and the clock may both have run out since the last call, so take them in that order.
+  @end_holds(min(now, @deadline()))
+  if @deadline() <= now {
+    @close_question()
+    @end_holds(now)
+  }
+}
+
+fn Town.end_holds(edit self, now: MonotonicTime) {
+  claim before Game.play(_, leader, _) {
+    old @game is not none and is_vacant(old @members, leader, now)
+  }
+
+  claim before Game.vote(_, leader, _) {
+    old @game is not none and is_vacant(old @members, leader, now)
+  }
+
+  claim before computer.act(_, leader) {
+    old @game is not none and is_vacant(old @members, leader, now)
+  }
+
+  claim if @game is not none {
+    old @game is not none and frees_only_vacant(old @members, @members, now)
+  }
+
+  for leader in 0..@members.size {
+    invariant frees_only_vacant(old @members, @members, now)
+
+    if not @members[leader].is_hold_over(now) { continue }
+    @members[leader].held_until = none
+    @announce("{@members[leader].name} hasn't come back. A computer stands in.", :chatter)
+  }
+
+  @carry_on()
+}
+
+// A late turn is a pass, and a late vote is a no.
+fn Town.close_question(edit self) {
+  claim before Game.play(_, leader, action) { action is :pass or is_free(old @members, leader) }
+  claim before Game.vote(_, leader, is_for) { not is_for or is_free(old @members, leader) }
+  claim before computer.act(_, leader) { is_free(old @members, leader) }
+  claim if @game is not none { @members == old @members }
+
   @announce("Time's up.")
   for leader in @current_game().awaited() {
     edit game = @game else panic("a game is being played")

@@ -46,6 +46,7 @@ type Step =
   | guess_key(Client)
   | pass_all
   | run_out_of_time
+  | end_hold(Leader)
 
 fn Town.has(self, client: ClientId) -> Bool { @members.any(member => member.client == client) }
 
@@ -79,12 +80,18 @@ fn Town.take_step(edit self, step: Step) {
     }
     :run_out_of_time => {
       @waiting_since = MonotonicTime.distant_past()
-      @call_time()
+      @call_time(Clock.monotonic())
+    }
+    :end_hold(leader) => if @members.get(leader)?.held_until is not none {
+      @members[leader].held_until = MonotonicTime.distant_past()
+      @call_time(Clock.monotonic())
     }
   }
 }
 
-test "whoever comes and goes, a game only waits for people who are there" (steps: List<Step>) {
+test "whoever comes and goes, a game only waits for people who are there or were just cut off" (
+  steps: List<Step>,
+) {
   var town = Town("Mudby", seed: 1)
   for step in [Step.join(0), Step.join(1), Step.start(0, 3)] { town.take_step(step) }
 
@@ -92,7 +99,10 @@ test "whoever comes and goes, a game only waits for people who are there" (steps
     town.take_step(step) catch _ { continue }
     if town.game is some(game) and not town.is_deserted() {
       expect town.members.size == game.council.leaders
-      expect not game.awaited().is_empty() and game.awaited().all(each => town.present().has(each))
+      expect not game.awaited().is_empty()
+      for leader in game.awaited() {
+        expect town.present().has(leader) or town.members[leader].held_until is not none
+      }
     }
   }
 }
@@ -127,7 +137,7 @@ test "nothing that players do puts the clock back, and the clock alone ends a ga
   if town.present().size < 2 { return }
   for _ in 0..3 * (game.rounds() * game.council.leaders - game.turns_taken) {
     _ = tasks.sleep(1m)
-    town.call_time()
+    town.call_time(Clock.monotonic())
   }
 
   expect town.game is none
@@ -164,10 +174,49 @@ test "nothing that a player is told depends on anyone else's key" (steps: List<S
 test "a player who's behind can only miss talk, and who came and went" (steps: List<Step>) {
   var town = Town("Mudby", seed: 1)
   opening: List<Step> = [Step.join(0), Step.join(1), Step.join(2), Step.start(0, each(3, 5))]
-  endings = ["> hi", " has joined.", " has left.", " A computer stands in.", " is back."]
+  endings = [
+    "> hi",
+    " has joined.",
+    " has left.",
+    " A computer stands in.",
+    " for a minute.",
+    " is back.",
+  ]
   for step in opening + steps {
     for message in town.hear_step(step).0 {
       expect (message.kind is :chatter) == endings.any(ending => message.text.ends_with(ending))
     }
   }
+}
+
+test "if a minute and the clock have both run out, the earlier one decides" {
+  var town = Town("Mudby", seed: 1)
+  for step in [Step.join(0), Step.join(1), Step.start(0, 3), Step.move_seat(0, 6, 0)] {
+    town.take_step(step)
+  }
+
+  (dropped_at, expected) = each((59900ms, "P1 hasn't come back."), (60100ms, "Time's up."))
+  _ = tasks.sleep(dropped_at)
+  town.leave(1, :cut_off)
+  _ = town.take_messages()
+  _ = tasks.sleep(60500ms)
+  town.call_time(Clock.monotonic())
+  expect town.take_messages()[0].text.starts_with(expected)
+  expect not town.is_overdue()
+}
+
+test "rejoining just after the minute, before time is called, gains no time" {
+  var town = Town("Mudby", seed: 1)
+  for step in [Step.join(0), Step.join(1), Step.start(0, 3), Step.move_seat(0, 6, 0)] {
+    town.take_step(step)
+  }
+
+  for _ in 0..2 {
+    town.take_step(:leave(1, :cut_off))
+    _ = tasks.sleep(60500ms)
+    town.take_step(:rejoin(1, 1))
+  }
+
+  town.call_time(Clock.monotonic())
+  expect town.take_messages().any(message => message.text == "P1 passes.")
 }
