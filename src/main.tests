@@ -400,6 +400,42 @@ test "a drop that races a rival's move and a return never lets a computer in" wi
   })
 }
 
+// Ann passes or votes no until the game is over. Returns the last lines about who has what, and who
+// won.
+fn finish_game() -> Text {
+  var seen = send("ann", "board")
+  while not seen.ends_with("Type start to play again, or leave.\n") {
+    seen = send("ann", idle_answer(seen))
+  }
+
+  [.., coins, "", winner, _] = seen.lines() else panic("there's no result")
+  expect coins.starts_with("Coins: ") and winner.starts_with("== The council rises.")
+  "{coins}\n{winner}\n"
+}
+
+test "someone who was away at the end can get the result for half an hour" with scenarios {
+  with_server(() => {
+    rejoin = start_game_of_two()
+    _ = send("bob", "quit")
+    close("bob")
+    result = finish_game()
+    _ = send("ann", "leave")
+
+    wait(29m)
+    expect send("bob", rejoin).ends_with(result)
+    expect send("bob", "new Bob").starts_with("Welcome to ")
+
+    connect("eve")
+    reply = write_bytes("eve", "rejoin {town_in(rejoin)} {"0".repeat(32)}\n", 1s)
+    expect reply.bytes() == "No: no place is being kept under that key. Goodbye.\n"
+    expect reply.is_closed()
+
+    wait(2m)
+    connect("bob again")
+    expect send("bob again", rejoin) == "No: there's no such town. Type towns for the list.\n"
+  })
+}
+
 test "each player is told one key, which is for their own place" with scenarios {
   with_server(() => {
     town = found_town("ann", "Ann")
