@@ -28,9 +28,12 @@ data Player {
   safe_until: MonotonicTime = MonotonicTime.distant_future(),  // From a computer standing in.
 }
 
-// `status` is the last line of the board, which names whoever the game is waiting for. `asked_at`
-// is when this turn or vote was seen to begin.
-data Session { players: List<Player>, status: Text = "", asked_at: MonotonicTime }
+data Session {
+  players: List<Player>,
+  status: Text = "",        // The board's last line, which names whoever the game is waiting for.
+  asked_at: MonotonicTime,  // When this turn or vote was seen to begin.
+  news: Text = "",          // The latest that was heard.
+}
 
 fn connect() -> ClientId {
   shared_state.change(Shared, (state, tx) => state.connect(edit tx, source: 0))
@@ -161,7 +164,9 @@ fn Session.listen(edit self, typist: Who?) {
     if is_turn or name is "Carried." | "Defeated." { (@asked_at, is_time_up) = (now, false) }
   }
 
-  if not news.is_empty() { @look() }
+  if news.is_empty() { return }
+  @news = news
+  @look()
 }
 
 // Nobody who's connected waits for a rival for longer than the clock, or that rival's minute,
@@ -198,6 +203,84 @@ test "whatever a rival does over and over, the game goes on" (steps: List<Step>,
     for _ in 0..4 {
       for step in [Step.drop(1), Step.wait(pause), Step.rejoin(1)] + steps.first_items(3) {
         session.take_step(step)
+      }
+    }
+  })
+}
+
+// Whoever the game is waiting for passes or votes no. If they aren't there, time goes by.
+fn Session.play_on(edit self) {
+  for who, player in copy @players {
+    if player.id is none
+        or not (@status.contains(names[who]) or (who == 0 and @status.starts_with(">"))) {
+      continue
+    }
+
+    if not @status.contains("majority of ") { return @type_line(who, "pass") }
+    return @type_line(who, "no {text_between(@status, "majority of ", " ").trim_suffix(".")}")
+  }
+
+  @let_time_pass(tick)
+}
+
+fn Session.is_over(self) -> Bool { @status.starts_with("No: no game is being played.") }
+
+type Way = stays | drops | quits | leaves
+
+// A game has at least 18 turns and votes.
+data Exit { way: Way, after_steps: Int } where 0 <= after_steps < 18
+
+fn Session.go(edit self, who: Who, way: Way) {
+  match way {
+    :stays => {}
+    :drops => @take_step(:drop(who))
+    :quits => @take_step(:quit(who))
+    :leaves => {
+      send(@players[who].id else return, "leave")
+      @go_offline(who, safe_for: 0s)
+      @listen(typist: none)
+      @look()
+    }
+  }
+}
+
+test "just those who were away at the end, and hadn't left, get the result for half an hour" (
+  bob: Exit,
+  cat: Exit,
+  plays_again: Bool,
+  ann: Way,
+) with Shared = state.new() {
+  with_timer(() => {
+    var session = Session(3), away = List<Who>()
+    for steps in 0..Int.max_value() {
+      for (who, exit) in [(1, bob), (2, cat)] {
+        if steps != exit.after_steps or session.is_over() { continue }
+        session.go(who, exit.way)
+        if exit.way is :drops | :quits { away.push(who) }
+      }
+
+      if session.is_over() { break }
+      session.play_on()
+    }
+
+    [.., coins, "", winner, _] = session.news.lines() else panic("there's no result")
+    result = "{coins}\n{winner}\n"
+    if plays_again {
+      send(session.players[0].id else panic("Ann stayed"), "start")
+    }
+
+    session.go(0, ann)
+
+    var waited = 0s
+    for since_end in [0s, 30m - tick, 30m] {
+      _ = tasks.sleep(since_end - waited)
+      waited = since_end
+      for who in [1, 2] {
+        id = connect()
+        send(id, session.players[who].rejoin_line)
+        is_owed = away.has(who) and since_end < 30m
+        expect receive(id).ends_with(result) == is_owed
+        hang_up(id)
       }
     }
   })
