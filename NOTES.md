@@ -4,6 +4,8 @@
 - **Does a short pause use up a turn?** It doesn't. If everyone drops at once, the clock stops. If
   someone's back while two or more are still within their minute, it goes on from where it stopped.
   Otherwise the turn or vote gets its whole time again, once there's a rival to keep waiting.
+- **Should a stranger be able to push out a result?** They can. Results give way before any paused
+  game, so someone who abandons about 1,024 games clears every town that's kept only for one.
 
 ## What must always hold
 1. The total number of seats never changes.
@@ -45,8 +47,13 @@
   key that they were given at the start. A wrong key ends the connection. `leave` gives a place up
   for good.
 - A game that nobody's connected to is paused, with nothing played, for 30 minutes and then dropped.
-  If all 1,024 town names are in use, a new town takes the name of a paused game: the oldest of the
-  address that has left the most. A game counts for the address of its last player to go.
+- For 30 minutes after a game ends, `rejoin` with the key of anyone who was away at its end, other
+  than by `leave`, gives the final coins and who won, even if they're now on another council. It gives
+  no place, and the connection stays open. Only a town's latest finished game is kept.
+- A town that's kept only for its result isn't listed, and can't be joined.
+- If all 1,024 town names are in use, a new town takes the name of the oldest that's kept only for its
+  result. Failing that, it takes a paused game's: the oldest of the address that has left the most. A
+  game counts for the address of its last player to go.
 - Games are kept in memory only.
 - Nobody can be muted or kept out. Anyone may join a town and start its game, but nobody can join once
   it has begun. Afterward, those who are still connected stay for another.

@@ -38,7 +38,8 @@ round the treasury is shared out, and the most coins at the end wins. Here Bob r
       now: A = 10, and with D = 18, which falls short of 19
 
 If you're cut off, come back with the `rejoin` line that you were given at the start. No computer plays
-for you for a minute, though the clock still runs: two minutes for a turn, and one for a vote.
+for you for a minute, though the clock still runs: two minutes for a turn, and one for a vote. If the
+game ends without you, the same line gives you the result for half an hour.
 
 Games are kept in memory, so they end when the server does. Connections aren't encrypted. Nobody can be
 muted or kept out: any stranger may join a town, talk in it and start its game.
@@ -87,6 +88,8 @@ has been parsed and matched to a connection's town, and don't cover the wording 
 - During a game, only a place's key gives it to another connection, and a town always accepts that
   key. A player who's cut off keeps their key, and one who leaves disturbs nobody else's place or key.
   A key is 16 random bytes.
+- A finished game's result is filed under just the keys of those who were away and hadn't left. For
+  half an hour, each of those keys opens it, and no other does. Storing and finding it are only tested.
 - When a paused game has to make room for a new town, the one that's chosen is from the address that
   has left the most.
 - One function alone can put a key into words, and it addresses them to that key's owner. Only
@@ -107,5 +110,5 @@ has been parsed and matched to a connection's town, and don't cover the wording 
   and rejoining, and that it ends a game in which nobody speaks. That nothing is played in a pause.
 - That others can't get a player on a slow link disconnected by talking, or by coming and going.
 - That a paused game counts for the right address, and is kept for half an hour unless it's chosen to
-  make room.
+  make room. That only a town's latest result is kept, and that it makes room before a paused game.
 - The computers' choices, joining and leaving, and the limits on lines and connections.

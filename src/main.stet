@@ -7,15 +7,17 @@ import net
 import tasks
 import server/listener
 import ./computer
+import ./ending { Ending }
 import ./keys { Key }
-import ./state { Shared }
+import ./state { Shared, State }
 import ./talk
 import ./town { Town }
 
 // **Keys.** A key is only read to tell it to its owner, and to check one that's offered for a
-// place.
+// place or a result.
 claim never uses Key.expose except [Town.tell_key]
-claim never uses Key.matches except [Town.rejoin]
+claim never uses Key.matches except [Town.rejoin, Ending.text_for]
+claim never uses Ending.text_for except [State.rejoin]
 
 // **Holds.** A computer only plays from the one place that checks whom it may play for.
 claim never uses computer.act except [Town.carry_on]

@@ -436,6 +436,44 @@ test "someone who was away at the end can get the result for half an hour" with 
   })
 }
 
+test "the result is there while another game is played, and gives no place in it" with scenarios {
+  with_server(() => {
+    rejoin = start_game_of_two()
+    _ = send("bob", "quit")
+    close("bob")
+    result = finish_game()
+    _ = send("ann", "start")
+
+    connect("bob")
+    expect send("bob", rejoin) == "Your game in {town_in(rejoin)} is over.\n{result}"
+    expect send("bob", "board") == "No: you aren't on a council. Type new NAME, or towns.\n"
+    expect receive("ann") == ""
+
+    // Only the latest game is kept, even if nobody missed its end.
+    _ = finish_game()
+    expect send("bob", rejoin) == "No: no place is being kept under that key. Goodbye.\n"
+  })
+}
+
+test "a town that's kept for its result can't be found or joined" with scenarios {
+  with_server(() => {
+    rejoin = start_game_of_two()
+    _ = send("bob", "quit")
+    close("bob")
+    result = finish_game()
+    close("ann")
+
+    connect("bob")
+    expect send("bob", "towns").starts_with("No town is waiting")
+    expect send("bob", "join {town_in(rejoin)} Bob").starts_with("No: there's no such town.")
+
+    // Having a place in another town doesn't stop him from asking, and he keeps it.
+    _ = send("bob", "new Bob")
+    expect send("bob", rejoin).ends_with(result)
+    expect send("bob", "say hello") == "<Bob> hello\n"
+  })
+}
+
 test "each player is told one key, which is for their own place" with scenarios {
   with_server(() => {
     town = found_town("ann", "Ann")

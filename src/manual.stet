@@ -11,7 +11,7 @@ pub const help = """
     towns              list the towns that are waiting for players
     join TOWN NAME     take a place on a town's council
     start [3 to 5]     begin, with computers in any empty places
-    rejoin TOWN KEY    come back to a game after losing your connection
+    rejoin TOWN KEY    come back after losing your connection, or get the result
     leave              give up your place
   On your turn (name each bloc by its letter)
     move D A           move a seat from D to A. One of the two has to be yours

@@ -2,6 +2,7 @@
 // state stays as it was and the other connections carry on.
 import shared_state { SharedState, Table, Tx, Visitor }
 import tasks
+import ./ending { Ending }
 import ./manual
 import ./outboxes { ClientId, Outbox, Outboxes }
 import ./paused { PausedGame, Source }
@@ -20,6 +21,7 @@ pub type State {
   town_of: Table<ClientId, Text> = Table(),  // For each client that's on a council.
   source_of: Table<ClientId, Source> = Table(),
   last_left_from: Table<Text, Source> = Table(),  // For each town that anyone has left.
+  endings: Table<Text, Ending> = Table(),  // Of each town's latest game. One may outlast its town.
 }
 
 fn State.visit_tables(edit self, edit visitor: Visitor) {
@@ -28,6 +30,7 @@ fn State.visit_tables(edit self, edit visitor: Visitor) {
   @town_of.visit(edit visitor)
   @source_of.visit(edit visitor)
   @last_left_from.visit(edit visitor)
+  @endings.visit(edit visitor)
 }
 
 pub fn new() -> SharedState<State> { shared_state.new(State {}, State.visit_tables) }
@@ -73,6 +76,7 @@ pub fn State.run(edit self, edit tx: Tx, client: ClientId, command: Command) {
     :towns => @outboxes.tell(edit tx, client, @list_towns())
     :new(name) => {
       town = @free_town_name()
+      @endings.remove(town)
       @towns.put(town, Town(town, seed: u64(Random.below(Int.max_value()))))
       @join(edit tx, client, town, name)
     }
@@ -101,7 +105,13 @@ fn State.join(edit self, edit tx: Tx, client: ClientId, town_name: Str, name: Na
 }
 
 fn State.rejoin(edit self, edit tx: Tx, client: ClientId, typed_town: Str, key: Str) {
+  name = town_names.find(typed_town)
+  if name is some(known) and @endings.get(known)?.text_for(key, Clock.monotonic()) is some(text) {
+    return @outboxes.tell(edit tx, client, text)
+  }
+
   if @town_of.has(client) { fail Refusal.already_seated }
+  if name is some(known) and @is_kept_for_result(known) { fail Refusal.bad_key }
   town_name = @find_town(typed_town)
   @town_of.put(client, town_name)
 
@@ -130,6 +140,7 @@ fn State.change_town<E>(edit self, edit tx: Tx, name: Str, change: fn(edit Town)
     }
   }
 
+  if town.take_ending() is some(ending) { @endings.put(name, ending) }
   if town.is_abandoned() { @drop_town(name) }
 }
 
@@ -168,10 +179,17 @@ fn State.find_town(self, typed: Str) -> Text {
   fail Refusal.no_such_town
 }
 
-// If every name is in use, a paused game gives its name up.
+fn State.is_kept_for_result(self, name: Str) -> Bool {
+  @endings.get(name) is some(ending) and ending.is_kept(Clock.monotonic()) and not @towns.has(name)
+}
+
+// If every name is in use, the oldest result gives its name up, or failing that a paused game.
 fn State.free_town_name(edit self) -> Text {
-  unused = town_names.all.filter(name => not @towns.has(name))
+  unused = town_names.all.filter(name => not @towns.has(name) and not @is_kept_for_result(name))
   if not unused.is_empty() { return unused[Random.below(unused.size)] }
+
+  finished = @endings.keys_where((name, _) => @is_kept_for_result(name))
+  if finished.min_by(name => @endings.at(name).at) is some(oldest) { return oldest }
 
   // There are more names than connections, so some town is deserted.
   games = @towns.keys_where((_, town) => town.is_deserted()).map(town => PausedGame {

@@ -29,6 +29,51 @@ test "the town that was deserted longest is the first to give up its name" {
   expect founded.last() == founded.first()
 }
 
+// Leaves a town that's kept only for the result that Bob missed, and returns its name.
+fn State.leave_a_result(edit self, edit tx: Tx) -> Text {
+  (ann, bob) = (@connect(edit tx, source: 0), @connect(edit tx, source: 0))
+  @run(edit tx, ann, :new("Ann"))
+  town = copy @town_of.at(ann)
+  @run(edit tx, bob, :join(town, "Bob"))
+  @run(edit tx, ann, :in_town(:start(none)))
+  @run(edit tx, bob, :quit)
+  while not @towns.at(town).is_open() {
+    @run(edit tx, ann, :in_town(:play(:pass))) catch _ {}
+    for majority in 14..=20 {
+      @run(edit tx, ann, :in_town(:vote(false, majority))) catch _ {}
+    }
+  }
+
+  for client in [ann, bob] { @disconnect(edit tx, client) }
+
+  town
+}
+
+fn State.leave_a_paused_game(edit self, edit tx: Tx) -> Text {
+  client = @connect(edit tx, source: 0)
+  @run(edit tx, client, :new("Eve"))
+  town = copy @town_of.at(client)
+  @run(edit tx, client, :in_town(:start(none)))
+  @disconnect(edit tx, client)
+  town
+}
+
+test "a result keeps its town's name until the others are used, and then goes before a paused game" {
+  var state = State {}, tx = Tx.for_test(), finished = List<Text>()
+  oldest_paused = state.leave_a_paused_game(edit tx)
+  for _ in 0..3 {
+    _ = tasks.sleep(1s)
+    finished.push(state.leave_a_result(edit tx))
+  }
+
+  for _ in 0..town_names.all.size - 4 {
+    expect not finished.has(state.leave_a_paused_game(edit tx))
+  }
+
+  expect List.filled_by(4, _ => state.leave_a_paused_game(edit tx)) == finished + [oldest_paused]
+  expect state.endings.is_empty()
+}
+
 test "nothing is kept of a client or a town that has gone" {
   var state = State {}, tx = Tx.for_test()
   client = state.connect(edit tx, source: 7)

@@ -2,6 +2,7 @@
 import random
 import ./blocs { Leader, LeaderCount }
 import ./computer
+import ./ending { Ending }
 import ./explain
 import ./game { Event, Game }
 import ./keys { Key }
@@ -52,6 +53,7 @@ pub type Town {
   pub readonly deserted_since: MonotonicTime = MonotonicTime.distant_past(),
   rng: random.Rng,
   unsent: List<Message> = [],
+  ending: Ending? = none,  // Of a game that has just finished, until it's taken.
 } where members.size <= blocs.max_leaders
   // **Places.** During a game, only a key gets anyone a place, and nobody's key is changed for
   // another.
@@ -393,12 +395,27 @@ fn Town.report(edit self, events: [Event]) {
 
 // The people stay, so that they can play again.
 fn Town.finish(edit self) {
-  @announce("\n{view.result(@names(), @current_game())}")
+  // **Results.** It's kept under the key of everyone who's away and still has one, and no other.
+  claim @ending is some(ending) and every key: Key {
+    ending.keys.has(key)
+      == any member in old @members { member.client is none and member.key == key }
+  }
+
+  outcome = view.result(@names(), @current_game())
+  @ending = Ending(
+    "Your game in {@name} is over.\n{view.purses(@names(), @current_game())}\n{outcome}",
+    @members.filter(member => member.client is none).filter_map(member => member.key),
+    Clock.monotonic(),
+  )
+
+  @announce("\n{outcome}")
   @announce("Type start to play again, or leave.")
   @game = none
   @asked = none
   @members.retain(member => member.client is not none)
 }
+
+pub fn Town.take_ending(edit self) -> Ending? { @ending.take() }
 
 // ## The clock
 
