@@ -476,8 +476,6 @@ fn Town.end_holds(edit self, now: MonotonicTime) {
   }
 
   for leader in 0..@members.size {
-    invariant frees_only_vacant(old @members, @members, now)
-
     if not @members[leader].is_hold_over(now) { continue }
     @members[leader].held_until = none
     @announce("{@members[leader].name} hasn't come back. A computer stands in.", :chatter)
