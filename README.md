@@ -82,7 +82,8 @@ has been parsed and matched to a connection's town, and don't cover the wording 
 - No command, and no computer, plays or votes for someone else who's connected, or whose place is
   held. For them, the clock only ever passes or votes no.
 - The place of someone who's cut off is held for 60 seconds, unless they rejoin or the game ends.
-  Nobody else's is. Telling a drop from `quit`, and the timer that ends a hold, are only tested.
+  It isn't held after `quit` or `leave`. Telling those from a drop, and the timer that ends a hold, are
+  only tested.
 - When the computers have finished playing, a game that anyone's connected to is only waiting for
   people who are connected, or whose places are held.
 - During a game, only a place's key gives it to another connection, and a town always accepts that

@@ -76,12 +76,13 @@ spec fn hold_at(members: [Member], leader: Leader) -> MonotonicTime? {
   members.get(leader)?.held_until
 }
 
-spec fn is_free(members: [Member], leader: Leader) -> Bool {
+// Whether a computer may play for this leader.
+spec fn is_vacant(members: [Member], leader: Leader) -> Bool {
   client_at(members, leader) is none and hold_at(members, leader) is none
 }
 
-// Whether a computer may play for this leader at that time.
-spec fn is_vacant(members: [Member], leader: Int, now: MonotonicTime) -> Bool {
+// The same, once any hold that's over by that time has been ended.
+spec fn is_vacant_by(members: [Member], leader: Int, now: MonotonicTime) -> Bool {
   if members.get(leader) is some(member) {
     member.client is none and if member.held_until is some(until) { until <= now }
   }
@@ -96,7 +97,7 @@ spec fn same_but_for_holds(was: [Member], now: [Member]) -> Bool {
 spec fn frees_only_vacant(was: [Member], after: [Member], now: MonotonicTime) -> Bool {
   after.size == was.size and every at, member in after {
     member == was[at]
-      or (is_vacant(was, at, now) and member == Member { ..was[at], held_until: none })
+      or (is_vacant_by(was, at, now) and member == Member { ..was[at], held_until: none })
   }
 }
 
@@ -223,6 +224,9 @@ pub fn Town.rejoin(edit self, client: ClientId, key: Str) -> ClientId? {
     }
   }
 
+  // **Holds.** One player's return lets no computer in for another.
+  claim before computer.act(_, leader) { is_vacant(old @members, leader) }
+
   leader = @members.find_where(member => member.key is some(own) and own.matches(key))
     else fail Refusal.bad_key
 
@@ -336,9 +340,9 @@ fn Town.carry_on(edit self) {
   claim every member in old @members { member.client is none or @members.has(member) }
 
   // A computer never plays or votes for someone who's connected, or whose place is held.
-  claim before Game.play(_, leader, _) { old @game is not none and is_free(old @members, leader) }
-  claim before Game.vote(_, leader, _) { old @game is not none and is_free(old @members, leader) }
-  claim before computer.act(_, leader) { old @game is not none and is_free(old @members, leader) }
+  claim before Game.play(_, leader, _) { old @game is not none and is_vacant(old @members, leader) }
+  claim before Game.vote(_, leader, _) { old @game is not none and is_vacant(old @members, leader) }
+  claim before computer.act(_, leader) { old @game is not none and is_vacant(old @members, leader) }
 
   // **No stalling.** A game that anyone's connected to only waits for such people.
   claim if @game is some(game) and @members.any(member => member.client is not none) {
@@ -439,13 +443,15 @@ pub fn Town.is_overdue(self) -> Bool {
 pub fn Town.call_time(edit self, now: MonotonicTime) {
   // For someone who's connected, or still within their minute, it only passes or votes no.
   claim before Game.play(_, leader, action) {
-    action is :pass or is_vacant(old @members, leader, now)
+    action is :pass or is_vacant_by(old @members, leader, now)
   }
 
-  claim before Game.vote(_, leader, is_for) { not is_for or is_vacant(old @members, leader, now) }
+  claim before Game.vote(_, leader, is_for) {
+    not is_for or is_vacant_by(old @members, leader, now)
+  }
 
   // **Holds.** None ends early, and until it ends, no computer stands in.
-  claim before computer.act(_, leader) { is_vacant(old @members, leader, now) }
+  claim before computer.act(_, leader) { is_vacant_by(old @members, leader, now) }
   claim if @game is not none {
     old @game is not none and frees_only_vacant(old @members, @members, now)
   }
@@ -460,15 +466,15 @@ pub fn Town.call_time(edit self, now: MonotonicTime) {
 
 fn Town.end_holds(edit self, now: MonotonicTime) {
   claim before Game.play(_, leader, _) {
-    old @game is not none and is_vacant(old @members, leader, now)
+    old @game is not none and is_vacant_by(old @members, leader, now)
   }
 
   claim before Game.vote(_, leader, _) {
-    old @game is not none and is_vacant(old @members, leader, now)
+    old @game is not none and is_vacant_by(old @members, leader, now)
   }
 
   claim before computer.act(_, leader) {
-    old @game is not none and is_vacant(old @members, leader, now)
+    old @game is not none and is_vacant_by(old @members, leader, now)
   }
 
   claim if @game is not none {
@@ -486,9 +492,9 @@ fn Town.end_holds(edit self, now: MonotonicTime) {
 
 // A late turn is a pass, and a late vote is a no.
 fn Town.close_question(edit self) {
-  claim before Game.play(_, leader, action) { action is :pass or is_free(old @members, leader) }
-  claim before Game.vote(_, leader, is_for) { not is_for or is_free(old @members, leader) }
-  claim before computer.act(_, leader) { is_free(old @members, leader) }
+  claim before Game.play(_, leader, action) { action is :pass or is_vacant(old @members, leader) }
+  claim before Game.vote(_, leader, is_for) { not is_for or is_vacant(old @members, leader) }
+  claim before computer.act(_, leader) { is_vacant(old @members, leader) }
   claim if @game is not none { @members == old @members }
 
   @announce("Time's up.")
