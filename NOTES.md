@@ -6,6 +6,9 @@
   Otherwise the turn or vote gets its whole time again, once there's a rival to keep waiting.
 - **Should a stranger be able to push out a result?** They can. Results give way before any paused
   game, so someone who abandons about 1,024 games clears every town that's kept only for one.
+- **What of a line that goes dead without closing?** Until the server notices, that player counts as
+  connected, so the clock passes for them. If the game ends first, they weren't away at its end, and
+  `rejoin` doesn't give them the result.
 
 ## What must always hold
 1. The total number of seats never changes.
