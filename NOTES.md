@@ -1,14 +1,7 @@
 # Notes
 
 ## Open questions
-- **Does a short pause use up a turn?** It doesn't. If everyone drops at once, the clock stops. If
-  someone's back while two or more are still within their minute, it goes on from where it stopped.
-  Otherwise the turn or vote gets its whole time again, once there's a rival to keep waiting.
-- **Should a stranger be able to push out a result?** They can. Results give way before any paused
-  game, so someone who abandons about 1,024 games clears every town that's kept only for one.
-- **What of a line that goes dead without closing?** Until the server notices, that player counts as
-  connected, so the clock passes for them. If the game ends first, they weren't away at its end, and
-  `rejoin` doesn't give them the result.
+None.
 
 ## What must always hold
 1. The total number of seats never changes.
@@ -26,6 +19,10 @@
 11. A stranger at another address can't crowd out my paused game by abandoning more of their own.
 12. My vote is never counted on a majority other than the one that I named.
 13. If my connection drops and I'm back within a minute, no computer has played or voted for me.
+14. If I do what an open offer to me names, I'm paid in full, once. Coins leave my purse only for an
+    offer that I made and that was earned.
+15. Nobody's coins go below zero, and every coin that was granted is with a leader or carried forward.
+16. Nobody pays more than 500 coins in a game.
 
 ## Other rules that a player would notice
 - The rounds are fixed: three leaders play 6, four play 8 and five play 10. Whoever began one round
@@ -40,6 +37,23 @@
   is certain, and uses the turn either way.
 - While a player's vote is awaited, a `yes` or `no` with anything but the open proposal's number is
   refused with what to type. They can still vote, and the clock runs on.
+- An offer may go to any other leader, person or computer, at any point in a game. A name's case
+  doesn't matter. It uses no turn, and the clock runs on.
+- An offer names a move, split, merge or pass that would be legal if it were that leader's turn now, or
+  a vote on an allowed majority that isn't in force. It stays open if that stops being so.
+- A price is a whole number, at least 1. Your open offers can't total more than you have, nor more than
+  500 with what you've paid in this game. Being paid doesn't raise that limit.
+- You may have one open offer to each rival. It can't be changed or withdrawn, even by leaving.
+- Only the very deed earns an offer, whether it's typed, or done by the clock or a computer. It earns
+  every offer that names it, at once, before any payout or result.
+- A vote is paid for whether or not the proposal is carried. A proposer's own yes earns nothing, and
+  nor does a vote that closes before it's cast.
+- An unearned offer lapses when its leader next takes a turn, or when the game ends. A proposal takes
+  the turn as it's made, so an offer to the proposer during the vote lasts until their next turn.
+- Everyone is told when an offer is made, paid or lapses. `board` lists the open offers and what you
+  may still offer. A prompt shows just the offers that a legal answer to it would earn.
+- `try offer` is refused just when the offer would be. Otherwise it shows its sender the council after
+  that turn, or under that majority, whichever side the vote is for.
 - A payout explains your own blocs' changes. Until the game ends, `why` explains anyone's.
 - While two or more people are connected or within their minute, a turn has two minutes in all and a
   vote has one. A late turn is a pass, and a late vote is a no.
@@ -49,21 +63,32 @@
 - After that minute, or at once after `quit`, a computer plays for them until they `rejoin` with the
   key that they were given at the start. A wrong key ends the connection. `leave` gives a place up
   for good.
+- A line that dies without closing counts as connected until the server notices, so the clock passes
+  for that player. If the game ends first, they weren't away at its end, and get no result.
 - A game that nobody's connected to is paused, with nothing played, for 30 minutes and then dropped.
+- A pause stops the clock. If someone's back while two or more are still within their minute, it goes
+  on from where it stopped. Otherwise the turn or vote gets its whole time again, once there's a rival
+  to keep waiting.
 - For 30 minutes after a game ends, `rejoin` with the key of anyone who was away at its end, other
   than by `leave`, gives the final coins and who won, even if they're now on another council. It gives
   no place, and the connection stays open. Only a town's latest finished game is kept.
 - A town that's kept only for its result isn't listed, and can't be joined.
 - If all 1,024 town names are in use, a new town takes the name of the oldest that's kept only for its
   result. Failing that, it takes a paused game's: the oldest of the address that has left the most. A
-  game counts for the address of its last player to go.
+  game counts for the address of its last player to go. So a stranger who abandons about 1,024 games
+  clears every town that's kept only for a result.
 - Games are kept in memory only.
 - Nobody can be muted or kept out. Anyone may join a town and start its game, but nobody can join once
   it has begun. Afterward, those who are still connected stay for another.
-- A computer votes for a proposal unless it would lose power. It makes no proposal straight after a
-  vote that people were asked about, so that a late answer can't land on it.
+- A computer takes offers, and makes none. A choice is worth 1,000 coins times the share of power that
+  it would then have, plus the offers that it would earn. It votes for the side that's worth more, as
+  if its vote decided, and yes on an exact tie. It takes the turn that's worth most of those that it
+  notices, and always notices passing, and any legal turn that has an offer.
+- A computer only proposes what would be carried if the others voted as it does, given their offers.
+  It makes no proposal straight after a vote that people were asked about, so that a late answer can't
+  land on it.
 - The server takes 1,000 connections. A line is at most 512 bytes, and after a burst of 50, a
   connection's lines are slowed to ten a second. A connection ends after an hour of silence, if it
   takes none of what's being sent for a minute, or if 64 KB is waiting for it.
 - While 16 KB is waiting for a player, talk and comings and goings are left out, and they're told so.
-  They still get everything about the game.
+  They still get everything about the game, including its offers.

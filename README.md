@@ -39,7 +39,9 @@ round the treasury is shared out, and the most coins at the end wins. Here Bob r
 
 If you're cut off, come back with the `rejoin` line that you were given at the start. No computer plays
 for you for a minute, though the clock still runs: two minutes for a turn, and one for a vote. If the
-game ends without you, the same line gives you the result for half an hour.
+game ends without you, the same line gives you the result for half an hour. But a line that dies
+unnoticed still counts as connected, so if the game ends before the server notices, you may miss the
+result.
 
 Games are kept in memory, so they end when the server does. Connections aren't encrypted. Nobody can be
 muted or kept out: any stranger may join a town, talk in it and start its game.
