@@ -13,7 +13,7 @@ test "computers finish a game, and never make a move that costs them power" (
     }
   }
 
-  expect game.accounts.earned.sum() + game.accounts.carried == 1000 * game.rounds()
+  expect game.accounts.purses.sum() + game.accounts.carried == 1000 * game.rounds()
 }
 
 test "a computer votes against a majority that costs it power, and for any other" {
@@ -36,8 +36,8 @@ test "computers outearn a leader who only passes" {
       _ = if is_idle { game.play(0, :pass) } else { act(edit game, leader, edit rng) }
     }
 
-    idle_coins += game.accounts.earned[0]
-    all_coins += game.accounts.earned.sum()
+    idle_coins += game.accounts.purses[0]
+    all_coins += game.accounts.purses.sum()
   }
 
   expect idle_coins * 4 < all_coins

@@ -46,7 +46,7 @@ pub type Game {
   // The treasury is paid out once for each round.
   claim @accounts.rounds_paid == @turns_taken / @council.leaders
   // Each list has an item for each leader.
-  claim @accounts.earned.size == @council.leaders and @has_just_taken.size == @council.leaders
+  claim @accounts.purses.size == @council.leaders and @has_just_taken.size == @council.leaders
   // An open proposal is one that could be carried, and that someone has yet to vote on.
   claim if @proposal is some(open) {
     @council.may_have_majority(open.majority)
@@ -103,11 +103,11 @@ pub fn Game.winners(self) -> List<Leader> {
   claim every leader: Leader {
     result.has(leader)
       == (leader < @council.leaders
-        and every coins in @accounts.earned { coins <= @accounts.earned[leader] })
+        and every coins in @accounts.purses { coins <= @accounts.purses[leader] })
   }
 
-  earned = @accounts.earned
-  @order().sorted().filter(leader => earned.all(coins => coins <= earned[leader]))
+  purses = @accounts.purses
+  @order().sorted().filter(leader => purses.all(coins => coins <= purses[leader]))
 }
 
 // The council as it would be if the leader took this action now, and any proposal was carried.

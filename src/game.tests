@@ -21,13 +21,13 @@ test "the treasury is paid out when everyone has had a turn" {
   var game = Game(3)
   _ = game.play(0, :split(a, 4))
   game.pass(1)
-  expect game.accounts.earned == [0, 0, 0]
+  expect game.accounts.purses == [0, 0, 0]
 
   // With 5, 4, 9 and 9 seats, the bloc of 4 is never needed to reach 14.
   [:passed(2), :paid(report)] = game.play(2, :pass) else panic("the round didn't end")
   expect report.before == Council(3) and report.after == game.council
   expect report.payout.coins == [333, 0, 0, 333, 0, 0, 333, 0, 0]
-  expect game.accounts.earned == [333, 333, 333]
+  expect game.accounts.purses == [333, 333, 333]
 
   game.pass(3)
   expect game.last_report?.before == report.after
@@ -156,7 +156,7 @@ test "whatever is tried, the totals hold and the game can go on" (steps: List<St
     _ = game.take_step(step) catch _ { expect game == before }
 
     expect game.council.seats.sum() == 27
-    expect game.accounts.earned.sum() + game.accounts.carried == 1000 * (game.turns_taken / 3)
+    expect game.accounts.purses.sum() + game.accounts.carried == 1000 * (game.turns_taken / 3)
     expect game.awaited().is_empty() == (game.turns_taken == 18)
   }
 }

@@ -78,8 +78,8 @@ fn waiting_line(names: [Text], game: Game) -> Text {
 }
 
 pub fn purses(names: [Text], game: Game) -> Text {
-  richest_first = game.order().sorted_by(leader => (-game.accounts.earned[leader], leader))
-  "Coins: {richest_first.map(leader => "{names[leader]} {game.accounts.earned[leader]}").join(", ")}."
+  richest_first = game.order().sorted_by(leader => (-game.accounts.purses[leader], leader))
+  "Coins: {richest_first.map(leader => "{names[leader]} {game.accounts.purses[leader]}").join(", ")}."
 }
 
 pub fn result(names: [Text], game: Game) -> Text {
