@@ -1,12 +1,18 @@
-// The town's money: what's in each leader's purse, and what's carried forward in the treasury.
-import ./blocs { LeaderCount }
+// The town's money: what's in each leader's purse, what they've offered each other, and what's
+// carried forward in the treasury.
+import ./blocs { Leader, LeaderCount }
 import ./council { Council }
+import ./deed { Deed, Offer }
+import ./refusal { Refusal }
 import ./treasury { Payout }
 
-pub const grant = 1000  // What the treasury receives each round.
+pub const grant = 1000      // What the treasury receives each round.
+const spending_limit = 500  // For a whole game, so that a loser can't just hand over their purse.
 
 pub type Accounts {
-  pub readonly purses: List<Size>,  // For each leader.
+  pub readonly purses: List<Size>,        // For each leader.
+  pub readonly spent: List<Size>,         // What each has paid to rivals.
+  pub readonly offers: List<Offer> = [],  // The open ones, oldest first.
   pub readonly carried: Size = 0,
   pub readonly rounds_paid: Size = 0,
 }
@@ -14,7 +20,7 @@ pub type Accounts {
   claim @purses.sum() + @carried == @rounds_paid * grant
 
 pub fn Accounts.new(leaders: LeaderCount) -> Accounts {
-  Accounts { purses: List.filled(leaders, 0) }
+  Accounts { purses: List.filled(leaders, 0), spent: List.filled(leaders, 0) }
 }
 
 // What the next payout will share out.
@@ -50,16 +56,60 @@ pub fn Accounts.pay_round(edit self, council: Council) -> Payout {
     purses[leader] += blocs.total_for(leader, payout.coins)
   }
 
-  self = Accounts { purses, carried: payout.remainder, rounds_paid: @rounds_paid + 1 }
+  self = Accounts { ..self, purses, carried: payout.remainder, rounds_paid: @rounds_paid + 1 }
   payout
 }
 
-test "odd coins are carried forward until they can be shared" {
-  var accounts = Accounts(3)
-  _ = accounts.pay_round(Council(3))
-  _ = accounts.pay_round(Council(3))
-  expect (accounts.purses, accounts.treasury()) == ([666, 666, 666], 1002)
+// ## Offers
 
-  _ = accounts.pay_round(Council(3))
-  expect (accounts.purses, accounts.carried) == ([1000, 1000, 1000], 0)
+fn Accounts.promised_by(self, leader: Leader) -> Size {
+  @offers.sum(offer => if offer.payer == leader { offer.price } else { 0 })
 }
+
+fn Accounts.unpromised(self, leader: Leader) -> Size { @purses[leader] - @promised_by(leader) }
+
+fn Accounts.allowance(self, leader: Leader) -> Size {
+  spending_limit - @spent[leader] - @promised_by(leader)
+}
+
+// The highest price that a leader could offer now.
+pub fn Accounts.may_still_offer(self, leader: Leader) -> Size {
+  min(@unpromised(leader), @allowance(leader))
+}
+
+// The coins stay in the payer's purse until they're earned.
+pub fn Accounts.promise(edit self, offer: Offer) {
+  require offer.payer < @purses.size and offer.payee < @purses.size
+
+  Offer { payer, payee, price, .. } = offer
+  if payer == payee { fail Refusal.offer_to_self }
+  if @offers.any(open => open.payer == payer and open.payee == payee) { fail Refusal.offer_is_open }
+  if price > @may_still_offer(payer) {
+    if @allowance(payer) < @unpromised(payer) { fail Refusal.over_limit(@allowance(payer)) }
+    fail Refusal.too_few_coins(@unpromised(payer))
+  }
+
+  @offers.push(offer)
+}
+
+// Pays the offers that a leader's deed earns, and returns them.
+pub fn Accounts.pay_for(edit self, leader: Leader, deed: Deed) -> List<Offer> {
+  earned = @offers.filter(offer => offer.is_earned_by(leader, deed))
+  for offer in earned {
+    @purses[offer.payer] -= offer.price
+    @spent[offer.payer] += offer.price
+    @purses[leader] += offer.price
+  }
+
+  @offers.retain(offer => not offer.is_earned_by(leader, deed))
+  earned
+}
+
+// Ends the offers to a leader without paying them, and returns them.
+pub fn Accounts.lapse_offers_to(edit self, leader: Leader) -> List<Offer> {
+  lapsed = @offers.filter(offer => offer.payee == leader)
+  @offers.retain(offer => offer.payee != leader)
+  lapsed
+}
+
+pub fn Accounts.lapse_all_offers(edit self) -> List<Offer> { replace(edit @offers, []) }

@@ -2,7 +2,8 @@
 import random
 import ./blocs { Leader }
 import ./council { Council }
-import ./game { Action, Event, Game }
+import ./deed { Action }
+import ./game { Event, Game }
 
 const chance_to_notice = 0.7
 

@@ -4,18 +4,12 @@ part game_rules
 import ./accounts { Accounts }
 import ./blocs { Bloc, Leader, LeaderCount }
 import ./council { Council, seats_held }
+import ./deed { Action }
 import ./proposal { Proposal, seats_cast }
 import ./refusal { Refusal }
 import ./treasury { Payout }
 
 const min_rounds = 6
-
-pub type Action =
-  | move_seat(from: Bloc, to: Bloc)
-  | split(bloc: Bloc, seats: Int)
-  | merge(kept: Bloc, absorbed: Bloc)
-  | propose(majority: Int)
-  | pass
 
 // How a round changed the council, and what was paid at its end.
 pub data Report { round: Size, before: Council, after: Council, treasury: Size, payout: Payout }

@@ -1,6 +1,6 @@
 // Turns a line from a player into a command.
 import ./blocs { Bloc, LeaderCount }
-import ./game { Action }
+import ./deed { Action }
 import ./refusal { Refusal }
 
 // Everyone sees a name, so it can't hold anything that could pass for the server's own words.

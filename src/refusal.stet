@@ -30,6 +30,10 @@ pub type Refusal =
   | bad_action
   | bad_key
   | too_long
+  | offer_to_self
+  | offer_is_open
+  | too_few_coins(left: Size)
+  | over_limit(left: Size)
 
 pub table Refusal.message(self) -> Text {
   :unknown_command      => "that isn't a command. Type help for the list."
@@ -62,4 +66,8 @@ pub table Refusal.message(self) -> Text {
   :bad_action           => "write it like one of these: move D A, split A 4, merge A B, propose 16."
   :bad_key              => "no place is being kept under that key. Goodbye."
   :too_long             => "that line is too long."
+  :offer_to_self        => "you can't make yourself an offer."
+  :offer_is_open        => "you already have an open offer to them, and it can't be changed."
+  :too_few_coins(left)  => "you have {left.with_noun("coin", "coins")} to spare, after any open offers."
+  :over_limit(left)     => "you may pay or offer 500 coins in a game, and have {left} of that left."
 }

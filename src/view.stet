@@ -2,7 +2,8 @@
 import unicode
 import ./blocs { Bloc, Leader }
 import ./council { Council }
-import ./game { Action, Event, Game, Report }
+import ./deed { Action }
+import ./game { Event, Game, Report }
 
 pub fn event(names: [Text], happened: Event) -> Text {
   match happened {
