@@ -4,7 +4,7 @@ part game_rules
 import ./accounts { Accounts }
 import ./blocs { Bloc, Leader, LeaderCount }
 import ./council { Council, seats_held }
-import ./deed { Action }
+import ./deed { Action, Deed, Offer }
 import ./proposal { Proposal, seats_cast }
 import ./refusal { Refusal }
 import ./treasury { Payout }
@@ -24,6 +24,9 @@ pub type Event =
   | carried(majority: Size)
   | defeated(majority: Size)
   | paid(Report)
+  | offered(Offer)
+  | earned(Offer)
+  | lapsed(Offer)
 
 pub type Game {
   pub readonly council: Council,
@@ -119,6 +122,26 @@ pub fn Game.if_carried(self, open: Proposal) -> Council {
   council
 }
 
+// The council after an offer's turn, or under the majority in its vote. This fails if the deed
+// isn't one that can be offered for.
+pub fn Game.preview_deed(self, offer: Offer) -> Council {
+  match offer.deed {
+    :turn(:propose(_)) => fail Refusal.bad_deed
+    :turn(action) => @preview(offer.payee, action) catch refusal { fail refusal.about_rival() }
+    :vote(_, majority) => @preview(offer.payee, :propose(majority))
+  }
+}
+
+// An offer may be made at any point, and uses no turn.
+pub fn Game.make_offer(edit self, offer: Offer) -> Event {
+  require offer.payer < @council.leaders and offer.payee < @council.leaders
+
+  if @is_over() { fail Refusal.not_started }
+  _ = @preview_deed(offer)
+  @accounts.promise(offer)
+  :offered(offer)
+}
+
 // Takes a leader's turn, and returns what happened.
 pub fn Game.play(edit self, leader: Leader, action: Action) -> List<Event> {
   // A legal turn is always accepted, and makes just the change that was asked for.
@@ -146,6 +169,7 @@ pub fn Game.play(edit self, leader: Leader, action: Action) -> List<Event> {
   var events: List<Event> = [@apply(edit council, leader, action)]
   @council = council
   @has_just_taken[leader] = takes_seat(leader, action)
+  @settle_offers(edit events, leader, :turn(action))
   if action is :propose(majority) {
     @count_votes(edit events, Proposal(majority, leader))
   } else {
@@ -189,8 +213,18 @@ pub fn Game.vote(edit self, leader: Leader, is_for: Bool, named: Int?) -> List<E
   open.record(leader, is_for)
   if named != open.majority { fail Refusal.wrong_majority(open.majority) }
   var events: List<Event> = [:voted(leader, is_for)]
+  @settle_offers(edit events, leader, :vote(is_for, open.majority))
   @count_votes(edit events, open)
   events
+}
+
+// A deed earns the offers that name it, and a turn ends that leader's others.
+fn Game.settle_offers(edit self, edit events: List<Event>, leader: Leader, deed: Deed) {
+  for offer in @accounts.pay_for(leader, deed) { events.push(:earned(offer)) }
+
+  if deed is :turn(_) {
+    for offer in @accounts.lapse_offers_to(leader) { events.push(:lapsed(offer)) }
+  }
 }
 
 // A proposal uses up the mover's turn, whichever way it goes.
@@ -246,6 +280,10 @@ fn Game.end_turn(edit self, edit events: List<Event>) {
   proved require @proposal is none
   claim (old self).ends_turn(self)
   claim @council == old @council and @has_just_taken == old @has_just_taken
+
+  if @turns_taken + 1 == @rounds() * @council.leaders {
+    for offer in @accounts.lapse_all_offers() { events.push(:lapsed(offer)) }
+  }
 
   if (@turns_taken + 1) % @council.leaders == 0 {
     treasury = @accounts.treasury()

@@ -194,6 +194,7 @@ fn Listener.hear(edit self, event: Event) {
       @rounds += 1
       expect report.round == @rounds and @is_right_about(report.after)
     }
+    :offered(_) | :earned(_) | :lapsed(_) => {}
   }
 }
 
@@ -224,7 +225,7 @@ fn actor(event: Event) -> Leader? {
   match event {
     :moved_seat(leader, _, _) | :split(leader, _, _, _) | :merged(leader, _, _) => leader
     :proposed(leader, _) | :passed(leader) | :voted(leader, _) => leader
-    :carried(_) | :defeated(_) | :paid(_) => none
+    :carried(_) | :defeated(_) | :paid(_) | :offered(_) | :earned(_) | :lapsed(_) => none
   }
 }
 
@@ -265,4 +266,79 @@ test "the events of a whole game tell all that happened, as try foretold it" (se
   }
 
   expect listener.rounds == 2 * leaders
+}
+
+// ## Offers
+
+// Round 2 is about to begin, in the order 1, 2, 0, and each leader has 333 coins.
+fn second_round() -> Game {
+  var game = Game(3)
+  game.pass(3)
+  game
+}
+
+fn Game.offer(edit self, payer: Leader, payee: Leader, price: Int, deed: Deed) -> Offer {
+  offer = Offer { payer, payee, price, deed }
+  event = @make_offer(offer)
+  expect event == :offered(offer)
+  offer
+}
+
+test "only the very deed earns an offer, and a turn ends the others to that leader" {
+  var game = second_round()
+  (four, five) =
+    (game.offer(0, 1, 10, :turn(:split(d, 4))), game.offer(2, 1, 20, :turn(:split(d, 5))))
+  to_another = game.offer(0, 2, 30, :turn(:pass))
+  expect game.play(1, :split(d, 5))[1..] == [:earned(five), :lapsed(four)]
+  expect game.accounts.purses == [333, 353, 313] and game.accounts.offers == [to_another]
+}
+
+test "a turn that's offered for has to be legal for that leader now, even during a vote" {
+  var game = second_round()
+  _ = game.play(1, :move_seat(g, d))
+  _ = game.play(2, :propose(19))
+  (action, reason) = each(
+    (Action.move_seat(a, d), Refusal.they_took_seat),
+    (Action.move_seat(a, g), Refusal.neither_is_theirs),
+    (Action.split(a, 4), Refusal.not_their_bloc),
+    (Action.split(d, 10), Refusal.bad_split),
+    (Action.propose(19), Refusal.bad_deed),
+  )
+
+  var refusal: Refusal? = none
+  _ = game.offer(0, 1, 5, :turn(action)) catch why { refusal = why }
+  expect refusal == reason
+  _ = game.offer(0, 1, 5, :turn(:split(d, 9)))
+}
+
+test "a vote is paid for as it's cast, even if the proposal is then defeated" {
+  var game = Game(4)
+  game.pass(4)
+  _ = game.play(1, :propose(20))
+  (yes, no) = (game.offer(0, 2, 10, :vote(true, 20)), game.offer(1, 2, 20, :vote(false, 20)))
+  last_no = game.offer(1, 3, 40, :vote(false, 20))
+  expect game.vote(2, true, 20) == [:voted(2, true), :earned(yes)]
+  _ = game.vote(0, false, 20)
+  expect game.vote(3, false, 20) == [:voted(3, false), :earned(last_no), :defeated(20)]
+  expect game.accounts.purses == [240, 210, 260, 290] and game.accounts.offers == [no]
+}
+
+test "a proposer's own yes earns nothing, and an offer made during the vote outlasts it" {
+  var game = second_round()
+  early = game.offer(0, 1, 10, :vote(true, 19))
+  expect game.play(1, :propose(19)) == [:proposed(1, 19), :lapsed(early)]
+  late = game.offer(0, 1, 10, :vote(true, 19))
+  expect game.vote(2, true, 19) == [:voted(2, true), :carried(19)]
+  expect game.accounts.purses == [333, 333, 333] and game.accounts.offers == [late]
+}
+
+test "when a vote ends the game, it's paid for first, and the other offers lapse" {
+  var game = Game(3)
+  game.pass(17)
+  _ = game.play(1, :propose(19))
+  (cast, uncast) = (game.offer(1, 0, 1, :vote(true, 19)), game.offer(1, 2, 2, :vote(true, 19)))
+  events = game.vote(0, true, 19)
+  expect events[1..4] == [:earned(cast), :carried(19), :lapsed(uncast)] and events[4] is :paid(_)
+  expect game.winners() == [0]
+  expect game.offer(0, 1, 1, :turn(:pass)) fails :not_started
 }

@@ -34,6 +34,11 @@ pub type Refusal =
   | offer_is_open
   | too_few_coins(left: Size)
   | over_limit(left: Size)
+  | bad_deed
+  | not_their_bloc
+  | neither_is_theirs
+  | they_lead_three
+  | they_took_seat
 
 pub table Refusal.message(self) -> Text {
   :unknown_command      => "that isn't a command. Type help for the list."
@@ -70,4 +75,20 @@ pub table Refusal.message(self) -> Text {
   :offer_is_open        => "you already have an open offer to them, and it can't be changed."
   :too_few_coins(left)  => "you have {left.with_noun("coin", "coins")} to spare, after any open offers."
   :over_limit(left)     => "you may pay or offer 500 coins in a game, and have {left} of that left."
+  :bad_deed             => "you can pay for a move, split, merge or pass, or a vote such as yes 19."
+  :not_their_bloc       => "they don't lead that bloc."
+  :neither_is_theirs    => "one of the two blocs has to be theirs."
+  :they_lead_three      => "they can lead three blocs at most."
+  :they_took_seat       => "they took a rival's seat on their last turn, so they can't on the next."
+}
+
+// The same reason, when it's a rival's turn that wouldn't be legal.
+pub fn Refusal.about_rival(self) -> Refusal {
+  match self {
+    :not_your_bloc => :not_their_bloc
+    :neither_is_yours => :neither_is_theirs
+    :too_many_blocs => :they_lead_three
+    :took_last_turn => :they_took_seat
+    else => self
+  }
 }

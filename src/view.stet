@@ -2,7 +2,7 @@
 import unicode
 import ./blocs { Bloc, Leader }
 import ./council { Council }
-import ./deed { Action }
+import ./deed { Action, Deed, Offer }
 import ./game { Event, Game, Report }
 
 pub fn event(names: [Text], happened: Event) -> Text {
@@ -20,6 +20,29 @@ pub fn event(names: [Text], happened: Event) -> Text {
     :carried(majority) => "Carried. The majority is now {majority}."
     :defeated(majority) => "Defeated. The majority won't be {majority}."
     :paid(report) => round_report(names, report)
+    :offered(offer) => offer_line(names, offer)
+    :earned(offer) => "{names[offer.payer]} pays {names[offer.payee]} {terms(offer)}."
+    :lapsed(offer) =>
+      "{names[offer.payer]}'s offer to {names[offer.payee]} of {terms(offer)} has lapsed."
+  }
+}
+
+fn offer_line(names: [Text], offer: Offer) -> Text {
+  "{names[offer.payer]} offers {names[offer.payee]} {terms(offer)}."
+}
+
+fn terms(offer: Offer) -> Text {
+  "{offer.price.with_noun("coin", "coins")} for {as_typed(offer.deed)}"
+}
+
+fn as_typed(deed: Deed) -> Text {
+  match deed {
+    :turn(:move_seat(from, to)) => "move {blocs.letter(from)} {blocs.letter(to)}"
+    :turn(:split(bloc, seats)) => "split {blocs.letter(bloc)} {seats}"
+    :turn(:merge(kept, absorbed)) => "merge {blocs.letter(kept)} {blocs.letter(absorbed)}"
+    :turn(:propose(majority)) => "propose {majority}"
+    :turn(:pass) => "pass"
+    :vote(is_for, majority) => "{if is_for { "yes" } else { "no" }} {majority}"
   }
 }
 

@@ -101,3 +101,19 @@ test "a payout has a true row for each bloc that's on the council or has just le
 
   expect rows.is_empty()
 }
+
+test "an offer's deed is written as it would be typed" {
+  (deed, typed) = each(
+    (Deed.turn(:move_seat(3, 0)), "move D A"),
+    (Deed.turn(:split(3, 4)), "split D 4"),
+    (Deed.turn(:merge(4, 3)), "merge E D"),
+    (Deed.turn(:pass), "pass"),
+    (Deed.vote(true, 19), "yes 19"),
+    (Deed.vote(false, 15), "no 15"),
+  )
+
+  offer = Offer { payer: 0, payee: 1, price: 20, deed }
+  expect event(names, :offered(offer)) == "Ann offers Bob 20 coins for {typed}."
+  expect event(names, :earned(offer)) == "Ann pays Bob 20 coins for {typed}."
+  expect event(names, :lapsed(offer)) == "Ann's offer to Bob of 20 coins for {typed} has lapsed."
+}
