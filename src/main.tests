@@ -216,6 +216,168 @@ test "two votes at once decide a proposal once" with scenarios {
   })
 }
 
+// Has everyone pass in their turn, from the start of a game of three, and reads all that they're
+// told.
+fn pass_turns(from: Int, to: Int) {
+  for turn in from..to {
+    person = people[(turn / 3 + turn % 3) % 3]
+    expect not send(person, "pass").contains("No: ")
+  }
+
+  catch_up()
+}
+
+// Each has 333 coins, and the order is Bob, Cat, Ann. Returns the line by which Ann can rejoin.
+fn start_second_round() -> Text {
+  rejoin = start_game()
+  pass_turns(0, 3)
+  rejoin
+}
+
+// Everyone is told of the offer, in the words that were typed, and of nothing else.
+fn offer(payer: Str, payee: Str, price: Int, deed: Str) {
+  catch_up()
+  told = "{payer} offers {payee} {price.with_noun("coin", "coins")} for {deed}.\n"
+  expect send(payer.lower_ascii(), "offer {payee.lower_ascii()} {price} for {deed}") == told
+  for person in people {
+    if person != payer.lower_ascii() { expect receive(person) == told }
+  }
+}
+
+fn coins() -> Text {
+  send("ann", "board").lines().last_where(line => line.starts_with("Coins: ")) else ""
+}
+
+test "an offer is paid for the very deed, and lapses at any other turn" with scenarios {
+  with_server(() => {
+    _ = start_second_round()
+    offer("Ann", "Bob", 300, "split D 4")
+    expect send("ann", "offer Bob 1 for pass")
+      == "No: you already have an open offer to them, and it can't be changed.\n"
+    expect send("ann", "offer Cat 34 for pass")
+      == "No: you have 33 coins to spare, after any open offers.\n"
+    offer("Ann", "Cat", 33, "pass")
+
+    told = [send("bob", "split D 5"), receive("cat"), receive("ann")]
+    expect told.all(
+      text => text.contains("Ann's offer to Bob of 300 coins for split D 4 has lapsed.\n")
+    )
+    expect send("cat", "pass").starts_with("Cat passes.\nAnn pays Cat 33 coins for pass.\n")
+    expect coins() == "Coins: Cat 366, Bob 333, Ann 300."
+  })
+}
+
+const bad_offers: List<(Text, Text)> = [
+  ("Ann 5 for pass", "you can't make yourself an offer."),
+  ("Dan 5 for pass", "nobody on the council has that name."),
+  ("Bob 0 for pass", "a price is a whole number from 1 to 500."),
+  ("Bob 334 for pass", "you have 333 coins to spare, after any open offers."),
+  ("Bob 5 for split A 4", "they don't lead that bloc."),
+  ("Bob 5 for merge D E", "there's no such bloc on the council."),
+  (
+    "Bob 5 for propose 19",
+    "you can pay for a move, split, merge or pass, or a vote such as yes 19.",
+  ),
+  ("Bob 5 for yes 14", "that's the majority already."),
+  ("Bob 5 for yes 21", "a majority is over half of the seats, and at most three quarters."),
+  ("Bob 5 for yes", "you can pay for a move, split, merge or pass, or a vote such as yes 19."),
+]
+
+test "a bad offer is refused with the reason, and nobody else hears of it" with scenarios {
+  with_server(() => {
+    _ = start_game()
+    expect send("ann", "offer Bob 1 for pass")
+      == "No: you have 0 coins to spare, after any open offers.\n"
+    pass_turns(0, 3)
+    board = send("ann", "board")
+    for (terms, reason) in bad_offers { expect send("ann", "offer {terms}") == "No: {reason}\n" }
+
+    expect receive("bob") == "" and receive("cat") == ""
+    expect send("ann", "board") == board
+  })
+}
+
+test "being paid doesn't raise the limit on paying" with scenarios {
+  with_server(() => {
+    _ = start_second_round()
+    offer("Ann", "Bob", 300, "pass")
+    offer("Bob", "Ann", 100, "pass")
+    pass_turns(3, 6)
+    expect coins() == "Coins: Bob 866, Cat 666, Ann 466."
+    expect send("ann", "offer Cat 201 for pass")
+      == "No: you may pay or offer 500 coins in a game, and have 200 of that left.\n"
+    offer("Ann", "Cat", 200, "pass")
+  })
+}
+
+test "the clock's pass earns an offer that decides the game, and the next game starts afresh"
+    with scenarios {
+  with_server(() => {
+    _ = start_game()
+    pass_turns(0, 17)
+    expect coins() == "Coins: Ann 1666, Bob 1666, Cat 1666."
+    wait(60s)
+    offer("Ann", "Bob", 1, "pass")
+    offer("Ann", "Cat", 400, "pass")
+    wait(50s)  // Hearing nothing has taken seven seconds too.
+    expect receive("ann") == ""
+    wait(3s)
+    news = receive("ann")
+    expect news.starts_with("Time's up.\nBob passes.\nAnn pays Bob 1 coin for pass.\n")
+    expect news.contains("Ann's offer to Cat of 400 coins for pass has lapsed.\n")
+    expect news.contains(
+      "Coins: Bob 2001, Cat 2000, Ann 1999.\n\n== The council rises. Bob wins! =="
+    )
+
+    _ = send("ann", "start")
+    pass_turns(0, 6)
+    expect coins() == "Coins: Ann 666, Bob 666, Cat 666."
+    offer("Ann", "Cat", 500, "pass")
+  })
+}
+
+test "the clock's no earns an offer, even from someone who has left" with scenarios {
+  with_server(() => {
+    _ = start_second_round()
+    _ = send("bob", "propose 19")
+    offer("Bob", "Ann", 50, "no 19")
+    _ = send("bob", "leave")
+    _ = send("cat", "no 19")
+    catch_up()
+    wait(60s)
+    expect receive("ann")
+      .starts_with("Time's up.\nAnn votes no.\nBob pays Ann 50 coins for no 19.\nDefeated.")
+    expect coins() == "Coins: Ann 383, Cat 333, Bob 283."
+  })
+}
+
+test "offers that race a deed are paid just if they came first, and none overdraws" with scenarios {
+  with_server(() => {
+    _ = start_second_round()
+    lines = [
+      ("ann", "offer Bob 200 for pass\noffer Cat 200 for pass"),
+      ("bob", "pass"),
+      ("cat", "offer Bob 7 for pass"),
+    ]
+
+    replies = simulate(only: [], () => tasks.map(lines, ((person, line)) => send(person, line)))
+    news = replies[0] + receive("ann")
+    expect news.count("No: you have 133 coins to spare") == 1
+
+    before_pass = news.cut_text("Bob passes.").0
+    from_ann = if before_pass.contains("Ann offers Bob") { 200 } else { 0 }
+    from_cat = if before_pass.contains("Cat offers Bob") { 7 } else { 0 }
+    purses = coins()
+    for entry in [
+      "Ann {333 - from_ann}",
+      "Bob {333 + from_ann + from_cat}",
+      "Cat {333 - from_cat}",
+    ] {
+      expect purses.contains(entry)
+    }
+  })
+}
+
 // Passes, or votes no in the words of the prompt that was seen last.
 fn idle_answer(seen: Str) -> Text {
   prompt = seen.lines().last() else panic("there's no prompt")

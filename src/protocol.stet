@@ -1,6 +1,6 @@
 // Turns a line from a player into a command.
 import ./blocs { Bloc, LeaderCount }
-import ./deed { Action }
+import ./deed { Action, Deed, Price }
 import ./refusal { Refusal }
 
 // Everyone sees a name, so it can't hold anything that could pass for the server's own words.
@@ -26,6 +26,10 @@ pub type TownCommand =
   | preview(Action)
   | play(Action)
   | vote(is_for: Bool, majority: Int?)
+  | offer(Bid)
+
+// An offer as it was typed, before the town has found the leader that it names.
+pub data Bid { name: Text, price: Price, deed: Deed }
 
 fn is_name(text: Str) -> Bool {
   1 <= text.size <= 12
@@ -58,6 +62,7 @@ pub fn parse(line: Str) -> Command {
     ("try", _) => :in_town(:preview(parse_action(after_verb)))
     ("yes", _) => :in_town(:vote(true, named_majority(words)))
     ("no", _) => :in_town(:vote(false, named_majority(words)))
+    ("offer", _) => :in_town(:offer(parse_bid(words)))
     else => :in_town(:play(parse_action(line)))
   }
 }
@@ -71,6 +76,24 @@ fn parse_action(text: Str) -> Action {
     ["pass"] => :pass
     ["move" | "split" | "merge" | "propose", ..] => fail Refusal.bad_action
     else => fail Refusal.unknown_command
+  }
+}
+
+fn parse_bid(words: [Str]) -> Bid {
+  [name, price, link, ..] = words else fail Refusal.bad_offer
+  if not link.equals_no_case_ascii("for") { fail Refusal.bad_offer }
+  Bid { name, price: parse_price(price), deed: parse_deed(words[3..].join(" ")) }
+}
+
+fn parse_price(word: Str) -> Price {
+  Price.of(word.to_int() else fail Refusal.bad_price) else fail Refusal.bad_price
+}
+
+fn parse_deed(text: Str) -> Deed {
+  match text.lower_ascii().words().list() {
+    ["yes", majority] => :vote(true, parse_number(majority))
+    ["no", majority] => :vote(false, parse_number(majority))
+    else => :turn(parse_action(text) catch :unknown_command | :bad_action { fail Refusal.bad_deed })
   }
 }
 

@@ -15,6 +15,22 @@ expect parse("start 6") fails :bad_size
 expect parse("YES  15") == :in_town(:vote(true, 15))
 expect parse("no 20") == :in_town(:vote(false, 20))
 
+expect parse("OFFER bob  100 For Move d a")
+  == :in_town(:offer(Bid { name: "bob", price: 100, deed: :turn(:move_seat(3, 0)) }))
+
+expect parse("offer Bot-Edna 1 for NO 19")
+  == :in_town(:offer(Bid { name: "Bot-Edna", price: 1, deed: :vote(false, 19) }))
+
+test "an offer has a name, a price and one whole deed" {
+  expect parse("offer {each("", "Bob", "Bob 5", "Bob 5 pass", "5 for pass")}") fails :bad_offer
+  expect parse(
+    "offer Bob {each("0", "-5", "1.5", "all", "99999999999999999999")} for pass"
+  ) fails :bad_price
+  expect parse(
+    "offer Bob 5 for {each("", "yes", "no 19 19", "split D", "pass now", "quit")}"
+  ) fails :bad_deed
+}
+
 test "a vote names one whole number, or else no majority at all" {
   rest = each("", "many", "15 15", "15.0", "99999999999999999999")
   expect parse("yes {rest}") == :in_town(:vote(true, none))

@@ -39,6 +39,9 @@ pub type Refusal =
   | neither_is_theirs
   | they_lead_three
   | they_took_seat
+  | bad_offer
+  | bad_price
+  | no_such_leader
 
 pub table Refusal.message(self) -> Text {
   :unknown_command      => "that isn't a command. Type help for the list."
@@ -80,6 +83,9 @@ pub table Refusal.message(self) -> Text {
   :neither_is_theirs    => "one of the two blocs has to be theirs."
   :they_lead_three      => "they can lead three blocs at most."
   :they_took_seat       => "they took a rival's seat on their last turn, so they can't on the next."
+  :bad_offer            => "write it like this: offer Bob 100 for move D A."
+  :bad_price            => "a price is a whole number from 1 to 500."
+  :no_such_leader       => "nobody on the council has that name."
 }
 
 // The same reason, when it's a rival's turn that wouldn't be legal.

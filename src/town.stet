@@ -2,12 +2,13 @@
 import random
 import ./blocs { Leader, LeaderCount }
 import ./computer
+import ./deed { Offer }
 import ./ending { Ending }
 import ./explain
 import ./game { Event, Game }
 import ./keys { Key }
 import ./outboxes { ClientId }
-import ./protocol { Name, TownCommand }
+import ./protocol { Bid, Name, TownCommand }
 import ./refusal { Refusal }
 import ./view
 
@@ -290,7 +291,21 @@ pub fn Town.run(edit self, client: ClientId, command: TownCommand) {
     }
     :play(action) => @play(game => game.play(leader, action))
     :vote(is_for, named) => @play(game => game.vote(leader, is_for, named))
+    :offer(bid) => @make_offer(leader, bid)
   }
+}
+
+fn Town.make_offer(edit self, payer: Leader, bid: Bid) {
+  offer = @offer_from(payer, bid)
+  edit game = @game else fail Refusal.not_started
+  event = game.make_offer(offer)
+  @report([event])
+}
+
+fn Town.offer_from(self, payer: Leader, bid: Bid) -> Offer {
+  payee = @members.find_where(member => member.name.equals_no_case_ascii(bid.name))
+    else fail Refusal.no_such_leader
+  Offer { payer, payee, price: bid.price, deed: bid.deed }
 }
 
 fn Town.start(edit self, leaders: LeaderCount) {

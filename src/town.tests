@@ -1,4 +1,5 @@
 import tasks
+import ./deed { Deed }
 
 const ann = 1
 const bob = 2
@@ -42,6 +43,7 @@ type Step =
   | move_seat(Client, AnyBloc, AnyBloc)
   | propose(Client, Number)
   | vote(Client, Bool)
+  | offer(Client, payee: Client, is_for_vote: Bool)
   | look_around(Client, AnyBloc)
   | guess_key(Client)
   | pass_all
@@ -66,6 +68,15 @@ fn Town.take_step(edit self, step: Step) {
     :move_seat(client, from, to) => @run_if_here(client, :play(:move_seat(from, to)))
     :propose(client, majority) => @run_if_here(client, :play(:propose(majority)))
     :vote(client, is_for) => @run_if_here(client, :vote(is_for, @game?.proposal?.majority))
+    :offer(client, payee, is_for_vote) => {
+      deed: Deed = if is_for_vote {
+        :vote(false, @game?.proposal?.majority else 19)
+      } else {
+        :turn(:pass)
+      }
+
+      @run_if_here(client, :offer(Bid { name: "P{payee}", price: 1, deed }))
+    }
     :look_around(client, bloc) => for command in [
       TownCommand.say("hi"),
       :board,
