@@ -142,6 +142,22 @@ pub fn Game.make_offer(edit self, offer: Offer) -> Event {
   :offered(offer)
 }
 
+// The open offers that a leader could earn by their vote on the open proposal, or else by a turn
+// now.
+pub fn Game.earnable_offers(self, leader: Leader) -> List<Offer> {
+  @accounts.offers.filter(
+    offer => offer.payee == leader and match offer.deed {
+      :turn(action) => @proposal is none and @is_legal(leader, action)
+      :vote(_, majority) => @proposal?.majority == majority
+    }
+  )
+}
+
+fn Game.is_legal(self, leader: Leader, action: Action) -> Bool {
+  _ = @preview(leader, action) catch _ { return false }
+  true
+}
+
 // Takes a leader's turn, and returns what happened.
 pub fn Game.play(edit self, leader: Leader, action: Action) -> List<Event> {
   // A legal turn is always accepted, and makes just the change that was asked for.

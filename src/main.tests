@@ -248,6 +248,73 @@ fn coins() -> Text {
   send("ann", "board").lines().last_where(line => line.starts_with("Coins: ")) else ""
 }
 
+const cats_turn = "> Your turn, Cat: move, split, merge, propose or pass.\n"
+
+test "an offer is tried in private, made in public and paid at once" with scenarios {
+  with_server(() => {
+    _ = start_second_round()
+    board = send("ann", "board")
+    tried = send("ann", "try offer Bob 100 for move D A")
+    expect tried.contains("A Anglers      Ann        10  (was 9)")
+    expect tried.contains("D Dog Walkers  Bob         8  (was 9)")
+    expect receive("bob") == "" and receive("cat") == "" and send("ann", "board") == board
+
+    offer("Ann", "Bob", 100, "move D A")
+    expect send("ann", "board").ends_with("""
+      Coins: Ann 333, Bob 333, Cat 333.
+      Open offers:
+        Ann offers Bob 100 coins for move D A.
+      You may still offer 233 coins.
+      Waiting for Bob to move.
+
+      """)
+
+    told = [send("bob", "move D A"), receive("cat"), receive("ann")]
+    expect told.all(text => text.contains("Ann pays Bob 100 coins for move D A.\n"))
+    expect coins() == "Coins: Bob 433, Cat 333, Ann 233."
+    _ = send("cat", "pass")
+    expect send("ann", "pass").contains("2 carried forward.")
+    expect coins() == "Coins: Bob 766, Cat 666, Ann 566."
+  })
+}
+
+test "trying an offer for a vote shows that majority, whichever side it's for" with scenarios {
+  with_server(() => {
+    _ = start_second_round()
+    _ = send("bob", "move G D")
+    tried = send("cat", "try offer Ann 5 for {each("yes", "no")} 19")
+    expect tried.contains("A vote needs 19 (was 14) of the 27 seats.")
+    expect tried.ends_with("A majority of 19 would take your power from 33.3% to none.\n")
+  })
+}
+
+test "a vote earns its offer, and one that closed too soon leaves the offer open" with scenarios {
+  with_server(() => {
+    _ = start_second_round()
+    pass_turns(3, 5)
+    offer("Ann", "Bob", 40, "yes 19")
+    offer("Ann", "Cat", 60, "yes 19")
+    _ = send("ann", "propose 19")
+    expect receive("bob").contains("Ann will pay you 40 coins for yes 19.\n> A majority of 19")
+    expect send("bob", "yes 19")
+      .starts_with("Bob votes yes.\nAnn pays Bob 40 coins for yes 19.\nCarried.")
+    expect coins() == "Coins: Bob 706, Cat 666, Ann 626."
+    expect send("cat", "board").contains("Open offers:\n  Ann offers Cat 60 coins for yes 19.\nYou")
+    expect send("cat", "pass")
+      .starts_with("Cat passes.\nAnn's offer to Cat of 60 coins for yes 19 has lapsed.\n")
+  })
+}
+
+test "someone who rejoins is shown the offer that was made while they were away" with scenarios {
+  with_server(() => {
+    rejoin = start_second_round()
+    close("ann")
+    _ = send("bob", "offer Ann 9 for pass\npass")
+    _ = send("cat", "pass")
+    expect send("ann", rejoin).ends_with("Bob will pay you 9 coins for pass.\n{anns_turn}")
+  })
+}
+
 test "an offer is paid for the very deed, and lapses at any other turn" with scenarios {
   with_server(() => {
     _ = start_second_round()
@@ -262,6 +329,7 @@ test "an offer is paid for the very deed, and lapses at any other turn" with sce
     expect told.all(
       text => text.contains("Ann's offer to Bob of 300 coins for split D 4 has lapsed.\n")
     )
+    expect told[1].ends_with("Ann will pay you 33 coins for pass.\n{cats_turn}")
     expect send("cat", "pass").starts_with("Cat passes.\nAnn pays Cat 33 coins for pass.\n")
     expect coins() == "Coins: Cat 366, Bob 333, Ann 300."
   })
@@ -290,7 +358,10 @@ test "a bad offer is refused with the reason, and nobody else hears of it" with 
       == "No: you have 0 coins to spare, after any open offers.\n"
     pass_turns(0, 3)
     board = send("ann", "board")
-    for (terms, reason) in bad_offers { expect send("ann", "offer {terms}") == "No: {reason}\n" }
+    for (terms, reason) in bad_offers {
+      expect send("ann", "offer {terms}") == "No: {reason}\n"
+      expect send("ann", "try offer {terms}") == "No: {reason}\n"
+    }
 
     expect receive("bob") == "" and receive("cat") == ""
     expect send("ann", "board") == board
@@ -332,6 +403,7 @@ test "the clock's pass earns an offer that decides the game, and the next game s
     _ = send("ann", "start")
     pass_turns(0, 6)
     expect coins() == "Coins: Ann 666, Bob 666, Cat 666."
+    expect send("ann", "board").contains("No offers are open.\nYou may still offer 500 coins.\n")
     offer("Ann", "Cat", 500, "pass")
   })
 }

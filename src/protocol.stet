@@ -27,6 +27,7 @@ pub type TownCommand =
   | play(Action)
   | vote(is_for: Bool, majority: Int?)
   | offer(Bid)
+  | preview_offer(Bid)
 
 // An offer as it was typed, before the town has found the leader that it names.
 pub data Bid { name: Text, price: Price, deed: Deed }
@@ -59,6 +60,8 @@ pub fn parse(line: Str) -> Command {
     ("why", [bloc]) => :in_town(:why(parse_bloc(bloc)))
     ("why", _) => fail Refusal.bad_letter
     ("try", []) => fail Refusal.bad_action
+    ("try", [first, ..]) if first.equals_no_case_ascii("offer") =>
+      :in_town(:preview_offer(parse_bid(words[1..])))
     ("try", _) => :in_town(:preview(parse_action(after_verb)))
     ("yes", _) => :in_town(:vote(true, named_majority(words)))
     ("no", _) => :in_town(:vote(false, named_majority(words)))

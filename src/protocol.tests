@@ -21,6 +21,9 @@ expect parse("OFFER bob  100 For Move d a")
 expect parse("offer Bot-Edna 1 for NO 19")
   == :in_town(:offer(Bid { name: "Bot-Edna", price: 1, deed: :vote(false, 19) }))
 
+expect parse("try Offer Bob 5 for pass")
+  == :in_town(:preview_offer(Bid { name: "Bob", price: 5, deed: :turn(:pass) }))
+
 test "an offer has a name, a price and one whole deed" {
   expect parse("offer {each("", "Bob", "Bob 5", "Bob 5 pass", "5 for pass")}") fails :bad_offer
   expect parse(

@@ -292,6 +292,10 @@ pub fn Town.run(edit self, client: ClientId, command: TownCommand) {
     :play(action) => @play(game => game.play(leader, action))
     :vote(is_for, named) => @play(game => game.vote(leader, is_for, named))
     :offer(bid) => @make_offer(leader, bid)
+    :preview_offer(bid) => {
+      offer = @offer_from(leader, bid)
+      @tell(leader, view.preview_offer(@names(), @game else fail Refusal.not_started, offer))
+    }
   }
 }
 

@@ -31,9 +31,9 @@ fn offer_line(names: [Text], offer: Offer) -> Text {
   "{names[offer.payer]} offers {names[offer.payee]} {terms(offer)}."
 }
 
-fn terms(offer: Offer) -> Text {
-  "{offer.price.with_noun("coin", "coins")} for {as_typed(offer.deed)}"
-}
+fn terms(offer: Offer) -> Text { "{in_coins(offer.price)} for {as_typed(offer.deed)}" }
+
+fn in_coins(count: Size) -> Text { count.with_noun("coin", "coins") }
 
 fn as_typed(deed: Deed) -> Text {
   match deed {
@@ -58,8 +58,15 @@ pub fn board(names: [Text], game: Game, leader: Leader) -> Text {
     round_heading(names, game),
     balance(names, game.council, game.council),
     purses(names, game),
+    open_offers(names, game),
+    "You may still offer {in_coins(game.accounts.may_still_offer(leader))}.",
     status(names, game, leader),
   ].join("\n")
+}
+
+fn open_offers(names: [Text], game: Game) -> Text {
+  if game.accounts.offers.is_empty() { return "No offers are open." }
+  "Open offers:{game.accounts.offers.map(offer => "\n  {offer_line(names, offer)}").join("")}"
 }
 
 // What a leader is told when a turn or a vote begins. The mover sees the council too, unless the
@@ -72,9 +79,16 @@ pub fn prompt(names: [Text], game: Game, leader: Leader) -> Text {
   status(names, game, leader)
 }
 
-// What the game is waiting for. The line begins with > if it's waiting for this leader.
+// What the game is waiting for. If that's this leader, the last line begins with >, and comes after
+// any offers that their answer could earn.
 fn status(names: [Text], game: Game, leader: Leader) -> Text {
   if not game.awaited().has(leader) { return waiting_line(names, game) }
+  offers =
+    game.earnable_offers(leader).map(offer => "{names[offer.payer]} will pay you {terms(offer)}.\n")
+  "{offers.join("")}{question(names, game, leader)}"
+}
+
+fn question(names: [Text], game: Game, leader: Leader) -> Text {
   if game.proposal is some(open) {
     change = effect(leader, game.council, game.if_carried(open))
     return "> A majority of {open.majority} would {change}. Vote yes {open.majority} or no {open.majority}."
@@ -88,6 +102,15 @@ fn status(names: [Text], game: Game, leader: Leader) -> Text {
 pub fn preview(names: [Text], game: Game, leader: Leader, action: Action) -> Text {
   after = game.preview(leader, action)
   "{balance(names, game.council, after)}\nThat would {effect(leader, game.council, after)}."
+}
+
+// What an offer's deed would do to its payer. This is refused just when the offer would be.
+pub fn preview_offer(names: [Text], game: Game, offer: Offer) -> Text {
+  var trial = copy game
+  _ = trial.make_offer(offer)
+  after = trial.preview_deed(offer)
+  cause = if offer.deed is :vote(_, majority) { "A majority of {majority}" } else { "That" }
+  "{balance(names, game.council, after)}\n{cause} would {effect(offer.payer, game.council, after)}."
 }
 
 fn effect(leader: Leader, before: Council, after: Council) -> Text {

@@ -117,3 +117,30 @@ test "an offer's deed is written as it would be typed" {
   expect event(names, :earned(offer)) == "Ann pays Bob 20 coins for {typed}."
   expect event(names, :lapsed(offer)) == "Ann's offer to Bob of 20 coins for {typed} has lapsed."
 }
+
+test "a prompt shows just the offers that a legal answer would earn" {
+  var game = Game(4)
+  for _ in 0..4 { _ = game.play(game.mover(), :pass) }
+
+  deeds: List<(Leader, Deed)> = [
+    (0, :turn(:split(6, 8))),
+    (1, :turn(:split(6, 7))),
+    (3, :vote(false, 20)),
+  ]
+  for (payer, deed) in deeds {
+    _ = game.make_offer(Offer { payer, payee: 2, price: 5, deed })
+  }
+
+  _ = game.make_offer(Offer { payer: 0, payee: 3, price: 5, deed: :turn(:pass) })
+
+  // Once Cat has only 8 seats, she can't split them all off.
+  (action, shown) = each(
+    (Action.move_seat(6, 3), "Bob will pay you 5 coins for split G 7."),
+    (Action.propose(20), "Dan will pay you 5 coins for no 20."),
+    (Action.propose(21), ""),
+  )
+
+  _ = game.play(1, action)
+  expect prompt(five_names, game, 2).lines().filter(line => line.contains(" coins ")).join("")
+    == shown
+}
