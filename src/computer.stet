@@ -1,8 +1,10 @@
 // A computer player. It looks one move ahead, and overlooks some moves so that it can be beaten.
+// It takes offers, and makes none.
 import random
+import ./accounts { grant }
 import ./blocs { Leader }
 import ./council { Council }
-import ./deed { Action }
+import ./deed { Action, Deed }
 import ./game { Event, Game }
 
 const chance_to_notice = 0.7
@@ -15,7 +17,7 @@ pub fn act(
   may_propose: Bool = true,
 ) -> List<Event> {
   if game.proposal is some(open) {
-    is_for = is_content(leader, game.council, game.if_carried(open))
+    is_for = would_vote_for(game, leader, game.if_carried(open))
     return game.vote(leader, is_for, open.majority)
   }
 
@@ -23,24 +25,30 @@ pub fn act(
 }
 
 fn choose(game: Game, leader: Leader, edit rng: random.Rng, may_propose: Bool) -> Action {
+  offered = game.earnable_offers(leader)
+    .filter_map(offer => if offer.deed is :turn(action) { action } else { none })
   var actions = candidates(game.council)
+  for action in offered { actions.push_unique(action) }
+
   rng.shuffle(edit actions)
 
-  var best = Action.pass, best_share = 0.0
+  var best = Action.pass, best_worth = Worth { numerator: 0, denominator: 1 }
   for action in actions {
-    if not rng.chance(chance_to_notice) { continue }
+    if not offered.has(action) and not rng.chance(chance_to_notice) { continue }
     after = game.preview(leader, action) catch _ { continue }  // It isn't legal.
-    if action is :propose(_) and not (may_propose and would_be_carried(game.council, after)) {
+    if action is :propose(_) and not (may_propose and would_be_carried(game, leader, after)) {
       continue
     }
 
-    if share(after, leader) > best_share { (best, best_share) = (action, share(after, leader)) }
+    value = worth(game, leader, :turn(action), after)
+    if value.exceeds(best_worth) { (best, best_worth) = (action, value) }
   }
 
-  if best_share >= share(game.council, leader) { best } else { :pass }
+  if worth(game, leader, :turn(:pass), game.council).exceeds(best_worth) { :pass } else { best }
 }
 
-// Every action that may be legal. The game's own rules decide which are.
+// Every action that may be legal, but only one way of writing each split or merge. The game's own
+// rules decide which are.
 fn candidates(council: Council) -> List<Action> {
   var actions = List<Action>()
   for from in council.blocs() {
@@ -60,20 +68,43 @@ fn candidates(council: Council) -> List<Action> {
 }
 
 // Supposes that the others vote as a computer would.
-fn would_be_carried(before: Council, after: Council) -> Bool {
+fn would_be_carried(game: Game, proposer: Leader, after: Council) -> Bool {
   var ayes = 0
-  for leader in 0..before.leaders {
-    if is_content(leader, before, after) { ayes += before.seats_of(leader) }
+  for leader in 0..game.council.leaders {
+    if leader == proposer or would_vote_for(game, leader, after) {
+      ayes += game.council.seats_of(leader)
+    }
   }
 
-  ayes >= before.majority
+  ayes >= game.council.majority
 }
 
-fn is_content(leader: Leader, before: Council, after: Council) -> Bool {
-  share(after, leader) >= share(before, leader)
+// It votes as if its vote decided whether the council becomes `after`.
+fn would_vote_for(game: Game, leader: Leader, after: Council) -> Bool {
+  yes = worth(game, leader, :vote(true, after.majority), after)
+  no = worth(game, leader, :vote(false, after.majority), game.council)
+  not no.exceeds(yes)
 }
 
-fn share(council: Council, leader: Leader) -> F64 {
-  powers = council.powers()
-  F64(blocs.total_for(leader, powers)) / F64(powers.sum())
+// A number of coins, as a fraction so that a tie is exact.
+data Worth { numerator: Size, denominator: Size }
+
+fn Worth.exceeds(self, other: Worth) -> Bool {
+  @numerator * other.denominator > other.numerator * @denominator
+}
+
+// The leader's share of one round's grant on the council after a deed, plus the offers that it
+// earns.
+fn worth(game: Game, leader: Leader, deed: Deed, after: Council) -> Worth {
+  powers = after.powers()
+  offered = game.accounts.offers.sum(offer => if offer.is_earned_by(leader, deed) {
+    offer.price
+  } else {
+    0
+  })
+
+  Worth {
+    numerator: grant * blocs.total_for(leader, powers) + offered * powers.sum(),
+    denominator: powers.sum(),
+  }
 }

@@ -368,6 +368,35 @@ test "a bad offer is refused with the reason, and nobody else hears of it" with 
   })
 }
 
+test "two offers together can buy a computer's vote, but not for a coin less" with scenarios {
+  with_server(() => {
+    _ = start_second_round()
+    _ = send("bob", "move G D")
+    _ = send("cat", "pass\nquit")
+    (price, news, purses) = each(
+      (134, "Cat votes yes.\nAnn pays Cat 200", "Coins: Bob 699, Cat 667, Ann 633."),
+      (133, "Cat votes no.\n", "Coins: Ann 333, Bob 333, Cat 333."),
+    )
+
+    _ = send("ann", "offer Cat 200 for yes 19")
+    _ = send("bob", "offer Cat {price} for yes 19")
+    expect send("ann", "propose 19").contains(news)
+    expect coins() == purses
+  })
+}
+
+test "a computer that stands in earns an offer" with scenarios {
+  with_server(() => {
+    _ = start_second_round()
+    offer("Ann", "Cat", 167, "move G D")
+    _ = send("cat", "quit")
+    expect send("bob", "split D 4").contains(
+      "Cat moves a seat from G (Gardeners) to D (Dog Walkers).\nAnn pays Cat 167 coins for move G D.\n"
+    )
+    expect coins() == "Coins: Cat 500, Bob 333, Ann 166."
+  })
+}
+
 test "being paid doesn't raise the limit on paying" with scenarios {
   with_server(() => {
     _ = start_second_round()

@@ -231,3 +231,18 @@ test "rejoining just after the minute, before time is called, gains no time" {
   town.call_time(Clock.monotonic())
   expect town.take_messages().any(message => message.text == "P1 passes.")
 }
+
+test "a computer can be made an offer by its name" {
+  var town = Town("Mudby", seed: 1)
+  town.join(ann, "Ann")
+  town.run(ann, :start(3))
+  while town.current_game().accounts.purses[0] == 0 or town.current_game().proposal is not none {
+    majority = town.current_game().proposal?.majority
+    town.run(ann, if majority is none { :play(:pass) } else { :vote(false, majority) })
+  }
+
+  _ = town.take_messages()
+  town.run(ann, :offer(Bid { name: "bot-mabel", price: 1, deed: :turn(:pass) }))
+  expect town.take_messages().map(message => message.text)
+    == ["Ann offers Bot-Mabel 1 coin for pass."]
+}
