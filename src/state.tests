@@ -218,3 +218,47 @@ test "a long list of towns is cut short" with Shared = new() {
   lines = shared_state.read(Shared, state => state.list_towns()).lines().map(line => copy line)
   expect lines.size == 22 and lines[21] == "  and 2 more"
 }
+
+fn order(id: ClientId, line: Str) { send(id, protocol.parse(line)) }
+
+test "a player who's behind is told of every offer, and a flood of them doesn't cut her off"
+    with Shared = new() {
+  names = List.filled_by(5, at => "Longestname{at}")
+  ids = names.map(_ => connect())
+  order(ids[0], "new {names[0]}")
+  town = shared_state.read(Shared, state => copy state.town_of.at(ids[0]))
+  for at in 1..5 { order(ids[at], "join {town} {names[at]}") }
+
+  order(ids[0], "start")
+  for at in [0, 1, 2, 3, 4, 1] { order(ids[at], "pass") }
+
+  // The second leader began round 2, and isn't needed again until the end of round 3. In between,
+  // the others fill her outbox with talk, and make every offer that they can around each vote.
+  (slow, others) = (ids[1], [0, 2, 3, 4])
+  _ = Player { id: slow }.output()
+  for _ in 0..40 { order(ids[0], "say {"a".repeat(500)}") }
+
+  var heard = ""
+  for turn, mover in [2, 3, 4, 0, 2, 3, 4, 0] {
+    majority = 24 + turn % 2
+    for line in ["propose {majority}", "yes {majority}"] {
+      for payer in ids {
+        for name in names { order(payer, "offer {name} 1 for yes {majority}") }
+      }
+
+      for at in if line.starts_with("yes") { others[..] } else { [mover][..] } {
+        order(ids[at], line)
+      }
+    }
+
+    heard.add(Player { id: ids[0] }.output().text)
+    for at in [2, 3, 4] { _ = Player { id: ids[at] }.output() }
+  }
+
+  outbox = Player { id: slow }.output()
+  expect outbox.has_skipped_chatter and not outbox.is_last
+  expect outbox.text.contains("> Your turn, {names[1]}")
+  for word in [" offers ", " pays ", " has lapsed."] {
+    expect outbox.text.count(word) == heard.count(word) and heard.count(word) >= 30
+  }
+}

@@ -2,8 +2,9 @@
 """Fills the built server with players, and has them all play a whole game at once.
 
 Every council has five people, who split until it has the most blocs that it can, and then play at
-random. Each payout is checked, as a player sees it, against a count made here. So are the examples
-that explain it to each player, and nobody may see another's key.
+random, with an offer to every rival for each proposal. Each payout is checked, as a player sees it,
+against a count made here. So are the examples that explain it to each player, and the offers that
+are paid. Nobody may see another's key.
 """
 import asyncio
 import fractions
@@ -22,6 +23,10 @@ PAYOUT = re.compile(r"== Payout .*?needs (\d+)(.*?)Of (\d+) coins, (\d+) are pai
 ROW = re.compile(r"^  [A-O] .*? P(\d) +(\d+) +(\d+) +\S+ +(\d+)$", re.M)
 LETTERS = "ABCDEFGHIJKLMNO"
 BLOC = re.compile(r"^  ([A-O]) .*? P\d +(\d+) +(\d+) ", re.M)
+OFFER = re.compile(r"^P(\d) offers P(\d) (\d+) coins? for (.*)\.$", re.M)
+PAYMENT = re.compile(r"^P(\d) pays P(\d) (\d+) coins? for (.*)\.$", re.M)
+LAPSE = re.compile(r"^P(\d)'s offer to P(\d) of (\d+) coins? for (.*) has lapsed\.$", re.M)
+OFFER_REFUSALS = ("No: you already have an open offer", "No: you have ", "No: you may pay or offer")
 STORIES = re.compile(r"carried forward\.\n(.*?)^Coins: ", re.S | re.M)
 STORY = re.compile(
     r"([A-O]) \(.*\) (gained|lost) power\. For example, (?:it|its share moved because ([A-O]))"
@@ -57,6 +62,14 @@ def check(transcript):
             earned[leader] += pay
         carried = int(remainder)
 
+    payments, spent = PAYMENT.findall(transcript), [0] * LEADERS
+    assert sorted(OFFER.findall(transcript)) == sorted(payments + LAPSE.findall(transcript))
+    for payer, payee, price, _ in payments:
+        spent[int(payer)] += int(price)
+        earned[int(payer)] -= int(price)
+        earned[int(payee)] += int(price)
+
+    assert max(spent) <= 500
     assert most_blocs == 3 * LEADERS
     purses = re.findall(r"^Coins: .*", transcript, re.M)[-1]
     assert {int(who): int(n) for who, n in re.findall(r"P(\d) (\d+)", purses)} == dict(enumerate(earned))
@@ -122,6 +135,18 @@ def moves(leader, rng):
         ])
 
 
+def offers_before(move, leader, transcript, rng):
+    """Offers each rival something for a vote on this move, if it's a proposal that will be put."""
+    verb, majority = move.split()[:2]
+    if verb != "propose" or majority == ["23", *re.findall(r"majority is now (\d+)", transcript)][-1]:
+        return ""
+    return "".join(
+        f"offer P{rival} {rng.randint(1, 150)} for {rng.choice(['yes', 'no'])} {majority}\n"
+        for rival in range(LEADERS)
+        if rival != leader
+    )
+
+
 async def read_until(reader, start):
     while True:
         line = (await reader.readline()).decode()
@@ -136,11 +161,14 @@ async def play(leader, reader, writer, rng):
         line = (await reader.readline()).decode()
         assert line, "the server hung up"
         transcript += line
+        if line.startswith(OFFER_REFUSALS):
+            continue
         is_late_vote = line.startswith(("No: there's no proposal", "No: the proposal is"))
         if line.startswith("> A majority"):
             writer.write((rng.choice(re.findall(r"(?:yes|no) \d+", line)) + "\n").encode())
         elif line.startswith("> Your turn") or (line.startswith("No: ") and not is_late_vote):
-            writer.write(f"{next(next_move)}\n".encode())
+            move = next(next_move)
+            writer.write(f"{offers_before(move, leader, transcript, rng)}{move}\n".encode())
     return transcript
 
 
@@ -179,6 +207,7 @@ try:
         check(game[0])
         check_examples(game)
 
+    assert sum(len(PAYMENT.findall(game[0])) for game in games) > TOWNS
     keys = [re.findall(r"[0-9a-f]{32}", transcript) for game in games for transcript in game]
     assert all(len(seen) == 1 for seen in keys) and len({seen[0] for seen in keys}) == len(keys)
     server.terminate()
