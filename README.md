@@ -37,6 +37,18 @@ round the treasury is shared out, and the most coins at the end wins. Here Bob r
       was: A = 9, and with D = 18, which reaches 14
       now: A = 10, and with D = 18, which falls short of 19
 
+You can pay a rival for a turn or a vote. `offer Bob 100 for move D A` promises Bob 100 coins for that
+move, and you can name a `split`, a `merge`, a `pass`, or a vote such as `yes 19` instead. An offer can
+be made at any point, and uses no turn.
+- Nobody has to accept. Doing that very deed earns the coins at once, even if the clock or a computer
+  does it, and whether or not the proposal is carried. A proposer's own yes earns nothing.
+- An unearned offer lapses when that leader next takes a turn, or when the game ends.
+- You may have one open offer to each rival, and can't change or withdraw it, even by leaving.
+- Your open offers can't total more than you have, nor more than 500 with what you've paid in this game.
+- Everyone is told of every offer. `board` lists the open ones and what you may still offer, and
+  `try offer …` shows you what the deed would do.
+- Computers take offers, and make none. To them, all of the power is worth 1,000 coins.
+
 If you're cut off, come back with the `rejoin` line that you were given at the start. No computer plays
 for you for a minute, though the clock still runs: two minutes for a turn, and one for a vote. If the
 game ends without you, the same line gives you the result for half an hour. But a line that dies

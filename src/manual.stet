@@ -22,8 +22,11 @@ pub const help = """
   When the council votes
     yes 16, no 16      vote on the proposal, naming its majority
   At any time
-    board              show the balance of power and everyone's coins
-    try move D A       see what a move, split, merge or proposal would do, for free
+    offer Bob 100 for move D A
+                       promise Bob 100 coins for that move, or for a split, a merge,
+                       a pass, or a vote such as yes 16. You can't take it back
+    board              show the balance of power, everyone's coins and the open offers
+    try move D A       see what a move, split, merge, proposal or offer would do, for free
     why A              show coalitions that A tips, and what changed last round
     say WORDS          talk to the council
     help, rules, quit
@@ -42,6 +45,14 @@ pub const rules = """
   A new majority has to be over half of the seats and at most three quarters. The council
   votes on it under the old one, with each leader casting all of their seats. Win or lose,
   a proposal uses your turn.
+
+  You can OFFER a rival coins for a move, split, merge or pass that would be legal for them
+  now, or for a vote on a majority. Nobody has to accept: doing that very deed earns the
+  coins at once, even if the clock or a computer does it, and whether or not a proposal is
+  carried. A proposer's own yes earns nothing. An unearned offer lapses when they next take
+  a turn, or when the game ends. You may have one open offer to each rival, and can't change
+  or withdraw it. Your open offers can't total more than you have, nor more than 500 with
+  what you've paid in this game. Computers take offers, and make none.
 
   When other people are waiting, you have two minutes for a turn and one for a vote. After
   that you pass, or vote no. If you're cut off, you have a minute to rejoin before a
