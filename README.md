@@ -67,7 +67,7 @@ has been parsed and matched to a connection's town, and don't cover the wording 
 - A bloc's power is exactly the number of coalitions that it tips. A bloc never has less power or pay
   than one that's no bigger, so blocs of equal size have equal power and equal pay.
 - A bloc's pay is its share of the treasury by power, rounded down, so one that tips nothing earns
-  nothing. Each leader is credited with just what their own blocs earned.
+  nothing. A payout credits each leader with just what their own blocs earned.
 - The payouts and the remainder add up to exactly the treasury. Each round is paid once, on the
   council as it stands at the end, and every coin that was granted is with a leader or carried forward.
 - The winners are just the leaders with the most coins.
@@ -84,6 +84,19 @@ has been parsed and matched to a connection's town, and don't cover the wording 
 - Only a carried proposal changes the majority. It's always over half of the seats, and at most three
   quarters.
 - Until the last turn has been taken, there's always someone who can pass or vote.
+
+**Offers**
+- A turn or a vote pays its leader every open offer to them that names that very deed, in full, and
+  closes it. A purse changes by just those payments and any payout, whoever or whatever played.
+- Open offers never total more than their payer has, so they can all be paid, and nobody's coins go
+  below zero. No more than 500 coins leave anyone's purse in a game.
+- An offer is accepted exactly when its deed is allowed, it's to a rival who has no open offer from that
+  payer, and the price fits both limits. It changes nothing else in the game, and doesn't put the clock
+  back. Nor does a refused one, and trying one changes nothing at all.
+- An unearned offer stays open, as it was made, until its leader takes a turn or the game ends, and then
+  lapses. So a proposer's own yes earns nothing.
+- Only a player's own command makes an offer from their purse, with the name, price and deed that they
+  gave. No computer makes one.
 
 **Examples**
 - Whenever a bloc's share of power changes, the example that's found is true: the bloc that it names
@@ -116,6 +129,8 @@ has been parsed and matched to a connection's town, and don't cover the wording 
   truly. The tests read them back for councils of three to five leaders. test/play.py has 1,000
   players finish 200 games at once, and recounts each payout and each of its examples.
 - That the events which players are told of are the ones that happened, and that `try` foretells them.
+- That everyone is told of each offer that's made, paid or lapses, even on a slow link. That the board
+  and a prompt show the right offers, and that `try offer` is refused just when the offer would be.
 - That the search for an example always finds one. If it didn't, it would panic and not make one up.
   Also that `why` counts all of a bloc's coalitions.
 - That a line is parsed rightly and reaches its sender's own town, and that a message reaches just the
@@ -126,4 +141,5 @@ has been parsed and matched to a connection's town, and don't cover the wording 
 - That others can't get a player on a slow link disconnected by talking, or by coming and going.
 - That a paused game counts for the right address, and is kept for half an hour unless it's chosen to
   make room. That only a town's latest result is kept, and that it makes room before a paused game.
-- The computers' choices, joining and leaving, and the limits on lines and connections.
+- The computers' choices and what they make of offers, joining and leaving, and the limits on lines and
+  connections.

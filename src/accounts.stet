@@ -18,6 +18,34 @@ pub type Accounts {
 }
   // Every coin that was ever granted is with a leader or still in the treasury.
   claim @purses.sum() + @carried == @rounds_paid * grant
+  claim @spent.size == @purses.size
+  // **Cover.** Every open offer could be paid at once, without taking a purse below zero or
+  // anyone's payments over 500.
+  claim every leader, purse in @purses {
+    owed(@offers, leader) <= purse and @spent[leader] + owed(@offers, leader) <= 500
+  }
+  // **Limit.** Whatever leaves a purse counts toward that 500 for good, and was on offer.
+  claim every method {
+    @purses.size == (old @purses).size and every leader, had in old @purses {
+      max(had - @purses[leader], 0)
+        <= @spent[leader] - (old @spent)[leader]
+        <= owed(old @offers, leader)
+    }
+  }
+  // An offer is between two leaders of this game.
+  claim every offer in @offers {
+    offer.payer != offer.payee and offer.payer < @purses.size and offer.payee < @purses.size
+  }
+
+// What a leader would pay if all of these offers were earned.
+pub spec fn owed(offers: [Offer], leader: Int) -> Int {
+  offers.sum(offer => if offer.payer == leader { offer.price } else { 0 })
+}
+
+// What a leader would be paid if all of these offers were earned.
+pub spec fn due(offers: [Offer], leader: Int) -> Int {
+  offers.sum(offer => if offer.payee == leader { offer.price } else { 0 })
+}
 
 pub fn Accounts.new(leaders: LeaderCount) -> Accounts {
   Accounts { purses: List.filled(leaders, 0), spent: List.filled(leaders, 0) }
@@ -42,6 +70,7 @@ pub fn Accounts.pay_round(edit self, council: Council) -> Payout {
   require @purses.size == council.leaders
   claim result.is_share_out(old @carried + grant, council.seats, council.majority)
   claim (old self).is_credited_to(self, result)
+  claim @spent == old @spent and @offers == old @offers
 
   payout = treasury.share_out(@treasury(), council.seats, council.majority)
   var purses = copy @purses
@@ -62,6 +91,21 @@ pub fn Accounts.pay_round(edit self, council: Council) -> Payout {
 
 // ## Offers
 
+pub spec fn Accounts.room(self, leader: Leader) -> Int {
+  min(@purses[leader], 500 - @spent[leader]) - owed(@offers, leader)
+}
+
+pub spec fn Accounts.may_promise(self, offer: Offer) -> Bool {
+  offer.payer != offer.payee
+    and offer.price <= @room(offer.payer)
+    and every open in @offers { open.payer != offer.payer or open.payee != offer.payee }
+}
+
+// The open offers to this leader that name this very deed.
+pub spec fn Accounts.naming(self, leader: Leader, deed: Deed) -> [Offer] {
+  @offers.filter(offer => offer.payee == leader and offer.deed == deed)
+}
+
 fn Accounts.promised_by(self, leader: Leader) -> Size {
   @offers.sum(offer => if offer.payer == leader { offer.price } else { 0 })
 }
@@ -74,12 +118,17 @@ fn Accounts.allowance(self, leader: Leader) -> Size {
 
 // The highest price that a leader could offer now.
 pub fn Accounts.may_still_offer(self, leader: Leader) -> Size {
+  claim result == @room(leader)
+
   min(@unpromised(leader), @allowance(leader))
 }
 
 // The coins stay in the payer's purse until they're earned.
 pub fn Accounts.promise(edit self, offer: Offer) {
   require offer.payer < @purses.size and offer.payee < @purses.size
+  claim succeeds == (old self).may_promise(offer)
+  claim @offers == if succeeds { old @offers + [offer] } else { old @offers }
+  claim identical(self, Accounts { ..old self, offers: @offers })
 
   Offer { payer, payee, price, .. } = offer
   if payer == payee { fail Refusal.offer_to_self }
@@ -94,14 +143,41 @@ pub fn Accounts.promise(edit self, offer: Offer) {
 
 // Pays the offers that a leader's deed earns, and returns them.
 pub fn Accounts.pay_for(edit self, leader: Leader, deed: Deed) -> List<Offer> {
+  claim result == (old self).naming(leader, deed)
+  claim @offers == (old @offers).filter(offer => not (offer.payee == leader and offer.deed == deed))
+  claim @purses.size == (old @purses).size and every each, had in old @purses {
+    @purses[each] == had - owed(result, each) + due(result, each)
+      and @spent[each] == (old @spent)[each] + owed(result, each)
+  }
+
+  claim @carried == old @carried and @rounds_paid == old @rounds_paid
+
   earned = @offers.filter(offer => offer.is_earned_by(leader, deed))
-  for offer in earned {
+  for at, offer in earned {
+    invariant @purses.size == (old @purses).size
+      and @spent.size == @purses.size
+      and @purses.sum() == (old @purses).sum()
+    invariant every each, had in old @purses {
+      @purses[each] == had - owed(earned[..at], each) + due(earned[..at], each)
+        and @spent[each] == (old @spent)[each] + owed(earned[..at], each)
+    }
+
     @purses[offer.payer] -= offer.price
     @spent[offer.payer] += offer.price
     @purses[leader] += offer.price
   }
 
   @offers.retain(offer => not offer.is_earned_by(leader, deed))
+  prove every each in 0..@purses.size {
+    owed(@offers, each) == owed(old @offers, each) - owed(earned, each)
+  } by {
+    filter_sum(
+      old @offers,
+      offer => offer.is_earned_by(leader, deed),
+      offer => if offer.payer == each { offer.price } else { 0 },
+    )
+  }
+
   earned
 }
 

@@ -1,7 +1,7 @@
 // One game, as a series of turns and rounds. It knows nothing of names, clocks or connections.
-part game_rules
+part game_rules, proofs/game
 
-import ./accounts { Accounts }
+import ./accounts { Accounts, due, owed }
 import ./blocs { Bloc, Leader, LeaderCount }
 import ./council { Council, seats_held }
 import ./deed { Action, Deed, Offer }
@@ -44,6 +44,12 @@ pub type Game {
   claim @accounts.rounds_paid == @turns_taken / @council.leaders
   // Each list has an item for each leader.
   claim @accounts.purses.size == @council.leaders and @has_just_taken.size == @council.leaders
+  // Only a turn or a vote moves any coins.
+  claim every method except [play, vote, settle_offers, count_votes, end_turn] {
+    @accounts.purses == (old @accounts).purses and @accounts.spent == (old @accounts).spent
+  }
+  // No offer outlasts the game.
+  claim if @turns_taken >= last_turn(@council.leaders) { @accounts.offers.is_empty() }
   // An open proposal is one that could be carried, and that someone has yet to vote on.
   claim if @proposal is some(open) {
     @council.may_have_majority(open.majority)
@@ -136,6 +142,12 @@ pub fn Game.preview_deed(self, offer: Offer) -> Council {
 pub fn Game.make_offer(edit self, offer: Offer) -> Event {
   require offer.payer < @council.leaders and offer.payee < @council.leaders
 
+  // An offer is accepted just when the rules allow it, and changes nothing but the open offers.
+  claim succeeds == (old self).allows_offer(offer)
+  claim @accounts.offers == (old @accounts).offers + if succeeds { [offer] } else { [] }
+  claim identical(self, Game { ..old self, accounts: @accounts })
+  claim if fails { self == old self }
+
   if @is_over() { fail Refusal.not_started }
   _ = @preview_deed(offer)
   @accounts.promise(offer)
@@ -163,6 +175,9 @@ pub fn Game.play(edit self, leader: Leader, action: Action) -> List<Event> {
   // A legal turn is always accepted, and makes just the change that was asked for.
   claim succeeds == (old self).allows(leader, action)
   claim if succeeds { (old self).is_played_to(self, leader, action) }
+
+  // **Offers.** It earns those that name it, and the leader's others lapse.
+  claim if succeeds { (old self).pays_for(self, leader, :turn(action)) }
 
   // **Majority.** No turn changes it, unless the mover's own seats carry their proposal.
   claim @council.majority == old @council.majority
@@ -216,6 +231,11 @@ pub fn Game.vote(edit self, leader: Leader, is_for: Bool, named: Int?) -> List<E
     )
   }
 
+  // **Offers.** It earns those that name it, however the proposal fares.
+  claim if succeeds and old @proposal is some(open) {
+    (old self).pays_for(self, leader, :vote(is_for, open.majority))
+  }
+
   // **Majority.** It only changes when this yes brings the ayes up to the majority in force.
   claim @council.majority == old @council.majority
     or (is_for
@@ -236,6 +256,10 @@ pub fn Game.vote(edit self, leader: Leader, is_for: Bool, named: Int?) -> List<E
 
 // A deed earns the offers that name it, and a turn ends that leader's others.
 fn Game.settle_offers(edit self, edit events: List<Event>, leader: Leader, deed: Deed) {
+  claim (old self).pays_for(self, leader, deed) and (old self).pays_nothing(self)
+  claim identical(self, Game { ..old self, accounts: @accounts })
+
+  proof paid_then_lapsed(@accounts.offers, leader, deed)
   for offer in @accounts.pay_for(leader, deed) { events.push(:earned(offer)) }
 
   if deed is :turn(_) {
@@ -248,6 +272,7 @@ fn Game.count_votes(edit self, edit events: List<Event>, open: Proposal) {
   proved require @council.may_have_majority(open.majority)
     and @turns_taken < last_turn(@council.leaders)
   claim (old self).settles_to(self, open.majority, open.ayes, open.noes)
+  claim (old self).moves_coins(self, [], (old @accounts).offers)
   claim @has_just_taken == old @has_just_taken
 
   match open.outcome(@council) {
@@ -294,7 +319,7 @@ fn Game.apply(self, edit council: Council, leader: Leader, action: Action) -> Ev
 
 fn Game.end_turn(edit self, edit events: List<Event>) {
   proved require @proposal is none
-  claim (old self).ends_turn(self)
+  claim (old self).ends_turn(self) and (old self).moves_coins(self, [], (old @accounts).offers)
   claim @council == old @council and @has_just_taken == old @has_just_taken
 
   if @turns_taken + 1 == @rounds() * @council.leaders {

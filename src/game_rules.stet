@@ -16,7 +16,12 @@ spec fn is_from_rival(leader: Int, action: Action) -> Bool {
 }
 
 spec fn Game.allows(self, leader: Int, action: Action) -> Bool {
-  @proposal is none and @is_turn_of(leader) and match action {
+  @proposal is none and @is_turn_of(leader) and @would_allow(leader, action)
+}
+
+// Whether an action would be legal if it were this leader's turn.
+spec fn Game.would_allow(self, leader: Int, action: Action) -> Bool {
+  match action {
     :move_seat(from, to) => @council.may_move_seat(leader, from, to)
       and not (is_from_rival(leader, action) and @has_just_taken[leader])
     :split(bloc, seats) => @council.may_split(leader, bloc, seats)
@@ -28,6 +33,13 @@ spec fn Game.allows(self, leader: Int, action: Action) -> Bool {
 
 spec fn Game.allows_vote(self, leader: Leader) -> Bool {
   @proposal is some(open) and leader < @council.leaders and open.awaits(leader)
+}
+
+spec fn Game.allows_offer(self, offer: Offer) -> Bool {
+  @turns_taken < last_turn(@council.leaders) and @accounts.may_promise(offer) and match offer.deed {
+    :turn(action) => action is not :propose(_) and @would_allow(offer.payee, action)
+    :vote(_, majority) => @council.may_have_majority(majority)
+  }
 }
 
 // Whether `after` is this game once the leader has taken an action that it allows.
@@ -84,8 +96,11 @@ spec fn Game.ends_turn(self, after: Game) -> Bool {
     }
 }
 
+// The treasury is left alone.
 spec fn Game.pays_nothing(self, after: Game) -> Bool {
-  after.accounts == @accounts and after.last_report == @last_report
+  after.accounts.carried == @accounts.carried
+    and after.accounts.rounds_paid == @accounts.rounds_paid
+    and after.last_report == @last_report
 }
 
 // A round is paid on the council as it stands in `after`, which has the last turn's change.
@@ -96,5 +111,41 @@ spec fn Game.pays_round(self, after: Game) -> Bool {
     and report.round == after.accounts.rounds_paid
     and report.treasury == @accounts.carried + 1000
     and report.payout.is_share_out(report.treasury, after.council.seats, after.council.majority)
-    and @accounts.is_credited_to(after.accounts, report.payout)
+    and after.accounts.carried == report.payout.remainder
+    and after.accounts.rounds_paid == @accounts.rounds_paid + 1
+}
+
+// Whether `after` has the purses and the open offers that follow from a leader's deed. One that's
+// paid is closed, and a turn closes all of the offers to that leader.
+spec fn Game.pays_for(self, after: Game, leader: Leader, deed: Deed) -> Bool {
+  kept = match deed {
+    :turn(_) => @accounts.offers.filter(offer => offer.payee != leader)
+    :vote(_, _) =>
+      @accounts.offers.filter(offer => not (offer.payee == leader and offer.deed == deed))
+  }
+
+  @moves_coins(after, @accounts.naming(leader, deed), kept)
+}
+
+// Each purse changes by just the offers that were earned, and any payout. The offers that are
+// `kept` stay open, unless the game is over.
+spec fn Game.moves_coins(self, after: Game, earned: [Offer], kept: [Offer]) -> Bool {
+  (was, now) = (@accounts, after.accounts)
+  now.offers == (if after.turns_taken < last_turn(@council.leaders) { kept } else { [] })
+    and now.purses.size == was.purses.size
+    and every leader, had in was.purses {
+      now.purses[leader]
+          == had - owed(earned, leader) + due(earned, leader) + @payout_to(after, leader)
+        and now.spent[leader] == was.spent[leader] + owed(earned, leader)
+    }
+}
+
+// What a leader's own blocs earned, if a round has been paid by `after`.
+spec fn Game.payout_to(self, after: Game, leader: Int) -> Int {
+  if after.accounts.rounds_paid == @accounts.rounds_paid { return 0 }
+  report = after.last_report else return 0
+  coins = report.payout.coins
+  (coins.get(3 * leader) else 0)
+    + (coins.get(3 * leader + 1) else 0)
+    + (coins.get(3 * leader + 2) else 0)
 }

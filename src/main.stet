@@ -8,6 +8,7 @@ import tasks
 import server/listener
 import ./computer
 import ./ending { Ending }
+import ./game { Game }
 import ./keys { Key }
 import ./state { Shared, State }
 import ./talk
@@ -21,6 +22,9 @@ claim never uses Ending.text_for except [State.rejoin]
 
 // **Holds.** A computer only plays from the one place that checks whom it may play for.
 claim never uses computer.act except [Town.carry_on]
+
+// **Offers.** Only a player's own command makes one, so no computer or timer does.
+claim never uses Game.make_offer except [Town.run]
 
 data Options is cli.Cli {
   listen: net.Address,  // where players connect

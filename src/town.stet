@@ -267,6 +267,21 @@ pub fn Town.run(edit self, client: ClientId, command: TownCommand) {
   claim before Game.play(_, leader, _) { hold_at(old @members, leader) is none }
   claim before Game.vote(_, leader, _) { hold_at(old @members, leader) is none }
 
+  // **Own purse.** An offer is only ever made by its payer, on the terms that they typed.
+  claim before Game.make_offer(_, offer) {
+    client_at(old @members, offer.payer) == client
+      and command is :offer(bid) | :preview_offer(bid)
+      and (offer.price, offer.deed) == (bid.price, bid.deed)
+      and (old @members)[offer.payee].name.equals_no_case_ascii(bid.name)
+  }
+
+  // An offer doesn't put the clock back, and trying one changes nothing.
+  claim if command is :offer(_) {
+    @waiting_since == old @waiting_since and @asked == old @asked
+  }
+
+  claim if command is :preview_offer(_) { identical(self, Town { ..old self, unsent: @unsent }) }
+
   // A turn or a vote is always put to the game, which alone can refuse it.
   claim if old @game is not none and command is :play(_) {
     any Game.play(_, leader, _) returned _ {
