@@ -92,7 +92,7 @@ has been parsed and matched to a connection's town, and don't cover the wording 
   below zero. No more than 500 coins leave anyone's purse in a game.
 - An offer is accepted exactly when its deed is allowed, it's to a rival who has no open offer from that
   payer, and the price fits both limits. It changes nothing else in the game, and doesn't put the clock
-  back. Nor does a refused one, and trying one changes nothing at all.
+  back. One that's refused, or only tried, leaves the game as it was.
 - An unearned offer stays open, as it was made, until its leader takes a turn or the game ends, and then
   lapses. So a proposer's own yes earns nothing.
 - Only a player's own command makes an offer from their purse, with the name, price and deed that they
