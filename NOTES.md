@@ -1,7 +1,9 @@
 # Notes
 
 ## Open questions
-None.
+- Is it all right that a long account leaves out some talk? The ticket puts all talk in it, but then a
+  rival could talk until the account disconnects its reader, against rule 10. For now, an account
+  follows the 16 KB rule for any player who's behind.
 
 ## What must always hold
 1. The total number of seats never changes.
@@ -23,6 +25,10 @@ None.
     offer that I made and that was earned.
 15. Nobody's coins go below zero, and every coin that was granted is with a leader or carried forward.
 16. Nobody pays more than 500 coins in a game.
+17. When I come back from being away, I'm told each turn, vote, offer and payout that I missed in this
+    round or the last, once and in order.
+18. Everything that I'm caught up on happened while I was away, and is something that I'd have been
+    told.
 
 ## Other rules that a player would notice
 - The rounds are fixed: three leaders play 6, four play 8 and five play 10. Whoever began one round
@@ -63,6 +69,15 @@ None.
 - After that minute, or at once after `quit`, a computer plays for them until they `rejoin` with the
   key that they were given at the start. A wrong key ends the connection. `leave` gives a place up
   for good.
+- Whoever rejoins a game after a drop or `quit` first gets "While you were away:" and an account of
+  what they'd have been told since the notice of their going, in the same words and order. Their "is
+  back" line and the board always follow. If there's nothing to tell, there's no such first line.
+- An account has no prompts, nor the tables and offers that come with them, nor "Waiting for" lines.
+- An account goes back no further than the heading of the round before this one. If they went before
+  that heading, "Earlier rounds are left out." is on the line above it.
+- An account says that a minute ran out and a computer stands in, even if the game was paused, so that
+  the computer played nothing.
+- There's no account when a key takes over a connection that still counts as connected.
 - A line that dies without closing counts as connected until the server notices, so the clock passes
   for that player. If the game ends first, they weren't away at its end, and get no result.
 - A game that nobody's connected to is paused, with nothing played, for 30 minutes and then dropped.
@@ -83,7 +98,8 @@ None.
 - A computer takes offers, and makes none. A choice is worth 1,000 coins times the share of power that
   it would then have, plus the offers that it would earn. It votes for the side that's worth more, as
   if its vote decided, and yes on an exact tie. It takes the turn that's worth most of those that it
-  notices, and always notices passing, and any legal turn that has an offer.
+  notices, and always notices passing, and any legal turn that has an offer. So it values power for
+  one round only, even when it stands in for someone.
 - A computer only proposes what would be carried if the others voted as it does, given their offers.
   It makes no proposal straight after a vote that people were asked about, so that a late answer can't
   land on it.
@@ -91,4 +107,5 @@ None.
   connection's lines are slowed to ten a second. A connection ends after an hour of silence, if it
   takes none of what's being sent for a minute, or if 64 KB is waiting for it.
 - While 16 KB is waiting for a player, talk and comings and goings are left out, and they're told so.
-  They still get everything about the game, including its offers.
+  They still get everything about the game, including its offers. The same goes for an account, from
+  the point where it reaches 16 KB. Rounds that are left out don't count toward that.
