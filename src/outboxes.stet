@@ -9,8 +9,20 @@ const output_added = tasks.Notify.new()
 
 pub type ClientId = Int
 
+// A game soon has to wait for each player, so there's only so much news. Chatter is whatever others
+// can repeat at will, and a player who's behind may miss it.
+pub type MessageKind = news | chatter
+
 // If `is_last` is set, the connection ends once the text has been sent.
 pub data Outbox { text: Text = "", is_last: Bool = false, has_skipped_chatter: Bool = false }
+
+// A player who's behind goes without chatter, so that nobody else can fill their outbox.
+pub fn Outbox.add(edit self, text: Str, kind: MessageKind) {
+  if kind is :news or @text.size < max_size_for_chatter { return @text.add("{text}\n") }
+  if @has_skipped_chatter { return }
+  @has_skipped_chatter = true
+  @text.add("You're behind, so some talk and comings and goings are left out.\n")
+}
 
 pub type Outboxes { table: Table<ClientId, Outbox> = Table(), next_id: ClientId = 0 }
 
@@ -45,19 +57,11 @@ pub fn Outboxes.tell(edit self, edit tx: Tx, client: ClientId, text: Str) {
   @add(edit tx, client, text, is_last: false)
 }
 
-// For text that other people can cause without limit. A client that's behind goes without it, so
-// that nobody else can fill its outbox.
 pub fn Outboxes.offer_chatter(edit self, edit tx: Tx, client: ClientId, text: Str) {
   edit outbox = @table.at_to_edit(client)
-  if outbox.text.size < max_size_for_chatter { return @add(edit tx, client, text, is_last: false) }
-  if outbox.has_skipped_chatter { return }
-  outbox.has_skipped_chatter = true
-  @add(
-    edit tx,
-    client,
-    "You're behind, so some talk and comings and goings are left out.",
-    is_last: false,
-  )
+  if outbox.is_last { return }
+  outbox.add(text, :chatter)
+  tx.wake_all(signal(client))
 }
 
 // Tells a client one last thing, and then ends its connection.
@@ -68,7 +72,7 @@ pub fn Outboxes.dismiss(edit self, edit tx: Tx, client: ClientId, text: Str) {
 fn Outboxes.add(edit self, edit tx: Tx, client: ClientId, text: Str, is_last: Bool) {
   edit outbox = @table.at_to_edit(client)
   if outbox.is_last { return }
-  outbox.text.add("{text}\n")
+  outbox.add(text, :news)
   outbox.is_last = is_last
   tx.wake_all(signal(client))
 }

@@ -7,7 +7,7 @@ import ./ending { Ending }
 import ./explain
 import ./game { Event, Game }
 import ./keys { Key }
-import ./outboxes { ClientId }
+import ./outboxes { ClientId, MessageKind }
 import ./protocol { Bid, Name, TownCommand }
 import ./refusal { Refusal }
 import ./view
@@ -19,10 +19,6 @@ const time_to_return = 30m  // How long a game is kept once everyone has lost th
 
 // No person's name has a hyphen.
 const computer_names: List<Text> = ["Bot-Mabel", "Bot-Cyril", "Bot-Edna", "Bot-Percy"]
-
-// A game soon has to wait for each player, so there's only so much news. Chatter is whatever others
-// can repeat at will, and a player who's behind may miss it.
-pub type MessageKind = news | chatter
 
 pub data Message { client: ClientId, text: Text, kind: MessageKind }
 
