@@ -142,10 +142,16 @@ fn Session.time_allowed(self) -> Duration {
   if @status.contains("majority") { 1m } else { 2m }
 }
 
+// An account is old news, which was checked as it happened. Its reader's own return ends it.
+fn without_account(heard: Str) -> Text {
+  if not heard.contains("While you were away:") { return heard }
+  heard.split_text(" is back.\n").last() else panic("there's always a last part")
+}
+
 // Checks that whatever was played for anyone but `typist` was allowed to be.
 fn Session.listen(edit self, typist: Who?) {
   now = Clock.monotonic()
-  heard = @players.filter_map(player => player.id).map(id => receive(id))
+  heard = @players.filter_map(player => player.id).map(id => without_account(receive(id)))
   news = heard.first() else ""
   var is_time_up = false
   for line in news.lines() {

@@ -74,18 +74,21 @@ test "of six players who join at once, four get a place" with scenarios {
 const anns_turn = "> Your turn, Ann: move, split, merge, propose or pass.\n"
 const people: List<Text> = ["ann", "bob", "cat"]
 
-// Starts a game of three people, in which it's Ann's turn. Returns the line by which she can
+// Starts a game of three people, in which it's Ann's turn. Returns the lines by which each can
 // rejoin.
-fn start_game() -> Text {
+fn start_game_with_keys() -> (Text, Text, Text) {
   town = found_town("ann", "Ann")
   join("bob", town, "Bob")
   join("cat", town, "Cat")
   opening = send("ann", "start")
   expect opening.ends_with(anns_turn)
-  expect not receive("bob").contains(rejoin_line(opening))
-  catch_up()
-  rejoin_line(opening)
+  (bobs, cats) = (receive("bob"), receive("cat"))
+  expect not bobs.contains(rejoin_line(opening))
+  _ = receive("ann")
+  (rejoin_line(opening), rejoin_line(bobs), rejoin_line(cats))
 }
+
+fn start_game() -> Text { start_game_with_keys().0 }
 
 fn rejoin_line(opening: Str) -> Text {
   (opening.cut_text("come back with: ").1 else panic("there's no key")).cut('\n').0
@@ -554,8 +557,8 @@ test "a computer stands in a minute after someone's cut off, until they rejoin" 
     expect news.starts_with("Bob hasn't come back. A computer stands in.\nBob ")
     expect news.contains("\n> ")
 
-    connect("bob")
-    expect send("bob", rejoin).starts_with("Bob is back.\n== Round ")
+    expect account_on_rejoining("Bob", rejoin)
+      .starts_with("Ann passes.\nBob hasn't come back. A computer stands in.\nBob ")
     expect send("bob", "say hello") == "<Bob> hello\n"
   })
 }
@@ -660,6 +663,153 @@ test "a drop that races a rival's move and a return never lets a computer in" wi
     wait(90s)
     board = send("bob again", "board")
     expect board.contains("== Round 1 of 6") and board.ends_with(bobs_turn)
+  })
+}
+
+// Rejoins on a new connection, and returns the lines between "While you were away:" and the
+// player's own return, which the board has to follow.
+fn account_on_rejoining(name: Str, rejoin: Str) -> Text {
+  person = name.lower_ascii()
+  connect(person)
+  reply = send(person, rejoin)
+  told = reply.strip_suffix("{name} is back.\n{send(person, "board")}") else panic("no board")
+  if told.is_empty() { return "" }
+  account = told.strip_prefix("While you were away:\n") else panic("the account has no first line")
+  expect not account.is_blank()
+  account
+}
+
+test "an account has a vote and a payout, with the player's own examples and no prompts"
+    with scenarios {
+  with_server(() => {
+    rejoin = start_game()
+    _ = send("ann", "move D A")
+    close("ann")
+    _ = send("bob", "propose 19")
+    _ = send("cat", "yes 19\npass")
+    _ = receive("bob")
+    expect account_on_rejoining("Ann", rejoin) == """
+      Bob proposes a majority of 19.
+      Cat votes yes.
+      Carried. The majority is now 19.
+      Cat passes.
+
+      == Payout for round 1 ==
+      A vote needs 19 (was 14) of the 27 seats.
+        Bloc           Leader  Seats           Tips  Power               Pay
+        A Anglers      Ann        10  (was 9)     2  50.0%  (was 33.3%)  500
+        D Dog Walkers  Bob         8  (was 9)     0   none  (was 33.3%)    0
+        G Gardeners    Cat         9              2  50.0%  (was 33.3%)  500
+      Of 1000 coins, 1000 are paid out and 0 carried forward.
+      A (Anglers) gained power. For example, it now tips D+G:
+        was: D+G = 18, which reaches 14 without A
+        now: D+G = 17, and with A = 27, which reaches 19
+      Coins: Ann 500, Cat 500, Bob 0.
+
+      == Round 2 of 6, for 1000 coins. Order: Bob, Cat, Ann ==
+
+      """
+    expect receive("bob") == "Ann is back.\n" and receive("cat") == "Ann is back.\n"
+  })
+}
+
+test "an account has talk, and the offers that were paid or lapsed" with scenarios {
+  with_server(() => {
+    rejoin = start_second_round()
+    offer("Ann", "Bob", 100, "move D A")
+    offer("Ann", "Cat", 20, "split G 4")
+    close("ann")
+    _ = send("bob", "say Done\nmove D A")
+    _ = send("cat", "pass")
+    expect account_on_rejoining("Ann", rejoin) == """
+      <Bob> Done
+      Bob moves a seat from D (Dog Walkers) to A (Anglers).
+      Ann pays Bob 100 coins for move D A.
+      Cat passes.
+      Ann's offer to Cat of 20 coins for split G 4 has lapsed.
+
+      """
+    board = send("ann", "board")
+    expect board.contains("Coins: Bob 433, Cat 333, Ann 233.") and board.ends_with(anns_turn)
+  })
+}
+
+test "each absence has its own account, and there's none if nothing happened" with scenarios {
+  with_server(() => {
+    rejoin = start_game()
+    for (lines, account) in [
+      ("", ""),
+      ("say One", "<Bob> One\n"),
+      ("say Two\nboard", "<Bob> Two\n"),
+    ] {
+      close("ann")
+      _ = send("bob", lines)
+      expect account_on_rejoining("Ann", rejoin) == account
+    }
+  })
+}
+
+const first_payout_after_passes = """
+
+  == Payout for round 1 ==
+  A vote needs 14 of the 27 seats.
+    Bloc           Leader  Seats  Tips  Power  Pay
+    A Anglers      Ann         9     2  33.3%  333
+    D Dog Walkers  Bob         9     2  33.3%  333
+    G Gardeners    Cat         9     2  33.3%  333
+  Of 1000 coins, 999 are paid out and 1 carried forward.
+  No change in your share of power.
+  Coins: Ann 333, Bob 333, Cat 333.
+
+  == Round 2 of 6, for 1001 coins. Order: Bob, Cat, Ann ==
+
+  """
+
+test "two who are away each get an account from their own going" with scenarios {
+  with_server(() => {
+    (anns, bobs, _) = start_game_with_keys()
+    for person in ["ann", "bob"] {
+      _ = send(person, "pass")
+      close(person)
+    }
+
+    _ = send("cat", "pass")
+    expect account_on_rejoining("Bob", bobs) == "Cat passes.\n{first_payout_after_passes}"
+    expect account_on_rejoining("Ann", anns)
+      == "Bob passes.\n{bob_is_cut_off}Cat passes.\n{first_payout_after_passes}Bob is back.\n"
+  })
+}
+
+test "an account says that the clock ran out" with scenarios {
+  with_server(() => {
+    rejoin = start_game()
+    wait(100s)
+    close("ann")
+    wait(30s)
+    expect account_on_rejoining("Ann", rejoin) == "Time's up.\nAnn passes.\n"
+  })
+}
+
+test "an account says that the minute ran out, even in a pause" with scenarios {
+  with_server(() => {
+    rejoin = start_game_with_keys().1
+    if each(false, true) {
+      for person in ["ann", "cat"] { _ = send(person, "leave") }
+    }
+
+    close("bob")
+    wait(70s)
+    expect account_on_rejoining("Bob", rejoin) == "Bob hasn't come back. A computer stands in.\n"
+  })
+}
+
+test "there's no account for a key that takes over a connection" with scenarios {
+  with_server(() => {
+    rejoin = start_game_with_keys().1
+    _ = send("ann", "pass")
+    board = send("bob", "board").cut_text(bobs_turn).1 else panic("it's his turn")
+    connect("bob again")
+    expect send("bob again", rejoin) == "Bob is back.\n{board}"
   })
 }
 

@@ -125,11 +125,13 @@ fn Player.output(self) -> Outbox {
 // Reads what has arrived. `rejoined` is the town that the player has just offered a key to.
 fn Player.listen(edit self, rejoined: Text?) {
   outbox = @output()
+  was_seated = @town is not none
   for line in outbox.text.lines() {
     match line.words().list() {
       ["Welcome", "to", town, name, ..] =>
         (@town, @name) = (copy town.trim_suffix(","), copy name.trim_suffix("."))
-      [name, "is", "back."] if @town is none => (@town, @name) = (rejoined, copy name)
+      // Their own return comes after any that's in their account.
+      [name, "is", "back."] if not was_seated => (@town, @name) = (rejoined, copy name)
       ["If", "you're", "cut", "off,", _, _, _, "rejoin", town, key] =>
         @rejoin = (copy town, copy key)
       else => {}

@@ -7,6 +7,7 @@ import ./ending { Ending }
 import ./explain
 import ./game { Event, Game }
 import ./keys { Key }
+import ./missed { Missed }
 import ./outboxes { ClientId, MessageKind }
 import ./protocol { Bid, Name, TownCommand }
 import ./refusal { Refusal }
@@ -28,11 +29,15 @@ data Member {
   client: ClientId? = none,
   key: Key? = none,
   held_until: MonotonicTime? = none,
+  missed: Missed? = none,  // While they're away, and may come back.
 }
 
 // A computer plays for any other member. A hold counts until call_time ends it, even if that's
 // late. Otherwise someone who rejoined in between would find the clock stopped, and restart it.
 fn Member.is_playing(self) -> Bool { @client is not none or @held_until is not none }
+
+// Whether they're told what happens, either now or when they're back.
+fn Member.is_following(self) -> Bool { @client is not none or @missed is not none }
 
 fn Member.is_hold_over(self, now: MonotonicTime) -> Bool {
   @held_until is some(until) and until <= now
@@ -198,6 +203,7 @@ pub fn Town.leave(edit self, client: ClientId, parting: Parting) {
     }
   }
 
+  if parting is not :for_good { @members[leader].missed = Missed() }
   if @is_deserted() { @deserted_since = Clock.monotonic() }
   @carry_on()
 }
@@ -236,7 +242,14 @@ pub fn Town.rejoin(edit self, client: ClientId, key: Str) -> ClientId? {
 
   @members[leader].held_until = none
   previous = replace(edit @members[leader].client, client)
-  @announce("{@members[leader].name} is back.", :chatter)
+  if @members[leader].missed.take()?.account() is some(account) { @tell(leader, account) }
+
+  // This marks the end of their account, so they get it however long that is.
+  notice = "{@members[leader].name} is back."
+  for each in 0..@members.size {
+    @inform(each, notice, if each == leader { :news } else { :chatter })
+  }
+
   if @game is some(game) { @tell(leader, view.board(@names(), game, leader)) }
   @carry_on()
   previous
@@ -417,8 +430,9 @@ fn Town.report(edit self, events: [Event]) {
   for event in events {
     @announce(view.event(@names(), event))
     if event is :paid(report) {
-      for leader in @present() {
-        @tell(leader, explain.changes_for(leader, report.before, report.after))
+      for leader in 0..@members.size {
+        if not @members[leader].is_following() { continue }
+        @inform(leader, explain.changes_for(leader, report.before, report.after))
       }
 
       @announce(view.purses(@names(), game))
@@ -551,10 +565,17 @@ fn Town.close_question(edit self) {
 
 pub fn Town.take_messages(edit self) -> List<Message> { replace(edit @unsent, []) }
 
+// For a reply or a prompt, which is no use to someone who's away.
 fn Town.tell(edit self, leader: Leader, text: Str, kind: MessageKind = :news) {
   if @members[leader].client is some(client) { @unsent.push(Message { client, text, kind }) }
 }
 
+// For something that has happened, which is kept for someone who's away.
+fn Town.inform(edit self, leader: Leader, text: Str, kind: MessageKind = :news) {
+  @tell(leader, text, kind)
+  if edit @members[leader].missed is some(missed) { missed.add(text, kind) }
+}
+
 fn Town.announce(edit self, text: Str, kind: MessageKind = :news) {
-  for leader in @present() { @tell(leader, text, kind) }
+  for leader in 0..@members.size { @inform(leader, text, kind) }
 }

@@ -195,7 +195,10 @@ test "a player who's behind can only miss talk, and who came and went" (steps: L
   ]
   for step in opening + steps {
     for message in town.hear_step(step).0 {
-      expect (message.kind is :chatter) == endings.any(ending => message.text.ends_with(ending))
+      // Whoever rejoins misses nothing of the answer.
+      is_answer = step is :rejoin(client, _) and message.client == client
+      expect (message.kind is :chatter)
+        == (endings.any(ending => message.text.ends_with(ending)) and not is_answer)
     }
   }
 }
