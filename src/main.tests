@@ -803,6 +803,79 @@ test "an account says that the minute ran out, even in a pause" with scenarios {
   })
 }
 
+// Ann and Bob pass or vote no until this round begins. Returns all that Ann hears.
+fn play_until_round(round: Int) -> Text {
+  var heard = receive("ann")
+  while not heard.contains("== Round {round} of") {
+    board = send("bob", "board")
+    if board.contains("\n> ") {
+      _ = send("bob", idle_answer(board))
+      heard.add(receive("ann"))
+    } else {
+      heard.add(send("ann", idle_answer(heard)))
+    }
+  }
+
+  heard
+}
+
+// Leaves out prompts, tables and examples, which aren't the same for everyone.
+fn common_lines(text: Str) -> List<Text> {
+  text.lines()
+    .filter(line => {
+      not ["> ", "Waiting for", "A vote needs", "  ", "No change"].any(
+        start => line.starts_with(start)
+      ) and not line.contains(" power. For example")
+    })
+    .map(line => copy line)
+}
+
+test "an account goes back no further than the last round's heading" with scenarios {
+  with_server(() => {
+    rejoin = start_game_with_keys().2
+    _ = send("cat", "quit")
+    close("cat")
+    round = each(2, 3, 4)
+    heard = play_until_round(round).trim_prefix("Cat has gone offline. A computer stands in.\n")
+    account = account_on_rejoining("Cat", rejoin)
+    expect account.contains("== Payout for round {round - 1} ==") and account.contains("\nCat ")
+    if round == 2 {
+      expect account.starts_with("Ann passes.\n") and common_lines(account) == common_lines(heard)
+      return
+    }
+
+    heading = "== Round {round - 1} of"
+    since = heard.cut_text(heading).1 else panic("Ann heard it")
+    expect account.starts_with("Earlier rounds are left out.\n{heading}")
+    expect common_lines(account) == common_lines("Earlier rounds are left out.\n{heading}{since}")
+  })
+}
+
+test "nothing is left out for someone who went just after the last round's heading" with scenarios {
+  with_server(() => {
+    rejoin = start_second_round()
+    close("ann")
+    for person in ["bob", "cat"] { _ = send(person, "pass") }
+
+    wait(61s)
+    account = account_on_rejoining("Ann", rejoin)
+    expect account.starts_with("Bob passes.\n") and not account.contains("left out")
+    expect account.contains("== Round 3 of")
+  })
+}
+
+test "there's no account of a game that has ended" with scenarios {
+  with_server(() => {
+    rejoin = start_game_with_keys().2
+    _ = send("cat", "quit")
+    close("cat")
+    _ = send("bob", "leave")
+    result = finish_game()
+    connect("cat")
+    expect send("cat", rejoin) == "Your game in {town_in(rejoin)} is over.\n{result}"
+  })
+}
+
 test "there's no account for a key that takes over a connection" with scenarios {
   with_server(() => {
     rejoin = start_game_with_keys().1

@@ -436,8 +436,15 @@ fn Town.report(edit self, events: [Event]) {
       }
 
       @announce(view.purses(@names(), game))
-      if not game.is_over() { @announce("\n{view.round_heading(@names(), game)}") }
+      if not game.is_over() { @begin_round(view.round_heading(@names(), game)) }
     }
+  }
+}
+
+fn Town.begin_round(edit self, heading: Str) {
+  @announce("\n{heading}")
+  for edit member in @members {
+    if edit member.missed is some(missed) { missed.begin_round(heading) }
   }
 }
 
