@@ -864,6 +864,23 @@ test "nothing is left out for someone who went just after the last round's headi
   })
 }
 
+test "what races a return is told once and in order, in the account or after it" with scenarios {
+  with_server(() => {
+    rejoin = start_game()
+    _ = send("ann", "pass")
+    close("ann")
+    _ = receive("bob")
+    lines = [("ann", rejoin), ("bob", "say One\npass\nsay Two"), ("cat", "say Three")]
+    replies = simulate(only: [], () => tasks.map(lines, ((person, line)) => send(person, line)))
+    (anns, bobs) = (replies[0] + receive("ann"), replies[1] + receive("bob"))
+    [heard, expected] = [anns, bobs].map(text => {
+      common_lines(text).filter(line => line.starts_with("<") or line.ends_with(" passes."))
+    }) else panic("there are two")
+
+    expect heard == expected and heard.size == 4
+  })
+}
+
 test "there's no account of a game that has ended" with scenarios {
   with_server(() => {
     rejoin = start_game_with_keys().2

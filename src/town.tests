@@ -1,3 +1,4 @@
+import random
 import tasks
 import ./deed { Deed }
 
@@ -248,4 +249,80 @@ test "a computer can be made an offer by its name" {
   town.run(ann, :offer(Bid { name: "bot-mabel", price: 1, deed: :turn(:pass) }))
   expect town.take_messages().map(message => message.text)
     == ["Ann offers Bot-Mabel 1 coin for pass."]
+}
+
+// ## Accounts
+
+// Client 0 never goes. Nor do they look around, so all they hear is prompts and what happens.
+fn any_step(edit rng: random.Rng) -> Step {
+  (anyone, other) = (rng.below(3), rng.between(1, 2))
+  match rng.below(16) {
+    0 | 1 => :leave(other, if rng.chance(0.5) { :for_now } else { :cut_off })
+    2 => :rejoin(other, other)
+    3 => :end_hold(other)
+    4 => :look_around(other, 0)
+    5 => :move_seat(anyone, 3 * rng.below(3), 3 * rng.below(3))
+    6 | 7 => :propose(anyone, rng.between(14, 20))
+    8 | 9 => :vote(anyone, rng.chance(0.5))
+    10 | 11 => :offer(anyone, rng.below(3), rng.chance(0.5))
+    12 => :run_out_of_time
+    else => :pass_all
+  }
+}
+
+fn texts_for(client: ClientId, messages: [Message]) -> List<Text> {
+  messages.filter(message => message.client == client).map(message => message.text)
+}
+
+// What this leader would have been told in a step, going by what client 0 was.
+fn Town.as_told_to(self, leader: Leader, messages: [Message]) -> List<Text> {
+  var told = texts_for(0, messages)
+  told.retain(
+    text => not text.contains("Waiting for")
+      and not text.lines().any(line => line.starts_with("> "))
+  )
+  if told.find_where(text => text.contains("== Payout")) is some(at) {
+    report = @current_game().last_report else panic("a round was paid")
+    told[at + 1] = explain.changes_for(leader, report.before, report.after)
+  }
+
+  told
+}
+
+// This is written from the ticket's words, and starts from all that was missed.
+fn plain_account(missed: [Text]) -> List<Text> {
+  if missed.is_empty() { return [] }
+  headings = List.filled_by(missed.size, at => at).filter(at => missed[at].contains("== Round "))
+  [.., last_round, _] = headings else return ["While you were away:\n{missed.join("\n")}"]
+  [
+    "While you were away:\nEarlier rounds are left out.\n{missed[last_round..].join("\n").trim_start()}",
+  ]
+}
+
+test "an account is just what someone who stayed was told, with the player's own examples" (
+  seed: u32,
+) {
+  var town = Town("Mudby", seed: u64(seed)), rng = random.new(u64(seed))
+  for step in [Step.join(0), Step.join(1), Step.join(2), Step.start(0, each(3, 4))] {
+    _ = town.hear_step(step)
+  }
+
+  var away = Map<Leader, List<Text>>()
+  loop {
+    step = any_step(edit rng)
+    was_here = town.present()
+    messages = town.hear_step(step).0
+    if town.game is none { break }
+    if step is :rejoin(client, leader) and away.swap_remove(leader) is some(missed) {
+      expected = plain_account(missed) + ["P{leader} is back."]
+      expect texts_for(client, messages).first_items(expected.size) == expected
+    }
+
+    for leader in away.keys() { away[leader] += town.as_told_to(leader, messages) }
+
+    // The first thing that's told is the notice of their going.
+    if step is :leave(leader, _) and was_here.has(leader) {
+      away[leader] = copy town.as_told_to(leader, messages)[1..]
+    }
+  }
 }
