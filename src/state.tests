@@ -264,3 +264,104 @@ test "a player who's behind is told of every offer, and a flood of them doesn't 
     expect outbox.text.count(word) == heard.count(word) and heard.count(word) >= 30
   }
 }
+
+// ## Long accounts
+
+const left_out = "You're behind, so some talk and comings and goings are left out.\n"
+
+// Starts a game of people with the longest names. Returns their connections, and the line by which
+// the first can rejoin.
+fn start_with(people: Int) -> (List<ClientId>, Text) {
+  ids = List.filled_by(people, _ => connect())
+  order(ids[0], "new Longestname0")
+  town = shared_state.read(Shared, state => copy state.town_of.at(ids[0]))
+  for at in 1..people { order(ids[at], "join {town} Longestname{at}") }
+
+  order(ids[0], "start")
+  opening = Player { id: ids[0] }.output().text
+  (ids, (opening.cut_text("come back with: ").1 else panic("there's no key")).cut('\n').0)
+}
+
+// Returns what's sent to someone who rejoins, who mustn't be cut off by it.
+fn answer_to(rejoin: Str) -> Text {
+  player = Player { id: connect() }
+  _ = player.output()
+  order(player.id, rejoin)
+  outbox = player.output()
+  expect not outbox.is_last
+  outbox.text
+}
+
+const long_line = "say {"a".repeat(500)}"
+
+test "a flood of talk is cut short in an account, and the game's news isn't" with Shared = new() {
+  (ids, rejoin) = start_with(3)
+  order(ids[0], "pass")
+  hang_up(ids[0])
+  for _ in 0..200 { order(ids[1], long_line) }
+
+  order(ids[1], "pass")
+
+  // Each line has 516 bytes, so it takes 32 to reach 16 KB.
+  talk = "<Longestname1> {"a".repeat(500)}\n".repeat(32)
+  expect answer_to(rejoin).starts_with(
+    "While you were away:\n{talk}{left_out}Longestname1 passes.\nLongestname0 is back.\n== Round 1"
+  )
+}
+
+// Everyone who's there passes or votes no until this round begins.
+fn play_until_round(ids: [ClientId], round: Int) {
+  while not Player { id: ids[1] }.output().text.contains("== Round {round} of") {
+    for majority in 14..=20 {
+      for id in ids[1..] { order(id, "no {majority}") }
+    }
+
+    for id in ids[1..] { order(id, "pass") }
+  }
+}
+
+test "talk in a round that's left out doesn't crowd out later talk" with Shared = new() {
+  (ids, rejoin) = start_with(3)
+  order(ids[0], "quit")
+  flooded_round = each(1, 2)
+  if flooded_round == 2 { play_until_round(ids, 2) }
+  for _ in 0..40 { order(ids[1], long_line) }
+
+  play_until_round(ids, flooded_round + 1)
+  order(ids[1], "say Later")
+  play_until_round(ids, flooded_round + 2)
+  answer = answer_to(rejoin)
+  expect answer.contains("<Longestname1> Later\n") and not answer.contains(left_out)
+}
+
+test "an account has room for a flood of talk and then two rounds full of offers"
+    with Shared = new() {
+  (ids, rejoin) = start_with(5)
+  for turn in 0..26 { order(ids[(turn / 5 + turn % 5) % 5], "pass") }
+
+  // The first leader began round 6, and isn't needed again until the end of round 7.
+  hang_up(ids[0])
+  _ = Player { id: ids[1] }.output()
+  for _ in 0..40 { order(ids[1], long_line) }
+
+  var heard = ""
+  for mover in [1, 2, 3, 4, 1, 2, 3, 4] {
+    for at in [mover] + [1, 2, 3, 4].filter(voter => voter != mover) {
+      for payer in ids[1..] {
+        for payee in 0..5 { order(payer, "offer Longestname{payee} 1 for no 33") }
+      }
+
+      order(ids[at], if at == mover { "propose 33" } else { "no 33" })
+      heard.add(Player { id: ids[1] }.output().text)
+    }
+  }
+
+  answer = answer_to(rejoin)
+  expect answer.contains(left_out) and answer.contains("> Your turn, Longestname0")
+  account = answer.cut_text("Longestname0 is back.\n").0
+  for word in [" offers ", " pays ", " has lapsed.", " proposes ", " votes ", "== Payout"] {
+    expect account.count(word) == heard.count(word)
+  }
+
+  expect account.count(" offers ") > 100
+}
