@@ -55,6 +55,11 @@ game ends without you, the same line gives you the result for half an hour. But 
 unnoticed still counts as connected, so if the game ends before the server notices, you may miss the
 result.
 
+When you rejoin after being cut off or typing `quit`, "While you were away:" begins an account of what
+you'd have been told: turns, votes, offers, payouts, talk, and comings and goings, but no prompts. It
+goes back no further than the start of the round before this one. Once it reaches 16 KB, it leaves out
+talk and comings and goings, and says so. There's no account if your old line still counted as connected.
+
 Games are kept in memory, so they end when the server does. Connections aren't encrypted. Nobody can be
 muted or kept out: any stranger may join a town, talk in it and start its game.
 

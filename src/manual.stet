@@ -56,5 +56,6 @@ pub const rules = """
 
   When other people are waiting, you have two minutes for a turn and one for a vote. After
   that you pass, or vote no. If you're cut off, you have a minute to rejoin before a
-  computer stands in, and the clock runs on.
+  computer stands in, and the clock runs on. When you rejoin, you get an account of what
+  you missed in this round and the last.
   """
