@@ -68,9 +68,11 @@ pub type Town {
   }
   // **Holds.** Only time or a return ends one, and only a place without a connection has one.
   claim every method except [leave, rejoin, call_time, end_holds] {
-    if old @game is not none and @game is not none { @members == old @members }
+    if old @game is not none and @game is not none { same_but_for_missed(old @members, @members) }
   }
   claim every member in @members { member.client is none or member.held_until is none }
+  // **Accounts.** Nothing is kept for someone who's connected, so nothing is told twice.
+  claim every member in @members { member.client is none or member.missed is none }
 
 spec fn client_at(members: [Member], leader: Leader) -> ClientId? { members.get(leader)?.client }
 
@@ -90,16 +92,26 @@ spec fn is_vacant_by(members: [Member], leader: Int, now: MonotonicTime) -> Bool
   }
 }
 
+// Only what's in their account may differ.
+spec fn is_same_place(was: Member, now: Member) -> Bool {
+  now == Member { ..was, missed: now.missed } and (now.missed is none) == (was.missed is none)
+}
+
+spec fn same_but_for_missed(was: [Member], now: [Member]) -> Bool {
+  now.size == was.size and every at, member in now { is_same_place(was[at], member) }
+}
+
 spec fn same_but_for_holds(was: [Member], now: [Member]) -> Bool {
   now.size == was.size and every at, member in now {
-    member == Member { ..was[at], held_until: member.held_until }
+    is_same_place(Member { ..was[at], held_until: member.held_until }, member)
   }
 }
 
 spec fn frees_only_vacant(was: [Member], after: [Member], now: MonotonicTime) -> Bool {
   after.size == was.size and every at, member in after {
-    member == was[at]
-      or (is_vacant_by(was, at, now) and member == Member { ..was[at], held_until: none })
+    is_same_place(was[at], member)
+      or (is_vacant_by(was, at, now)
+        and is_same_place(Member { ..was[at], held_until: none }, member))
   }
 }
 
@@ -160,7 +172,7 @@ pub fn Town.leave(edit self, client: ClientId, parting: Parting) {
   claim if @game is not none {
     every at, had in old @members {
       @members.get(at) is some(now)
-        and (had.client == client or now == had)
+        and (had.client == client or is_same_place(had, now))
         and (parting is :for_good or now.key == had.key)
     }
   }
@@ -220,10 +232,10 @@ pub fn Town.rejoin(edit self, client: ClientId, key: Str) -> ClientId? {
   claim if fails { @members == old @members }
   claim if @game is not none {
     @members.size == (old @members).size and every at, had in old @members {
-      @members[at] == had
+      is_same_place(had, @members[at])
         or (had.key is some(own)
           and own.matches(key)
-          and @members[at] == Member { ..had, client, held_until: none })
+          and @members[at] == Member { ..had, client, held_until: none, missed: none })
     }
   }
 
@@ -241,8 +253,9 @@ pub fn Town.rejoin(edit self, client: ClientId, key: Str) -> ClientId? {
   }
 
   @members[leader].held_until = none
+  missed = @members[leader].missed.take()
   previous = replace(edit @members[leader].client, client)
-  if @members[leader].missed.take()?.account() is some(account) { @tell(leader, account) }
+  if missed?.account() is some(account) { @tell(leader, account) }
 
   // This marks the end of their account, so they get it however long that is.
   notice = "{@members[leader].name} is back."
@@ -379,7 +392,10 @@ fn Town.play(edit self, step: fn(edit Game) -> List<Event> fails Refusal) {
 
 // Has the computers play until a person is needed or the game is over.
 fn Town.carry_on(edit self) {
-  claim if @game is not none { old @game is not none and @members == old @members }
+  claim if @game is not none {
+    old @game is not none and same_but_for_missed(old @members, @members)
+  }
+
   claim every member in old @members { member.client is none or @members.has(member) }
 
   // A computer never plays or votes for someone who's connected, or whose place is held.
@@ -396,7 +412,8 @@ fn Town.carry_on(edit self) {
   }
 
   while not @is_deserted() {
-    invariant @members == old @members and (@game is none or old @game is not none)
+    invariant same_but_for_missed(old @members, @members)
+      and (@game is none or old @game is not none)
 
     edit game = @game else return
     if game.is_over() { return @finish() }
@@ -426,6 +443,8 @@ fn Town.ask(edit self) {
 }
 
 fn Town.report(edit self, events: [Event]) {
+  claim same_but_for_missed(old @members, @members)
+
   game = copy @current_game()
   for event in events {
     @announce(view.event(@names(), event))
@@ -533,6 +552,8 @@ fn Town.end_holds(edit self, now: MonotonicTime) {
   }
 
   for leader in 0..@members.size {
+    invariant frees_only_vacant(old @members, @members, now)
+
     if not @members[leader].is_hold_over(now) { continue }
     @members[leader].held_until = none
     @announce("{@members[leader].name} hasn't come back. A computer stands in.", :chatter)
@@ -546,7 +567,7 @@ fn Town.close_question(edit self) {
   claim before Game.play(_, leader, action) { action is :pass or is_vacant(old @members, leader) }
   claim before Game.vote(_, leader, is_for) { not is_for or is_vacant(old @members, leader) }
   claim before computer.act(_, leader) { is_vacant(old @members, leader) }
-  claim if @game is not none { @members == old @members }
+  claim if @game is not none { same_but_for_missed(old @members, @members) }
 
   @announce("Time's up.")
   for leader in @current_game().awaited() {
@@ -584,5 +605,7 @@ fn Town.inform(edit self, leader: Leader, text: Str, kind: MessageKind = :news) 
 }
 
 fn Town.announce(edit self, text: Str, kind: MessageKind = :news) {
+  claim same_but_for_missed(old @members, @members)
+
   for leader in 0..@members.size { @inform(leader, text, kind) }
 }
