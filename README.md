@@ -129,7 +129,19 @@ has been parsed and matched to a connection's town, and don't cover the wording 
   `rejoin` can test a guess against one. This says nothing of timing, or of someone who can read the
   network.
 
+**The account of an absence**
+- Whoever goes during a game, other than by `leave`, starts with an empty account. When they rejoin,
+  it's the first thing that's sent to the new connection, and then it's forgotten.
+- Each announcement to the council is added once, to the end of every account. Only one that's marked
+  as talk or a coming or going can be left out, and only from 16 KB on. From there, any amount of those
+  adds one notice at most.
+- No prompt gets into an account, and nor does a key, or an answer to `board`, `why` or `try`.
+
 ## What's only tested
+- That an account as a whole is what its reader would have been told: that each turn, vote, offer and
+  payout is announced, that the examples are their own, and that it goes back to the last round's
+  heading and no further. The tests compare it with what a player who stayed was told. Also that even
+  a long one doesn't disconnect its reader.
 - The words and tables: that they match the game, and that the sums in an example are written out
   truly. The tests read them back for councils of three to five leaders. test/play.py has 1,000
   players finish 200 games at once, and recounts each payout and each of its examples.

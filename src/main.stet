@@ -10,6 +10,7 @@ import ./computer
 import ./ending { Ending }
 import ./game { Game }
 import ./keys { Key }
+import ./missed { Missed }
 import ./state { Shared, State }
 import ./talk
 import ./town { Town }
@@ -25,6 +26,10 @@ claim never uses computer.act except [Town.carry_on]
 
 // **Offers.** Only a player's own command makes one, so no computer or timer does.
 claim never uses Game.make_offer except [Town.run]
+
+// **Accounts.** One is only added to by what would also tell its owner, and only read by a rejoin.
+claim never uses Missed.add except [Town.inform]
+claim never uses Missed.account except [Town.rejoin]
 
 data Options is cli.Cli {
   listen: net.Address,  // where players connect

@@ -5,6 +5,7 @@ import tasks
 
 const max_outbox_size = 64 << 10  // A client that falls further behind than this is disconnected.
 const max_size_for_chatter = 16 << 10  // The rest of an outbox is kept for the game.
+const behind_notice = "You're behind, so some talk and comings and goings are left out.\n"
 const output_added = tasks.Notify.new()
 
 pub type ClientId = Int
@@ -16,12 +17,27 @@ pub type MessageKind = news | chatter
 // If `is_last` is set, the connection ends once the text has been sent.
 pub data Outbox { text: Text = "", is_last: Bool = false, has_skipped_chatter: Bool = false }
 
+// Whether `after` is this outbox with a message at its end. Only chatter may be left out, and only
+// from 16 KB on. After that, no amount of it adds more than one notice.
+pub spec fn Outbox.grows_to(self, after: Outbox, text: Str, kind: MessageKind) -> Bool {
+  if kind is :news or @text.size < 16 * 1024 {
+    return after.text.bytes == @text.bytes + text.bytes + ['\n']
+      and after.has_skipped_chatter == @has_skipped_chatter
+  }
+
+  after.has_skipped_chatter
+    and after.text.bytes
+      == @text.bytes + if @has_skipped_chatter { [] } else { behind_notice.bytes }
+}
+
 // A player who's behind goes without chatter, so that nobody else can fill their outbox.
 pub fn Outbox.add(edit self, text: Str, kind: MessageKind) {
+  claim (old self).grows_to(self, text, kind)
+
   if kind is :news or @text.size < max_size_for_chatter { return @text.add("{text}\n") }
   if @has_skipped_chatter { return }
   @has_skipped_chatter = true
-  @text.add("You're behind, so some talk and comings and goings are left out.\n")
+  @text.add(behind_notice)
 }
 
 pub type Outboxes { table: Table<ClientId, Outbox> = Table(), next_id: ClientId = 0 }

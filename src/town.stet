@@ -188,6 +188,16 @@ pub fn Town.leave(edit self, client: ClientId, parting: Parting) {
     }
   }
 
+  // **Accounts.** Whoever may come back has one, and it's empty until play goes on without them.
+  claim before Town.carry_on(town) {
+    any at, had in old @members {
+      had.client == client and match town.members[at].missed {
+        some(missed) => parting is not :for_good and missed.is_new()
+        none => parting is :for_good
+      }
+    }
+  }
+
   claim before computer.act(_, leader) {
     hold_at(old @members, leader) is none
       and if client_at(old @members, leader) is some(owner) {
@@ -239,6 +249,18 @@ pub fn Town.rejoin(edit self, client: ClientId, key: Str) -> ClientId? {
     }
   }
 
+  // **Accounts.** The place's own goes to the new connection before anything else does.
+  claim before Town.inform(town) {
+    any at, had in old @members {
+      had.key is some(own)
+        and own.matches(key)
+        and town.members[at].client == client
+        and if had.missed?.account() returns some(text) {
+          town.unsent.get((old @unsent).size) == Message { client, text, kind: :news }
+        }
+    }
+  }
+
   // **Holds.** One player's return lets no computer in for another.
   claim before computer.act(_, leader) { is_vacant(old @members, leader) }
 
@@ -259,7 +281,10 @@ pub fn Town.rejoin(edit self, client: ClientId, key: Str) -> ClientId? {
 
   // This marks the end of their account, so they get it however long that is.
   notice = "{@members[leader].name} is back."
+  spec returned = @members
   for each in 0..@members.size {
+    invariant same_but_for_missed(returned, @members)
+
     @inform(each, notice, if each == leader { :news } else { :chatter })
   }
 
@@ -303,6 +328,9 @@ pub fn Town.run(edit self, client: ClientId, command: TownCommand) {
   }
 
   claim if command is :preview_offer(_) { identical(self, Town { ..old self, unsent: @unsent }) }
+
+  // **Accounts.** Nothing that's only shown to the sender gets into one.
+  claim if command is :board | :why(_) | :preview(_) { @members == old @members }
 
   // A turn or a vote is always put to the game, which alone can refuse it.
   claim if old @game is not none and command is :play(_) {
@@ -433,6 +461,9 @@ fn Town.carry_on(edit self) {
 fn Town.current_game(self) -> read Game { @game else panic("a game is being played") }
 
 fn Town.ask(edit self) {
+  // **Accounts.** No prompt gets into one.
+  claim @members == old @members
+
   game = copy @current_game()
   question = Question { turn: game.turns_taken, is_vote: game.proposal is not none }
   if @asked == question { return }
@@ -606,6 +637,15 @@ fn Town.inform(edit self, leader: Leader, text: Str, kind: MessageKind = :news) 
 
 fn Town.announce(edit self, text: Str, kind: MessageKind = :news) {
   claim same_but_for_missed(old @members, @members)
+
+  // **Accounts.** What's sent to everyone who's there goes once into each account.
+  claim every at, had in old @members {
+    (had.client is none
+        or had.client is some(client) and @unsent.has(Message { client, text, kind }))
+      and if had.missed is some(was) {
+        @members[at].missed is some(now) and was.grows_to(now, text, kind)
+      }
+  }
 
   for leader in 0..@members.size { @inform(leader, text, kind) }
 }
