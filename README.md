@@ -131,7 +131,7 @@ has been parsed and matched to a connection's town, and don't cover the wording 
 
 **The account of an absence**
 - Whoever goes during a game, other than by `leave`, starts with an empty account. When they rejoin,
-  it's the first thing that's sent to the new connection, and then it's forgotten.
+  it's the first thing that the town tells them, and then it's forgotten.
 - Each announcement to the council is added once, to the end of every account. Only one that's marked
   as talk or a coming or going can be left out, and only from 16 KB on. From there, any amount of those
   adds one notice at most.

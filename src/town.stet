@@ -283,6 +283,7 @@ pub fn Town.rejoin(edit self, client: ClientId, key: Str) -> ClientId? {
   notice = "{@members[leader].name} is back."
   spec returned = @members
   for each in 0..@members.size {
+    // Nobody who's connected gains an account. Without this, the proof needs a long search.
     invariant same_but_for_missed(returned, @members)
 
     @inform(each, notice, if each == leader { :news } else { :chatter })
