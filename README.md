@@ -64,8 +64,8 @@ Games are kept in memory, so they end when the server does. Connections aren't e
 muted or kept out: any stranger may join a town, talk in it and start its game.
 
 ## What's proved
-The proofs are about the game and its town, and about calls that don't panic. They start after a line
-has been parsed and matched to a connection's town, and don't cover the wording of what's sent back.
+The proofs cover what a town and its game do with a command, unless an internal error stops it. Reading
+the line, finding the sender's town, and the wording and delivery of what's sent back are only tested.
 
 **Seats and pay**
 - The total number of seats never changes during a game, and every leader always has a seat.
@@ -84,8 +84,8 @@ has been parsed and matched to a connection's town, and don't cover the wording 
 - A player's turn or vote is put to the game just as they gave it, and `start` can't restart a game.
 - Every leader can vote on an open proposal, and only once. It's carried as soon as the ayes hold the
   majority in force, and defeated only when the remaining seats couldn't carry it.
-- A vote only counts if it names the majority in the proposal that awaits it. Otherwise, if that
-  leader's vote is awaited, the refusal has the right number.
+- A vote only counts if it names the open proposal's majority. A leader who has yet to vote, and names
+  the wrong number or none, is refused with the right one.
 - Only a carried proposal changes the majority. It's always over half of the seats, and at most three
   quarters.
 - Until the last turn has been taken, there's always someone who can pass or vote.
@@ -95,9 +95,11 @@ has been parsed and matched to a connection's town, and don't cover the wording 
   closes it. A purse changes by just those payments and any payout, whoever or whatever played.
 - Open offers never total more than their payer has, so they can all be paid, and nobody's coins go
   below zero. No more than 500 coins leave anyone's purse in a game.
-- An offer is accepted exactly when its deed is allowed, it's to a rival who has no open offer from that
-  payer, and the price fits both limits. It changes nothing else in the game, and doesn't put the clock
-  back. One that's refused, or only tried, leaves the game as it was.
+- The game accepts an offer exactly when its deed is allowed, it's to a rival who has no open offer from
+  that payer, and the price fits both their purse and the limit of 500. That every typed offer reaches
+  the game is only tested.
+- Making an offer changes nothing else in the game, and doesn't put the clock back. One that's refused,
+  or only tried, leaves the game as it was.
 - An unearned offer stays open, as it was made, until its leader takes a turn or the game ends, and then
   lapses. So a proposer's own yes earns nothing.
 - Only a player's own command makes an offer from their purse, with the name, price and deed that they
@@ -108,7 +110,8 @@ has been parsed and matched to a connection's town, and don't cover the wording 
   tips that coalition before or after, and not both. The coalitions that `why` lists are ones that the
   bloc tips, and a coalition's seats are those of all its blocs.
 - A leader's explanation covers each of their blocs whose share changed. During a game, `why` covers
-  any bloc whose share changed in the last round, even one that has since been merged away.
+  any bloc whose share changed in the last round, even one that has since been merged away. It's only
+  tested that a payout gives each player their own explanation, comparing that round's start and end.
 
 **Places and keys**
 - No command, and no computer, plays or votes for someone else who's connected, or whose place is
@@ -116,15 +119,15 @@ has been parsed and matched to a connection's town, and don't cover the wording 
 - The place of someone who's cut off is held for 60 seconds, unless they rejoin or the game ends.
   It isn't held after `quit` or `leave`. Telling those from a drop, and the timer that ends a hold, are
   only tested.
-- When the computers have finished playing, a game that anyone's connected to is only waiting for
-  people who are connected, or whose places are held.
+- While anyone's connected, the computers play on until the game ends, or needs a person who's connected
+  or whose place is held. That they're set going after each turn, vote, drop or return is only tested.
 - During a game, only a place's key gives it to another connection, and a town always accepts that
   key. A player who's cut off keeps their key, and one who leaves disturbs nobody else's place or key.
   A key is 16 random bytes.
-- A finished game's result is filed under just the keys of those who were away and hadn't left. For
-  half an hour, each of those keys opens it, and no other does. Storing and finding it are only tested.
+- Only the keys of those who were away at a game's end open its result. Each works for half an hour, if
+  the result is still kept. Keeping and finding it, and that `leave` cancels a key, are only tested.
 - When a paused game has to make room for a new town, the one that's chosen is from the address that
-  has left the most.
+  has the most paused games.
 - One function alone can put a key into words, and it addresses them to that key's owner. Only
   `rejoin` can test a guess against one. This says nothing of timing, or of someone who can read the
   network.
@@ -132,14 +135,15 @@ has been parsed and matched to a connection's town, and don't cover the wording 
 **The account of an absence**
 - Whoever goes during a game, other than by `leave`, starts with an empty account. When they rejoin,
   it's the first thing that the town tells them, and then it's forgotten.
-- Each announcement to the council is added once, to the end of every account. Only one that's marked
-  as talk or a coming or going can be left out, and only from 16 KB on. From there, any amount of those
-  adds one notice at most.
-- No prompt gets into an account, and nor does a key, or an answer to `board`, `why` or `try`.
+- Whatever is announced to the whole council is added once, to the end of every account. The exception
+  is chatter: once an account reaches 16 KB, one notice replaces any more of it. It's only tested that
+  chatter is just talk and comings and goings, and never a turn, vote, offer or payout.
+- Asking for a turn or a vote adds nothing to an account. Nor does telling a player their key, or
+  answering `board`, `why` or `try`.
 
 ## What's only tested
 - That an account as a whole is what its reader would have been told: that each turn, vote, offer and
-  payout is announced, that the examples are their own, and that it goes back to the last round's
+  payout is in it, that no prompt gets in another way, and that it goes back to the last round's
   heading and no further. The tests compare it with what a player who stayed was told. Also that even
   a long one doesn't disconnect its reader.
 - The words and tables: that they match the game, and that the sums in an example are written out
@@ -155,7 +159,8 @@ has been parsed and matched to a connection's town, and don't cover the wording 
   depends on another's.
 - When the clock runs out, that no player can put it back while another is waiting, even by dropping
   and rejoining, and that it ends a game in which nobody speaks. That nothing is played in a pause.
-- That others can't get a player on a slow link disconnected by talking, or by coming and going.
+- That others can't get a player on a slow link disconnected by talking, or by coming and going. This
+  doesn't always hold: a flood of talk can cost a slow reader a turn, or their connection (REVIEWS.md).
 - That a paused game counts for the right address, and is kept for half an hour unless it's chosen to
   make room. That only a town's latest result is kept, and that it makes room before a paused game.
 - The computers' choices and what they make of offers, joining and leaving, and the limits on lines and
