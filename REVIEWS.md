@@ -53,3 +53,61 @@ I saw each of these. README.md or NOTES.md allows them, but they could hurt a pl
 - Eight connections that rejoin and move with one key at once, a stranger's 1,200 abandoned games, and
   a restart during a game.
 - I didn't wait out the half-hour and one-hour limits, or try a line that dies until its game is over.
+
+## 2027-01-09, at e5a7e96
+A second look at the same code, where the first didn't go. Two more bugs, both seen on the built server.
+The two above are still open, and I didn't try them again.
+
+### Bugs
+**1. A stranger who joined my game can destroy it as soon as I'm cut off.**
+- Input: Ann types `new Ann`. Eve joins from another address, and Ann types `start` and `split A 4`. Ann's
+  connection drops, and then Eve types `leave`. Eve opens 1,024 connections one after another, each of
+  which sends `new Eve` and `start` and hangs up. That takes under a second on loopback. Ann rejoins.
+- Right: "Ann is back." and her game. She's within her minute, and has the only key to it. Rule 11 in
+  NOTES.md is "A stranger at another address can't crowd out my paused game by abandoning more of their
+  own", and rule 5 says that no rival can put her off the council.
+- Seen: "No: no place is being kept under that key. Goodbye." The game is gone. It's the same if Eve
+  types `quit` or hangs up, so a rival who's losing can do it too. If Eve leaves before Ann drops, Ann
+  gets her game back.
+- NOTES.md does say that a game counts for the address of its last player to go. But Ann can't keep Eve
+  out or choose who goes last, so that line and rule 11 can't both stand.
+
+**2. A computer can propose straight after a vote, and a late answer lands on it.**
+- Input: in a game of Ann, Bob and Cat, Ann types `split A 1`, Bob `propose 18`, Ann `yes 18`, Cat
+  `move A G`, and Bob `propose 19`. While Ann is still being asked, Cat types `no 19`, which defeats it,
+  and then `quit`. Ann types `yes 19`, meant for Bob's proposal.
+- Right: Ann's vote is refused, and the majority stays 18. NOTES.md says that a computer "makes no
+  proposal straight after a vote that people were asked about, so that a late answer can't land on it".
+- Seen: in 28 of 40 games, the computer that stood in for Cat proposed 19 at once. Ann's late yes then
+  counted on it: "Carried. The majority is now 19." The harm is small, since it's the number that she
+  named, and Cat could have proposed it herself.
+
+### For the owner to decide
+I saw each of these. README.md or NOTES.md allows them, but they could hurt a player.
+- **A dead line can cost a whole game and its result.** Bob's line died as play began, with Ann and a
+  computer. The server took about 15½ minutes to notice, and until then Ann waited out the clock for each
+  of his turns and votes. One such game ended at 15 minutes, with no computer ever standing in. His key
+  then gave only "Bob is back.", with no word that the game was over or who had won.
+- **A late turn can use up the next one.** With Ann, Bob and a computer, Bob moves twice with only the
+  computer between. The clock passed for him in round 1, and his late `split D 4` was played as his turn
+  in round 2, on a council that had changed.
+- **After a shared outage, the first one back sets the computers going for the rest.** All three players
+  dropped for 70 seconds during a vote. Ann rejoined a moment before Bob, and by then a computer had cast
+  his vote and taken two of his turns.
+- **Waiting quietly for a game counts toward the hour of silence.** Ann founded a town and only listened.
+  Bob started the game in her 59th minute, and she was cut off during her first turn.
+
+### What I tried
+- The limits in real time. A paused game and a result were there at 29:50 and gone at 30:05. A silent
+  player was cut off at an hour and could rejoin, and a line left half typed for ten minutes still worked.
+- Lines that die unnoticed, made by a client socket that drops every packet: before a game, alone with
+  the computers, and until a game's end.
+- 2,400 random games with computers and stand-ins, beside a separate model in Python. It checked 57,184
+  computer turns, 33,518 computer votes and 1,974 offers that they weighed. It also checked the boards,
+  vote prompts, `try`, `try offer` and the counts in `why`. Only bug 2 came of it.
+- 990 players on councils of 15 blocs, all repeating `why`, `try` or `board`. Another town's replies took
+  under 0.1 seconds. Memory stayed at 4 MB through 30,000 lines of talk and 8,000 games that were left.
+- A refused `new` when every town name is in use, which dropped no game. Emoji, Persian, direction marks,
+  tabs, a byte-order mark, telnet's opening bytes, talk that looks like HTTP, and a client that sends all
+  of its lines and hangs up.
+- I didn't check what README.md calls proved, which the first review did.
