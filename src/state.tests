@@ -278,8 +278,12 @@ fn start_with(people: Int) -> (List<ClientId>, Text) {
   for at in 1..people { order(ids[at], "join {town} Longestname{at}") }
 
   order(ids[0], "start")
-  opening = Player { id: ids[0] }.output().text
-  (ids, (opening.cut_text("come back with: ").1 else panic("there's no key")).cut('\n').0)
+  (ids, rejoin_line(ids[0]))
+}
+
+fn rejoin_line(id: ClientId) -> Text {
+  opening = Player { id }.output().text
+  (opening.cut_text("come back with: ").1 else panic("there's no key")).cut('\n').0
 }
 
 // Returns what's sent to someone who rejoins, who mustn't be cut off by it.
@@ -364,4 +368,94 @@ test "an account has room for a flood of talk and then two rounds full of offers
   }
 
   expect account.count(" offers ") > 100
+}
+
+// ## Paused games
+
+fn connect_from(source: Source) -> ClientId {
+  shared_state.change(Shared, (state, tx) => state.connect(edit tx, source))
+}
+
+// Leaves just a few names free, so that a few abandoned games use them up.
+fn occupy_most_towns() {
+  shared_state.change(Shared, (state, _) => {
+    for name in town_names.all[6..] {
+      var town = Town(name, seed: 0)
+      town.join(-1, "Resident")
+      state.towns.put(name, town)
+    }
+  })
+}
+
+fn go(id: ClientId, parting: Parting) {
+  match parting {
+    :for_good => order(id, "leave")
+    :for_now => order(id, "quit")
+    :cut_off => {}
+  }
+
+  hang_up(id)
+}
+
+const stranger: Source = 1
+
+type Who = Int where 0 <= it < 3
+type Address = Source where 1 <= it <= 3
+type Trip = go(Who, Parting) | come_back(Who, Address)
+
+data Traveler { id: ClientId?, address: Source, rejoin: Text, has_left: Bool = false }
+
+fn Traveler.make(edit self, trip: Trip) {
+  match trip {
+    :go(_, parting) => {
+      go(@id.take() else return, parting)
+      @has_left = parting is :for_good
+    }
+    :come_back(_, address) => if not @has_left {
+      id = connect_from(address)
+      order(id, @rejoin)
+      if replace(edit @id, id) is some(previous) { hang_up(previous) }
+      @address = address
+    }
+  }
+}
+
+test "however a game was paused, a stranger can't take it from a player at another address" (
+  addresses: [Address; 3],
+  trips: List<Trip>,
+  last_to_go: Who,
+  partings: [Parting; 3],
+) with Shared = new() {
+  set_time_limit(120s)
+  occupy_most_towns()
+  ids = addresses[..].map(address => connect_from(address))
+  order(ids[0], "new P0")
+  town = shared_state.read(Shared, state => copy state.town_of.at(ids[0]))
+  for who in 1..3 { order(ids[who], "join {town} P{who}") }
+
+  order(ids[0], "start")
+  var players = List.filled_by(3, who => Traveler {
+    id: ids[who],
+    address: addresses[who],
+    rejoin: rejoin_line(ids[who]),
+  })
+
+  exits = [1, 2, 3].map(at => Trip.go((last_to_go + at) % 3, partings[at - 1]))
+  for trip in trips.first_items(6) + exits {
+    :go(who, _) | :come_back(who, _) = trip else panic("those are the trips")
+    players[who].make(trip)
+  }
+
+  for _ in 0..8 {
+    _ = tasks.sleep(1s)
+    id = connect_from(stranger)
+    for line in ["new Eve", "start"] { order(id, line) }
+
+    hang_up(id)
+  }
+
+  for who, player in players {
+    if player.has_left or player.address == stranger { continue }
+    expect answer_to(player.rejoin).contains("P{who} is back.\n")
+  }
 }
