@@ -18,7 +18,8 @@
 8. A legal turn is accepted and does just what it says, and only a carried vote changes the majority.
 9. Nobody else is told my key.
 10. Nobody can get me disconnected by talking, or by coming and going.
-11. A stranger at another address can't crowd out my paused game by abandoning more of their own.
+11. A stranger at another address can't crowd out my paused game by abandoning more of their own,
+    even one who played in it.
 12. My vote is never counted on a majority other than the one that I named.
 13. If my connection drops and I'm back within a minute, no computer has played or voted for me.
 14. If I do what an open offer to me names, I'm paid in full, once. Coins leave my purse only for an
@@ -89,9 +90,10 @@
   no place, and the connection stays open. Only a town's latest finished game is kept.
 - A town that's kept only for its result isn't listed, and can't be joined.
 - If all 1,024 town names are in use, a new town takes the name of the oldest that's kept only for its
-  result. Failing that, it takes a paused game's: the oldest of the address that has left the most. A
-  game counts for the address of its last player to go. So a stranger who abandons about 1,024 games
-  clears every town that's kept only for a result.
+  result. Failing that, it takes a paused game's: the oldest of the address that has the most. An
+  address has each game that a player who last connected from it can still rejoin, and a game that
+  several have counts for the one with the fewest. So a stranger who abandons about 1,024 games clears
+  every town that's kept only for a result.
 - Games are kept in memory only.
 - Nobody can be muted or kept out. Anyone may join a town and start its game, but nobody can join once
   it has begun. Afterward, those who are still connected stay for another.

@@ -126,8 +126,8 @@ the line, finding the sender's town, and the wording and delivery of what's sent
   A key is 16 random bytes.
 - Only the keys of those who were away at a game's end open its result. Each works for half an hour, if
   the result is still kept. Keeping and finding it, and that `leave` cancels a key, are only tested.
-- When a paused game has to make room for a new town, the one that's chosen is from the address that
-  has the most paused games.
+- When a paused game has to make room for a new town, an address doesn't lose one that it can rejoin
+  while there's another whose players' addresses all have more paused games.
 - One function alone can put a key into words, and it addresses them to that key's owner. Only
   `rejoin` can test a guess against one. This says nothing of timing, or of someone who can read the
   network.
@@ -161,7 +161,7 @@ the line, finding the sender's town, and the wording and delivery of what's sent
   and rejoining, and that it ends a game in which nobody speaks. That nothing is played in a pause.
 - That others can't get a player on a slow link disconnected by talking, or by coming and going. This
   doesn't always hold: a flood of talk can cost a slow reader a turn, or their connection (REVIEWS.md).
-- That a paused game counts for the right address, and is kept for half an hour unless it's chosen to
+- That a paused game counts for the right addresses, and is kept for half an hour unless it's chosen to
   make room. That only a town's latest result is kept, and that it makes room before a paused game.
 - The computers' choices and what they make of offers, joining and leaving, and the limits on lines and
   connections.

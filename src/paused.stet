@@ -3,38 +3,61 @@
 // Stands for the address that a client connects from.
 pub type Source = u64
 
-// `source` is that of the last player to go.
-pub data PausedGame { town: Text, source: Source, since: MonotonicTime }
+// `sources` has that of each player who can still rejoin.
+pub data PausedGame { town: Text, sources: Set<Source>, since: MonotonicTime }
 
-spec fn left_by(games: [PausedGame], source: Source) -> Int {
-  games.count(game => game.source == source)
+spec fn kept_for(games: [PausedGame], source: Source) -> Int {
+  games.count(game => game.sources.has(source))
 }
 
-// Returns the position of the game that gives up its name.
+// Returns the position of the game that gives up its name. Each counts for whichever of its players
+// has the fewest, so sharing a game with someone who has many doesn't put it at risk.
 pub fn first_to_go(games: [PausedGame]) -> Size {
-  require not games.is_empty()
+  require not games.is_empty(), games.all(game => not game.sources.is_empty())
   claim result < games.size
 
-  // **No crowding out.** An address loses no game while another has left more.
+  // **No crowding out.** An address loses no game while there's one whose players all have more.
   claim every game in games {
-    left_by(games, game.source) <= left_by(games, games[result].source)
-  }
-
-  // Of the addresses that have left the most, it's the game that has waited longest.
-  claim every game in games {
-    if left_by(games, game.source) == left_by(games, games[result].source) {
-      games[result].since <= game.since
+    every loser in games[result].sources {
+      any source in game.sources { kept_for(games, source) <= kept_for(games, loser) }
     }
   }
+
+  // Of the games that tie, it's the one that has waited longest.
+  claim every game in games {
+    games[result].since <= game.since or every loser in games[result].sources {
+      any source in game.sources { kept_for(games, source) < kept_for(games, loser) }
+    }
+  }
+
+  counts = count_by_source(games)
+  games.find_min_by(game => (-fewest(game.sources, counts), game.since))
+    else panic("there's a game")
+}
+
+fn count_by_source(games: [PausedGame]) -> Map<Source, Int> {
+  claim every source: Source { (result.get(source) else 0) == kept_for(games, source) }
 
   var counts = Map<Source, Int>()
   for done, game in games {
     invariant every source: Source {
-      (counts.get(source) else 0) == left_by(games[..done], source)
+      (counts.get(source) else 0) == kept_for(games[..done], source)
     }
 
-    counts.increment(game.source)
+    for each in game.sources {
+      invariant every source: Source {
+        (counts.get(source) else 0)
+          == kept_for(games[..done], source)
+            + if game.sources.has(source) and not _rest.has(source) { 1 } else { 0 }
+      }
+
+      counts.increment(each)
+    }
   }
 
-  games.find_min_by(game => (-counts[game.source], game.since)) else panic("there's a game")
+  counts
+}
+
+fn fewest(sources: Set<Source>, counts: Map<Source, Int>) -> Int {
+  sources.map(source => counts[source]).min() else panic("someone can rejoin")
 }

@@ -20,7 +20,6 @@ pub type State {
   towns: Table<Text, Town> = Table(),
   town_of: Table<ClientId, Text> = Table(),  // For each client that's on a council.
   source_of: Table<ClientId, Source> = Table(),
-  last_left_from: Table<Text, Source> = Table(),  // For each town that anyone has left.
   endings: Table<Text, Ending> = Table(),  // Of each town's latest game. One may outlast its town.
 }
 
@@ -29,7 +28,6 @@ fn State.visit_tables(edit self, edit visitor: Visitor) {
   @towns.visit(edit visitor)
   @town_of.visit(edit visitor)
   @source_of.visit(edit visitor)
-  @last_left_from.visit(edit visitor)
   @endings.visit(edit visitor)
 }
 
@@ -101,7 +99,8 @@ fn State.check_seated(self, client: ClientId) {
 fn State.join(edit self, edit tx: Tx, client: ClientId, town_name: Str, name: Name) {
   if @town_of.has(client) { fail Refusal.already_seated }
   @town_of.put(client, town_name)
-  @change_town(edit tx, town_name, town => town.join(client, name))
+  source = @source_of.at(client)
+  @change_town(edit tx, town_name, town => town.join(client, source, name))
 }
 
 fn State.rejoin(edit self, edit tx: Tx, client: ClientId, typed_town: Str, key: Str) {
@@ -115,8 +114,9 @@ fn State.rejoin(edit self, edit tx: Tx, client: ClientId, typed_town: Str, key: 
   town_name = @find_town(typed_town)
   @town_of.put(client, town_name)
 
+  source = @source_of.at(client)
   var previous: ClientId? = none
-  @change_town(edit tx, town_name, town => previous = town.rejoin(client, key))
+  @change_town(edit tx, town_name, town => previous = town.rejoin(client, source, key))
   if previous is some(replaced) {
     @town_of.remove(replaced)
     @outboxes.dismiss(edit tx, replaced, "You've rejoined on another connection. Goodbye.")
@@ -124,7 +124,6 @@ fn State.rejoin(edit self, edit tx: Tx, client: ClientId, typed_town: Str, key: 
 }
 
 fn State.leave(edit self, edit tx: Tx, client: ClientId, parting: Parting) {
-  @last_left_from.put(@town_of.at(client), @source_of.at(client))
   @change_town(edit tx, @town_of.at(client), town => town.leave(client, parting))
   @town_of.remove(client)
 }
@@ -141,12 +140,7 @@ fn State.change_town<E>(edit self, edit tx: Tx, name: Str, change: fn(edit Town)
   }
 
   if town.take_ending() is some(ending) { @endings.put(name, ending) }
-  if town.is_abandoned() { @drop_town(name) }
-}
-
-fn State.drop_town(edit self, name: Str) {
-  @towns.remove(name)
-  @last_left_from.remove(name)
+  if town.is_abandoned() { @towns.remove(name) }
 }
 
 // ## Timers
@@ -194,12 +188,12 @@ fn State.free_town_name(edit self) -> Text {
   // There are more names than connections, so some town is deserted.
   games = @towns.keys_where((_, town) => town.is_deserted()).map(town => PausedGame {
     town,
-    source: @last_left_from.at(town),
+    sources: @towns.at(town).sources(),
     since: @towns.at(town).deserted_since,
   })
 
   name = games[paused.first_to_go(games)].town
-  @drop_town(name)
+  @towns.remove(name)
   name
 }
 

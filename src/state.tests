@@ -80,7 +80,7 @@ test "nothing is kept of a client or a town that has gone" {
   state.run(edit tx, client, :new("Ann"))
   for _ in 0..2 { state.disconnect(edit tx, client) }
 
-  expect state.towns.is_empty() and state.last_left_from.is_empty()
+  expect state.towns.is_empty()
   expect state.town_of.is_empty() and state.source_of.is_empty()
 }
 
@@ -381,7 +381,7 @@ fn occupy_most_towns() {
   shared_state.change(Shared, (state, _) => {
     for name in town_names.all[6..] {
       var town = Town(name, seed: 0)
-      town.join(-1, "Resident")
+      town.join(-1, source: 0, name: "Resident")
       state.towns.put(name, town)
     }
   })

@@ -9,6 +9,7 @@ import ./game { Event, Game }
 import ./keys { Key }
 import ./missed { Missed }
 import ./outboxes { ClientId, MessageKind }
+import ./paused { Source }
 import ./protocol { Bid, Name, TownCommand }
 import ./refusal { Refusal }
 import ./view
@@ -28,6 +29,7 @@ data Member {
   name: Text,
   client: ClientId? = none,
   key: Key? = none,
+  source: Source? = none,  // Where they last connected from.
   held_until: MonotonicTime? = none,
   missed: Missed? = none,  // While they're away, and may come back.
 }
@@ -134,6 +136,11 @@ pub fn Town.is_abandoned(self) -> Bool {
       or Clock.monotonic() - @deserted_since >= time_to_return)
 }
 
+// The addresses of those who can rejoin.
+pub fn Town.sources(self) -> Set<Source> {
+  Set.of(@members.filter(member => member.key is not none).filter_map(member => member.source))
+}
+
 pub fn Town.roll(self) -> Text { @names().join(", ") }
 
 fn Town.names(self) -> List<Text> { @members.map(member => member.name) }
@@ -151,13 +158,13 @@ fn Town.leader_at(self, client: ClientId) -> Leader {
 
 // ## Coming and going
 
-pub fn Town.join(edit self, client: ClientId, name: Name) {
+pub fn Town.join(edit self, client: ClientId, source: Source, name: Name) {
   if @game is not none { fail Refusal.already_started }
   if not @is_open() { fail Refusal.town_is_full }
   if @members.any(member => member.name.equals_no_case_ascii(name)) { fail Refusal.name_is_taken }
 
   @announce("{name} has joined.", :chatter)
-  @members.push(Member { name, client, key: Key() })
+  @members.push(Member { name, client, key: Key(), source })
   @tell(@leader_at(client), "Welcome to {@name}, {name}. On the council: {@roll()}.")
   @tell(@leader_at(client), "Others can come with: join {@name} NAME")
   @tell(@leader_at(client), "Type start when everyone's here. Computers take any empty places.")
@@ -232,7 +239,7 @@ pub fn Town.leave(edit self, client: ClientId, parting: Parting) {
 
 // Returns the client that had this place until now, since a dead connection can take a while to
 // end.
-pub fn Town.rejoin(edit self, client: ClientId, key: Str) -> ClientId? {
+pub fn Town.rejoin(edit self, client: ClientId, source: Source, key: Str) -> ClientId? {
   // **Places.** A key always works, and is good for its own place alone.
   claim succeeds == any member in old @members { member.key is some(own) and own.matches(key) }
   claim if succeeds {
@@ -245,7 +252,7 @@ pub fn Town.rejoin(edit self, client: ClientId, key: Str) -> ClientId? {
       is_same_place(had, @members[at])
         or (had.key is some(own)
           and own.matches(key)
-          and @members[at] == Member { ..had, client, held_until: none, missed: none })
+          and @members[at] == Member { ..had, client, source, held_until: none, missed: none })
     }
   }
 
@@ -274,6 +281,7 @@ pub fn Town.rejoin(edit self, client: ClientId, key: Str) -> ClientId? {
     @waiting_since += Clock.monotonic() - @deserted_since
   }
 
+  @members[leader].source = source
   @members[leader].held_until = none
   missed = @members[leader].missed.take()
   previous = replace(edit @members[leader].client, client)

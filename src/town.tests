@@ -5,12 +5,13 @@ import ./deed { Deed }
 const ann = 1
 const bob = 2
 const cat = 3
+const home: Source = 0
 
 test "a vote that comes too late never lands on a computer's next proposal" {
   var town = Town("Mudby", seed: u64(each(0..30)))
-  town.join(ann, "Ann")
-  town.join(bob, "Bob")
-  town.join(cat, "Cat")
+  town.join(ann, home, "Ann")
+  town.join(bob, home, "Bob")
+  town.join(cat, home, "Cat")
   town.run(ann, :start(4))
   town.run(ann, :play(:move_seat(9, 0)))
   town.run(bob, :play(:pass))
@@ -23,7 +24,7 @@ test "a vote that comes too late never lands on a computer's next proposal" {
 
 test "a game can't be started with fewer places than people, or looked at before it starts" {
   var town = Town("Mudby", seed: 1)
-  for client in 1..=4 { town.join(client, "P{client}") }
+  for client in 1..=4 { town.join(client, home, "P{client}") }
 
   expect town.run(ann, :start(3)) fails :bad_size
   expect town.run(ann, each(TownCommand.board, :why(0), :preview(:pass))) fails :not_started
@@ -59,11 +60,11 @@ fn Town.run_if_here(edit self, client: ClientId, command: TownCommand) {
 
 fn Town.take_step(edit self, step: Step) {
   match step {
-    :join(client) => if not @has(client) { @join(client, "P{client}") }
+    :join(client) => if not @has(client) { @join(client, home, "P{client}") }
     :leave(client, parting) => if @has(client) { @leave(client, parting) }
     :rejoin(client, leader) => {
       key = ((@members.get(leader) else return).key else return).expose()
-      if not @has(client) { _ = @rejoin(client, key) }
+      if not @has(client) { _ = @rejoin(client, home, key) }
     }
     :start(client, leaders) => @run_if_here(client, :start(leaders))
     :move_seat(client, from, to) => @run_if_here(client, :play(:move_seat(from, to)))
@@ -86,7 +87,7 @@ fn Town.take_step(edit self, step: Step) {
     ] {
       @run_if_here(client, command)
     }
-    :guess_key(client) => if not @has(client) { _ = @rejoin(client, "0".repeat(32)) }
+    :guess_key(client) => if not @has(client) { _ = @rejoin(client, home, "0".repeat(32)) }
     :pass_all => for client in 0..3 {
       @run_if_here(client, :play(:pass)) catch _ {}
     }
@@ -238,7 +239,7 @@ test "rejoining just after the minute, before time is called, gains no time" {
 
 test "a computer can be made an offer by its name" {
   var town = Town("Mudby", seed: 1)
-  town.join(ann, "Ann")
+  town.join(ann, home, "Ann")
   town.run(ann, :start(3))
   while town.current_game().accounts.purses[0] == 0 or town.current_game().proposal is not none {
     majority = town.current_game().proposal?.majority

@@ -54,15 +54,9 @@ def pause_with_stranger(last_words, stranger_goes_first):
 
 
 def seats_in(reply):
-    return dict(re.findall(r"^  ([AB]) \w+ +Ann +(\d+)", reply, re.M))
-
-
-def check_return(opening, seats):
-    for _ in range(1100):
-        assert "is in session" in Client(STRANGER).go("new Eve\nstart\n")
-
-    reply = Client(PLAYER).go(re.search(r"rejoin .*\n", opening)[0])
-    assert "Ann is back." in reply and seats_in(reply) == seats and "B" in seats, reply
+    """Reads the board, and not the tables of any turns that computers take after it."""
+    board = reply.split("No offers are open.")[0].split("== Round")[-1]
+    return dict(re.findall(r"^  ([AB]) \w+ +Ann +(\d+)", board, re.M))
 
 
 try:
@@ -75,9 +69,15 @@ except OSError:
 server = subprocess.Popen([os.environ["PROGRAM"], "--listen", f"{PLAYER}:{PORT}"], stdout=subprocess.PIPE)
 try:
     assert server.stdout.readline().startswith(b"listening on")
-    check_return(*pause_alone())
+    games = [pause_alone()]
     for last_words in ["leave\n", "quit\n", ""]:
-        for stranger_goes_first in [False, True]:
-            check_return(*pause_with_stranger(last_words, stranger_goes_first))
+        games += [pause_with_stranger(last_words, goes_first) for goes_first in [False, True]]
+
+    for _ in range(1100):
+        assert "is in session" in Client(STRANGER).go("new Eve\nstart\n")
+
+    for opening, seats in games:
+        reply = Client(PLAYER).go(re.search(r"rejoin .*\n", opening)[0])
+        assert "Ann is back." in reply and seats_in(reply) == seats and "B" in seats, reply
 finally:
     server.kill()
