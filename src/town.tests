@@ -22,6 +22,32 @@ test "a vote that comes too late never lands on a computer's next proposal" {
   expect town.run(bob, :vote(true, 20)) fails :no_vote
 }
 
+// Cat defeats Bob's proposal of 19 while Ann is still being asked, and then it's Cat's turn.
+fn defeat_without_ann(seed: Int) -> Town {
+  var town = Town("Mudby", seed: u64(seed))
+  for (client, name) in [(ann, "Ann"), (bob, "Bob"), (cat, "Cat")] { town.join(client, home, name) }
+
+  town.run(ann, :start(3))
+  town.run(ann, :play(:split(0, 1)))
+  town.run(bob, :play(:propose(18)))
+  town.run(ann, :vote(true, 18))
+  town.run(cat, :play(:move_seat(0, 6)))
+  town.run(bob, :play(:propose(19)))
+  town.run(cat, :vote(false, 19))
+  _ = town.take_messages()
+  town
+}
+
+test "a computer that stands in just after a vote doesn't propose" {
+  var town = defeat_without_ann(each(0..40))
+  town.leave(cat, each(Parting.all))
+  _ = tasks.sleep(60s)
+  town.call_time(Clock.monotonic())
+  expect not town.take_messages().any(message => message.text.contains(" proposes "))
+  expect town.run(ann, :vote(true, 19)) fails :no_vote
+  expect town.current_game().council.majority == 18 and town.current_game().mover() == 0
+}
+
 test "a game can't be started with fewer places than people, or looked at before it starts" {
   var town = Town("Mudby", seed: 1)
   for client in 1..=4 { town.join(client, home, "P{client}") }
