@@ -48,6 +48,19 @@ test "a computer that stands in just after a vote doesn't propose" {
   expect town.current_game().council.majority == 18 and town.current_game().mover() == 0
 }
 
+test "a computer waits to propose a number until whoever didn't vote on it has typed a turn" {
+  has_typed = each(false, true)
+  proposals = List.filled_by(20, seed => seed).count(seed => {
+    var town = defeat_without_ann(seed)
+    town.run(cat, :play(:pass))
+    if has_typed { town.run(ann, :play(:pass)) } else { town.take_step(:run_out_of_time) }
+    town.leave(cat, :for_now)
+    town.take_messages().any(message => message.text == "Cat proposes a majority of 19.")
+  })
+
+  expect (proposals > 0) == has_typed
+}
+
 test "a game can't be started with fewer places than people, or looked at before it starts" {
   var town = Town("Mudby", seed: 1)
   for client in 1..=4 { town.join(client, home, "P{client}") }
@@ -350,6 +363,67 @@ test "an account is just what someone who stayed was told, with the player's own
     // The first thing that's told is the notice of their going.
     if step is :leave(leader, _) and was_here.has(leader) {
       away[leader] = copy town.as_told_to(leader, messages)[1..]
+    }
+  }
+}
+
+// ## Late votes
+
+// People mostly play on, and propose the numbers that computers like. Client 0 never votes in time.
+fn any_voting_step(edit rng: random.Rng) -> Step {
+  anyone = rng.below(3)
+  match rng.below(16) {
+    0 => :leave(rng.between(1, 2), if rng.chance(0.7) { :for_now } else { :cut_off })
+    1 | 2 => :rejoin(anyone, anyone)
+    3 => :end_hold(anyone)
+    4 if rng.chance(0.2) => :run_out_of_time
+    5 | 6 => :move_seat(anyone, 3 * rng.below(3), 3 * rng.below(3))
+    7..=11 => :propose(anyone, rng.between(18, 20))
+    else => :vote(rng.between(1, 2), rng.chance(0.5))
+  }
+}
+
+// This goes only by what people type and read. Client 0 never goes, so they hear every turn.
+test "no computer proposes straight after a vote, or where a late vote could land" (seed: u32) {
+  var town = Town("Mudby", seed: u64(seed)), rng = random.new(u64(seed))
+  for step in [Step.join(0), Step.join(1), Step.join(2), Step.start(0, each(3, 4))] {
+    _ = town.hear_step(step)
+  }
+
+  // For each client, the majorities that they were asked about, and may be answering.
+  var owed = List.filled(3, Set<Int>()), was_asked = false
+  while town.game is not none {
+    step = any_voting_step(edit rng)
+    open = town.game?.proposal?.majority
+    (messages, refusal) = town.hear_step(step)
+    var typed_turn: Text? = none
+    match step {
+      :leave(client, _) => owed[client] = Set()
+      :vote(client, _) if refusal is none and town.has(client) =>
+        _ = owed[client].swap_remove(open else panic("it was counted"))
+      :move_seat(client, _, _) | :propose(client, _) if refusal is none and town.has(client) => {
+        owed[client] = Set()
+        typed_turn = "P{client}"
+      }
+      else => {}
+    }
+
+    for message in messages {
+      if message.text.cut_text("> A majority of ").1?.cut(' ').0.to_int() is some(majority) {
+        _ = owed[message.client].add(majority)
+        was_asked = true
+      }
+
+      [name, verb, ..] = message.text.words().list() else continue
+      if message.client != 0 { continue }
+      if verb == "proposes" and typed_turn != name {
+        expect not was_asked
+        expect not owed.any(numbers => numbers.any(number => message.text.ends_with(" {number}.")))
+      }
+
+      if verb is "passes." | "moves" | "splits" | "merges" | "proposes" {
+        (was_asked, typed_turn) = (false, none)
+      }
     }
   }
 }
