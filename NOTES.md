@@ -30,6 +30,7 @@
     round or the last, once and in order.
 18. Everything that I'm caught up on happened while I was away, and is something that I'd have been
     told.
+19. A late vote never lands on a computer's proposal.
 
 ## Other rules that a player would notice
 - The rounds are fixed: three leaders play 6, four play 8 and five play 10. Whoever began one round
@@ -103,8 +104,9 @@
   notices, and always notices passing, and any legal turn that has an offer. So it values power for
   one round only, even when it stands in for someone.
 - A computer only proposes what would be carried if the others voted as it does, given their offers.
-  It makes no proposal straight after a vote that people were asked about, so that a late answer can't
-  land on it.
+- No computer proposes on the turn after a vote that people were asked about, however it came to be
+  playing, nor until a person has been asked for a turn. Nor does it propose a majority that someone
+  who's connected or within their minute was asked about and didn't vote on, until they next type a turn.
 - The server takes 1,000 connections. A line is at most 512 bytes, and after a burst of 50, a
   connection's lines are slowed to ten a second. A connection ends after an hour of silence, if it
   takes none of what's being sent for a minute, or if 64 KB is waiting for it.

@@ -21,7 +21,7 @@ Each leader begins with one bloc of 9 seats, and may have up to three. A turn is
 | `pass` | do nothing |
 
 A vote names its majority, as in `yes 19` or `no 19`, so a slow answer can't count on a different one.
-But a late vote still counts on a new proposal of the same number.
+A late vote still counts on a person's new proposal of the same number, but never on a computer's.
 
 `try split A 4` shows what a move would do, and `why A` shows coalitions that a bloc tips. After each
 round the treasury is shared out, and the most coins at the end wins. Here Bob regrets his proposal:
@@ -86,6 +86,8 @@ the line, finding the sender's town, and the wording and delivery of what's sent
   majority in force, and defeated only when the remaining seats couldn't carry it.
 - A vote only counts if it names the open proposal's majority. A leader who has yet to vote, and names
   the wrong number or none, is refused with the right one.
+- No computer proposes on the turn after a vote that people were asked about, nor a majority on which
+  someone who's connected has yet to answer. Keeping track of who was asked is only tested.
 - Only a carried proposal changes the majority. It's always over half of the seats, and at most three
   quarters.
 - Until the last turn has been taken, there's always someone who can pass or vote.

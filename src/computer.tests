@@ -66,7 +66,7 @@ test "a computer takes an offer that's worth just more than its best move, and n
     each((167, Action.move_seat(6, 3), true), (166, Action.move_seat(6, 0), false))
   game.offer(0, 2, price, :turn(action))
   _ = game.play(1, :split(3, 4))
-  expect (choose(game, 2, edit rng, true) == action) == is_taken
+  expect (choose(game, 2, edit rng, true, []) == action) == is_taken
 }
 
 test "a computer notices any legal turn that has an offer, however it's written" {
@@ -77,7 +77,7 @@ test "a computer notices any legal turn that has an offer, however it's written"
   action = each(Action.split(6, 7), Action.merge(7, 6), Action.pass)
   for payer in [0, 1] { game.offer(payer, 2, 333, :turn(action)) }
 
-  expect choose(game, 2, edit rng, true) == action
+  expect choose(game, 2, edit rng, true, []) == action
 }
 
 test "a computer ignores an offer for a turn that's no longer legal" {

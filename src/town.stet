@@ -10,6 +10,7 @@ import ./keys { Key }
 import ./missed { Missed }
 import ./outboxes { ClientId, MessageKind }
 import ./paused { Source }
+import ./polls { Ballot, Polls }
 import ./protocol { Bid, Name, TownCommand }
 import ./refusal { Refusal }
 import ./view
@@ -53,6 +54,7 @@ pub type Town {
   members: List<Member> = [],  // During a game, there's one for each leader.
   game: Game? = none,
   asked: Question? = none,
+  polls: Polls = Polls(),
   waiting_since: MonotonicTime = MonotonicTime.distant_past(),  // For an answer.
   pub readonly deserted_since: MonotonicTime = MonotonicTime.distant_past(),
   rng: random.Rng,
@@ -363,8 +365,8 @@ pub fn Town.run(edit self, client: ClientId, command: TownCommand) {
     :preview(action) => {
       @tell(leader, view.preview(@names(), @game else fail Refusal.not_started, leader, action))
     }
-    :play(action) => @play(game => game.play(leader, action))
-    :vote(is_for, named) => @play(game => game.vote(leader, is_for, named))
+    :play(action) => @play(leader, game => game.play(leader, action))
+    :vote(is_for, named) => @play(leader, game => game.vote(leader, is_for, named))
     :offer(bid) => @make_offer(leader, bid)
     :preview_offer(bid) => {
       offer = @offer_from(leader, bid)
@@ -418,9 +420,15 @@ fn Town.tell_key(edit self, leader: Leader) {
   @tell(leader, "If you're cut off, come back with: rejoin {@name} {key.expose()}")
 }
 
-fn Town.play(edit self, step: fn(edit Game) -> List<Event> fails Refusal) {
+fn Town.play(edit self, leader: Leader, step: fn(edit Game) -> List<Event> fails Refusal) {
   edit game = @game else fail Refusal.not_started
+  voted_on = game.proposal?.majority
   events = step(edit game)
+  match voted_on {
+    some(majority) => @polls.note_vote(Ballot { voter: @members[leader].name, majority })
+    none => @polls.note_turn(@members[leader].name)
+  }
+
   @report(events)
   @carry_on()
 }
@@ -440,6 +448,18 @@ fn Town.carry_on(edit self) {
   claim before Game.vote(_, leader, _) { old @game is not none and is_vacant(old @members, leader) }
   claim before computer.act(_, leader) { old @game is not none and is_vacant(old @members, leader) }
 
+  // **Late votes.** It never proposes on the turn after a vote that people were asked about, nor a
+  // majority on which someone who's connected has yet to answer.
+  claim before Game.play(game, _, action) {
+    if action is :propose(majority) {
+      (old @polls).latest_turn != game.turns_taken - 1 and every member in old @members {
+        member.client is none or every ballot in (old @polls).unanswered {
+          ballot.voter != member.name or ballot.majority != majority
+        }
+      }
+    }
+  }
+
   // **No stalling.** A game that anyone's connected to only waits for such people.
   claim if @game is some(game) and @members.any(member => member.client is not none) {
     not game.is_over()
@@ -451,6 +471,7 @@ fn Town.carry_on(edit self) {
   while not @is_deserted() {
     invariant same_but_for_missed(old @members, @members)
       and (@game is none or old @game is not none)
+      and @polls == old @polls
 
     edit game = @game else return
     if game.is_over() { return @finish() }
@@ -458,8 +479,9 @@ fn Town.carry_on(edit self) {
 
     // Someone may still be answering a vote that was decided without them, and their answer mustn't
     // land on a new proposal of the same number.
-    may_propose = @asked?.is_vote != true
-    events = computer.act(edit game, leader, edit @rng, may_propose) catch _ {
+    may_propose = @asked?.is_vote != true and not @polls.is_just_before(game.turns_taken)
+    avoided = @polls.owed_by(@members.filter(each => each.is_playing()).map(each => each.name))
+    events = computer.act(edit game, leader, edit @rng, may_propose, avoided) catch _ {
       panic("a computer's play is legal")
     }
 
@@ -478,6 +500,9 @@ fn Town.ask(edit self) {
   if @asked == question { return }
   @asked = question
   @waiting_since = Clock.monotonic()
+  if game.proposal is some(open) {
+    @polls.ask(game.turns_taken, game.awaited().map(leader => @members[leader].name), open.majority)
+  }
 
   for leader in @present() { @tell(leader, view.prompt(@names(), game, leader)) }
 }
@@ -527,6 +552,7 @@ fn Town.finish(edit self) {
   @game = none
   @asked = none
   @members.retain(member => member.client is not none)
+  @polls.end_game(@names())
 }
 
 pub fn Town.take_ending(edit self) -> Ending? { @ending.take() }
