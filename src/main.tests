@@ -958,6 +958,49 @@ test "the result is there while another game is played, and gives no place in it
   })
 }
 
+fn tied_result(rejoin: Str) -> Text {
+  """
+    Your game in {town_in(rejoin)} is over.
+    Coins: Ann 2000, Bob 2000, Cat 2000.
+    == The council rises. Ann, Bob and Cat share the win! ==
+
+    """
+}
+
+test "those who were connected at the end get the result too, until they're in a newer game"
+    with scenarios {
+  with_server(() => {
+    (_, bobs, cats) = start_game_with_keys()
+    pass_turns(0, 18)
+    connect("bob again")
+    expect send("bob again", bobs) == "{tied_result(bobs)}Bob is back.\n"
+    expect receive("bob") == "You've rejoined on another connection. Goodbye.\n"
+
+    close("cat")
+    connect("cat")
+    expect send("cat", cats) == tied_result(cats)
+    expect send("cat", "say hello") == "No: you aren't on a council. Type new NAME, or towns.\n"
+
+    _ = send("ann", "start")
+    for connection in ["bob", "bob again"] { close(connection) }
+
+    expect account_on_rejoining("Bob", bobs) == ""
+    expect send("cat", cats) == tied_result(cats)
+  })
+}
+
+test "someone who's on a council gets the result, and stays where they are" with scenarios {
+  with_server(() => {
+    bobs = start_game_with_keys().1
+    pass_turns(0, 18)
+    _ = found_town("elsewhere", "Dan")
+    (connection, name) = each(("bob", "Bob"), ("elsewhere", "Dan"))
+    expect send(connection, bobs) == tied_result(bobs)
+    expect receive("ann") == ""
+    expect send(connection, "say hello") == "<{name}> hello\n"
+  })
+}
+
 test "a town that's kept for its result can't be found or joined" with scenarios {
   with_server(() => {
     rejoin = start_game_of_two()
