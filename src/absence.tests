@@ -250,19 +250,19 @@ fn Session.go(edit self, who: Who, way: Way) {
   }
 }
 
-test "just those who were away at the end, and hadn't left, get the result for half an hour" (
-  bob: Exit,
-  cat: Exit,
+test "everyone who played and hasn't left gets the result for half an hour, or their newer game" (
+  exits: [Exit; 2],
+  after_end: [Way; 2],
   plays_again: Bool,
-  ann: Way,
+  in_next_game: [Way; 3],
 ) with Shared = state.new() {
   with_timer(() => {
-    var session = Session(3), away = List<Who>()
+    var session = Session(3), ways = List.filled(3, Way.stays)
     for steps in 0..Int.max_value() {
-      for (who, exit) in [(1, bob), (2, cat)] {
+      for at, exit in exits {
         if steps != exit.after_steps or session.is_over() { continue }
-        session.go(who, exit.way)
-        if exit.way is :drops | :quits { away.push(who) }
+        session.go(at + 1, exit.way)
+        ways[at + 1] = exit.way
       }
 
       if session.is_over() { break }
@@ -271,23 +271,47 @@ test "just those who were away at the end, and hadn't left, get the result for h
 
     [.., coins, "", winner, _] = session.news.lines() else panic("there's no result")
     result = "{coins}\n{winner}\n"
+    for at, way in after_end {
+      if ways[at + 1] is not :stays { continue }
+      session.go(at + 1, way)
+      ways[at + 1] = way
+    }
+
+    is_in_next_game = ways.map(way => plays_again and way is :stays)
     if plays_again {
       send(session.players[0].id else panic("Ann stayed"), "start")
     }
 
-    session.go(0, ann)
+    for who, way in in_next_game {
+      if ways[who] is not :stays { continue }
+      session.go(who, way)
+      ways[who] = way
+    }
 
     var waited = 0s
     for since_end in [0s, 30m - tick, 30m] {
       _ = tasks.sleep(since_end - waited)
       waited = since_end
-      for who in [1, 2] {
+      for who, player in session.players {
+        // The clock could finish the next game, so its players only ask at once.
+        if is_in_next_game[who] and since_end > 0s { continue }
         id = connect()
-        send(id, session.players[who].rejoin_line)
-        is_owed = away.has(who) and since_end < 30m
-        expect receive(id).ends_with(result) == is_owed
+        send(id, player.rejoin_line)
+        reply = receive(id)
+        has_place = since_end == 0s
+          and (ways[who] is :stays or (is_in_next_game[who] and ways[who] is not :leaves))
+        is_owed = ways[who] is not :leaves and not is_in_next_game[who] and since_end < 30m
+        back = "{names[who]} is back.\n"
+        expect reply.contains(back) == has_place
+        expect reply.contains(" is over.") == is_owed
+        if is_owed {
+          expect reply.ends_with(result + if has_place { back } else { "" })
+        }
+
         hang_up(id)
       }
+
+      for edit player in session.players { hang_up(player.id.take() else continue) }
     }
   })
 }

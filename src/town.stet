@@ -534,10 +534,9 @@ fn Town.begin_round(edit self, heading: Str) {
 
 // The people stay, so that they can play again.
 fn Town.finish(edit self) {
-  // **Results.** It's kept under the key of everyone who's away and still has one, and no other.
+  // **Results.** It's kept under the key of everyone who still has one, and no other.
   claim @ending is some(ending) and every key: Key {
-    ending.keys.has(key)
-      == any member in old @members { member.client is none and member.key == key }
+    ending.keys.has(key) == any member in old @members { member.key == key }
   }
 
   outcome = view.result(@names(), @current_game())
