@@ -81,14 +81,16 @@
   the computer played nothing.
 - There's no account when a key takes over a connection that still counts as connected.
 - A line that dies without closing counts as connected until the server notices, so the clock passes
-  for that player. If the game ends first, they weren't away at its end, and get no result.
+  for that player.
 - A game that nobody's connected to is paused, with nothing played, for 30 minutes and then dropped.
 - A pause stops the clock. If someone's back while two or more are still within their minute, it goes
   on from where it stopped. Otherwise the turn or vote gets its whole time again, once there's a rival
   to keep waiting.
-- For 30 minutes after a game ends, `rejoin` with the key of anyone who was away at its end, other
-  than by `leave`, gives the final coins and who won, even if they're now on another council. It gives
-  no place, and the connection stays open. Only a town's latest finished game is kept.
+- For 30 minutes after a game ends, `rejoin` with the key of anyone who played it gives the final coins
+  and who won, unless they typed `leave` during it or since. The connection stays open. Only a town's
+  latest finished game is kept.
+- If that key still has a place in the town, the return to it follows the result. A connection that's
+  already on a council gets just the result. If the place is in a newer game, the key only rejoins.
 - A town that's kept only for its result isn't listed, and can't be joined.
 - If all 1,024 town names are in use, a new town takes the name of the oldest that's kept only for its
   result. Failing that, it takes a paused game's: the oldest of the address that has the most. An

@@ -50,10 +50,9 @@ be made at any point, and uses no turn.
 - Computers take offers, and make none. To them, all of the power is worth 1,000 coins.
 
 If you're cut off, come back with the `rejoin` line that you were given at the start. No computer plays
-for you for a minute, though the clock still runs: two minutes for a turn, and one for a vote. If the
-game ends without you, the same line gives you the result for half an hour. But a line that dies
-unnoticed still counts as connected, so if the game ends before the server notices, you may miss the
-result.
+for you for a minute, though the clock still runs: two minutes for a turn, and one for a vote. For half
+an hour after the game ends, the same line gives you the result, unless you've typed `leave`. If you
+still have a place in the town, you then return to it. If that place is in a newer game, you only rejoin.
 
 When you rejoin after being cut off or typing `quit`, "While you were away:" begins an account of what
 you'd have been told: turns, votes, offers, payouts, talk, and comings and goings, but no prompts. It
@@ -126,8 +125,9 @@ the line, finding the sender's town, and the wording and delivery of what's sent
 - During a game, only a place's key gives it to another connection, and a town always accepts that
   key. A player who's cut off keeps their key, and one who leaves disturbs nobody else's place or key.
   A key is 16 random bytes.
-- Only the keys of those who were away at a game's end open its result. Each works for half an hour, if
-  the result is still kept. Keeping and finding it, and that `leave` cancels a key, are only tested.
+- A game's result is kept under the key of everyone who still has one at its end, connected or not, and
+  no other. Each works for half an hour, if the result is still kept. Keeping and finding it, that `leave`
+  cancels a key, and the choice between the result and a newer game, are only tested.
 - When a paused game has to make room for a new town, an address doesn't lose one that it can rejoin
   while there's another whose players' addresses all have more paused games.
 - One function alone can put a key into words, and it addresses them to that key's owner. Only

@@ -18,7 +18,8 @@ import ./town { Town }
 // **Keys.** A key is only read to tell it to its owner, and to check one that's offered for a
 // place or a result.
 claim never uses Key.expose except [Town.tell_key]
-claim never uses Key.matches except [Town.rejoin, Ending.text_for]
+claim never uses Key.matches except [Town.rejoin, Town.has_place_for, Ending.text_for]
+claim never uses Town.has_place_for except [State.rejoin]
 claim never uses Ending.text_for except [State.rejoin]
 
 // **Holds.** A computer only plays from the one place that checks whom it may play for.

@@ -106,7 +106,12 @@ fn State.join(edit self, edit tx: Tx, client: ClientId, town_name: Str, name: Na
 fn State.rejoin(edit self, edit tx: Tx, client: ClientId, typed_town: Str, key: Str) {
   name = town_names.find(typed_town)
   if name is some(known) and @endings.get(known)?.text_for(key, Clock.monotonic()) is some(text) {
-    return @outboxes.tell(edit tx, client, text)
+    has_place = @towns.get(known)?.has_place_for(key) else false
+    is_in_newer_game = has_place and @towns.at(known).has_game()
+    if not is_in_newer_game {
+      @outboxes.tell(edit tx, client, text)
+      if not has_place or @town_of.has(client) { return }
+    }
   }
 
   if @town_of.has(client) { fail Refusal.already_seated }
@@ -124,7 +129,12 @@ fn State.rejoin(edit self, edit tx: Tx, client: ClientId, typed_town: Str, key: 
 }
 
 fn State.leave(edit self, edit tx: Tx, client: ClientId, parting: Parting) {
-  @change_town(edit tx, @town_of.at(client), town => town.leave(client, parting))
+  name = copy @town_of.at(client)
+  if parting is :for_good and edit @endings.get_to_edit(name) is some(ending) {
+    ending.cancel(@towns.at(name).key_of(client))
+  }
+
+  @change_town(edit tx, name, town => town.leave(client, parting))
   @town_of.remove(client)
 }
 

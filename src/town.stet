@@ -130,6 +130,16 @@ pub fn Town.new(name: Str, seed: u64) -> Town { Town { name, rng: random.new(see
 
 pub fn Town.is_open(self) -> Bool { @game is none and @members.size < blocs.max_leaders }
 
+pub fn Town.has_game(self) -> Bool { @game is not none }
+
+pub fn Town.has_place_for(self, key: Str) -> Bool {
+  @members.any(member => member.key is some(own) and own.matches(key))
+}
+
+pub fn Town.key_of(self, client: ClientId) -> Key {
+  @members[@leader_at(client)].key else panic("a person has a key")
+}
+
 pub fn Town.is_deserted(self) -> Bool { @present().is_empty() }
 
 pub fn Town.is_abandoned(self) -> Bool {
@@ -542,7 +552,7 @@ fn Town.finish(edit self) {
   outcome = view.result(@names(), @current_game())
   @ending = Ending(
     "Your game in {@name} is over.\n{view.purses(@names(), @current_game())}\n{outcome}",
-    @members.filter(member => member.client is none).filter_map(member => member.key),
+    @members.filter_map(member => member.key),
     Clock.monotonic(),
   )
 
