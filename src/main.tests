@@ -1235,6 +1235,69 @@ test "a rival who keeps rejoining to talk can't cut off a player on a slow link"
   })
 }
 
+const long_talk = "say {"a".repeat(500)}\n".repeat(47)
+
+fn hang_up_after(text: Str) {
+  _ = write_bytes("passing", text, 10ms)
+  close("passing")
+}
+
+test "whatever a rival floods a game with, a slow reader's prompt is under 30 KB away"
+    with scenarios {
+  set_time_limit(120s)
+  with_server(() => {
+    town = found_town("ann", "Ann")
+    join("bob", town, "Bob")
+    join("cat", town, "Cat")
+    flood = each("stranger", "bursts", "one line", "drops")
+    if flood == "stranger" {
+      for _ in 0..20 { hang_up_after("join {town} Eve\n{long_talk}leave\n") }
+    }
+
+    rejoin = rejoin_line(send("ann", "start"))
+    if flood == "bursts" {
+      for _ in 0..20 { hang_up_after("{rejoin}\n{long_talk}") }
+    }
+
+    if flood == "drops" {
+      for _ in 0..400 { hang_up_after("{rejoin}\n") }
+    }
+
+    if flood == "one line" {
+      for _ in 0..3 { _ = send_raw("ann", long_talk) }
+    }
+
+    _ = send("ann again", "{rejoin}\npass")
+
+    waiting = receive("bob")
+    expect waiting.size < 30_000 and waiting.contains(bobs_turn)
+    expect send("bob", "split D 4").starts_with("Bob splits 4 seats")
+  })
+}
+
+test "while a rival floods a game, ordinary talk gets through, and 100 bytes a second keeps up"
+    with scenarios {
+  set_time_limit(120s)
+  with_server(() => {
+    rejoin = start_game()
+    var heard = ""
+    began = checkpoint().at
+    for line in 0..6 {
+      _ = send("cat", "say {"{line}".repeat(100)}")
+      while checkpoint().at - began < 10_000 * (line + 1) {
+        _ = send_raw("passing", "{rejoin}\n{long_talk}")
+        close("passing")
+        heard.add(receive("bob"))
+        wait(1s)
+      }
+    }
+
+    for line in 0..6 { expect heard.contains("<Cat> {"{line}".repeat(100)}\n") }
+
+    expect heard.size < 60 * 100
+  })
+}
+
 test "a shutdown says goodbye, and doesn't wait for an idle player" with scenarios {
   with_server(() => {
     connect("ann")
