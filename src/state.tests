@@ -459,3 +459,118 @@ test "however a game was paused, a stranger can't take it from a player at anoth
     expect answer_to(player.rejoin).contains("P{who} is back.\n")
   }
 }
+
+// ## Floods
+
+type Length = Int where 1 <= it <= 508
+type Seconds = Int where 1 <= it <= 30
+
+type Nuisance =
+  | say(Who, Length)
+  | go(Who, Parting)
+  | come(Who, Address)
+  | start(Who)
+  | wait(Seconds)
+
+// `backlog` is how many bytes would be waiting for someone who reads 100 a second.
+data Listener { id: ClientId, backlog: Int = 0, knows_of_gap: Bool = false }
+
+fn Listener.listen(edit self) -> Text {
+  heard = Player { id: @id }.output().text
+  @backlog += heard.size
+
+  // Even behind an account's 16 KB, this is under 30 seconds at 1,000 bytes a second.
+  expect @backlog < 13_000
+  heard
+}
+
+// Someone has just come or gone. Either that's told, or it's known that some of it isn't.
+fn Listener.expect_news_of(edit self, name: Str) {
+  heard = @listen()
+  if heard.contains("comings and goings are left out") {
+    @knows_of_gap = true
+  } else if heard.starts_with("{name} has left. A computer") {
+    return
+  } else if heard.starts_with("{name} ") {
+    @knows_of_gap = false
+  } else {
+    expect @knows_of_gap
+  }
+}
+
+fn is_accepted(id: ClientId, line: Str) -> Bool {
+  {
+    command = protocol.parse(line)
+    shared_state.change(Shared, (state, tx) => state.run(edit tx, id, command))
+  } catch _ {
+    return false
+  }
+
+  true
+}
+
+data Rival { name: Text, id: ClientId? = none, rejoin: Text? = none }
+
+fn Rival.annoy(edit self, edit bob: Listener, town: Str, nuisance: Nuisance) {
+  match nuisance {
+    :say(_, length) => {
+      words = "a".repeat(length)
+      is_said = is_accepted(@id else return, "say {words}")
+      expect bob.listen() == if is_said { "<{@name}> {words}\n" } else { "" }
+    }
+    :go(_, parting) => {
+      go(@id.take() else return, parting)
+      if parting is :for_good { @rejoin = none }
+      bob.expect_news_of(@name)
+    }
+    :come(_, address) => {
+      id = connect_from(address)
+      if not is_accepted(id, @rejoin else "join {town} {@name}") { return hang_up(id) }
+      if replace(edit @id, id) is some(previous) { hang_up(previous) }
+      bob.expect_news_of(@name)
+    }
+    :start(_) => order(@id else return, "start")
+    :wait(_) => {}
+  }
+}
+
+fn Rival.listen(edit self) {
+  heard = Player { id: @id else return }.output().text
+  if heard.cut_text("come back with: ").1 is some(rest) { @rejoin = copy rest.cut('\n').0 }
+}
+
+test "whatever rivals repeat, a slow reader keeps up, and gets all of another's ordinary talk" (
+  nuisances: List<Nuisance>,
+  has_started: Bool,
+) with Shared = new() {
+  set_time_limit(120s)
+  var bob = Listener { id: connect() }
+  order(bob.id, "new Bob")
+  town = shared_state.read(Shared, state => copy state.town_of.at(bob.id))
+  cat = connect()
+  order(cat, "join {town} Longestname3")
+  _ = bob.listen()
+
+  var rivals = List.filled_by(3, who => Rival { name: "Longestname{who}" }), seconds = 0
+  var steps = List.filled_by(3, who => Nuisance.come(who, stranger))
+  if has_started { steps.push(:start(0)) }
+  for _ in 0..100 { steps.extend(nuisances.first_items(6)) }
+
+  for step in steps {
+    match step {
+      :say(who, _) | :go(who, _) | :come(who, _) | :start(who) =>
+        rivals[who].annoy(edit bob, town, step)
+      :wait(length) => for _ in 0..length {
+        _ = tasks.sleep(1s)
+        bob.backlog = max(bob.backlog - 100, 0)
+        seconds += 1
+        if seconds % 10 != 0 { continue }
+        order(cat, "say {"c".repeat(100)}")
+        expect bob.listen() == "<Longestname3> {"c".repeat(100)}\n"
+      }
+    }
+
+    _ = (bob.listen(), Player { id: cat }.output())
+    for edit rival in rivals { rival.listen() }
+  }
+}
