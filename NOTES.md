@@ -1,9 +1,12 @@
 # Notes
 
 ## Open questions
-- Is it all right that a long account leaves out some talk? The ticket puts all talk in it, but then a
-  rival could talk until the account disconnects its reader, against rule 10. For now, an account
-  follows the 16 KB rule for any player who's behind.
+- Should an account leave talk out sooner than at 16 KB? Others' talk, comings and goings can put about
+  9 KB ahead of a prompt, or 26 KB just after a full account. The game's own news and offers aren't
+  rationed, so in that second case, on a big council, they could take a prompt past 30 seconds at 1,000
+  bytes a second. For now it stays at 16 KB.
+- Is a "letter" of ordinary talk one byte? For now it is, so other alphabets use the ration up faster. If
+  it counted letters, four rivals could outrun someone who reads 100 bytes a second.
 
 ## What must always hold
 1. The total number of seats never changes.
@@ -17,7 +20,7 @@
    finishing.
 8. A legal turn is accepted and does just what it says, and only a carried vote changes the majority.
 9. Nobody else is told my key.
-10. Nobody can get me disconnected by talking, or by coming and going.
+10. Nobody can cost me a turn or my connection by talking, or by coming and going.
 11. A stranger at another address can't crowd out my paused game by abandoning more of their own,
     even one who played in it.
 12. My vote is never counted on a majority other than the one that I named.
@@ -112,6 +115,14 @@
 - The server takes 1,000 connections. A line is at most 512 bytes, and after a burst of 50, a
   connection's lines are slowed to ten a second. A connection ends after an hour of silence, if it
   takes none of what's being sent for a minute, or if 64 KB is waiting for it.
+- Talk is charged as it's shown, with the name and the line's end. A line that doesn't fit in the ration
+  is refused whole, with the seconds to wait, and costs nothing.
+- A ration belongs to one of a town's five places, and lasts from game to game. A newcomer gets a free
+  place that their address last had, or else the one with the most talk left. So if strangers have used
+  up every free place's ration, a newcomer waits up to eight seconds to say 100 letters.
+- Joining, leaving before a game, dropping, `quit` and rejoining each use one notice of the ration. When
+  one is left out, each of the others is told so, once until the next gets through or a round begins.
+  Leaving a game for good, a minute's running out and a player's own "is back" are never rationed.
 - While 16 KB is waiting for a player, talk and comings and goings are left out, and they're told so.
   They still get everything about the game, including its offers. The same goes for an account, from
   the point where it reaches 16 KB. Rounds that are left out don't count toward that.

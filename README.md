@@ -59,6 +59,16 @@ you'd have been told: turns, votes, offers, payouts, talk, and comings and going
 goes back no further than the start of the round before this one. Once it reaches 16 KB, it leaves out
 talk and comings and goings, and says so. There's no account if your old line still counted as connected.
 
+Talk is rationed, so that nobody can bury a slow reader. Each place on a council may say 1,600 bytes at
+once, counting the name, and gets 15 back each second. That's enough for 100 letters every ten seconds,
+or three lines of 500 after two quiet minutes. More is refused, and the sender is told. Ten of a place's
+comings and goings are told at once, and then one each 30 seconds. The rest are left out, with a notice.
+Leaving or rejoining doesn't refill either ration, and a rejoin is never refused for them.
+
+The slowest reading that's provided for is 100 bytes a second, which keeps up with all that the others
+can say. At 1,000 bytes a second, you get each prompt within 30 seconds, whatever they say. The game's
+own news and offers aren't rationed, so a lot of those on top of a full account could take longer.
+
 Games are kept in memory, so they end when the server does. Connections aren't encrypted. Nobody can be
 muted or kept out: any stranger may join a town, talk in it and start its game.
 
@@ -161,8 +171,8 @@ the line, finding the sender's town, and the wording and delivery of what's sent
   depends on another's.
 - When the clock runs out, that no player can put it back while another is waiting, even by dropping
   and rejoining, and that it ends a game in which nobody speaks. That nothing is played in a pause.
-- That others can't get a player on a slow link disconnected by talking, or by coming and going. This
-  doesn't always hold: a flood of talk can cost a slow reader a turn, or their connection (REVIEWS.md).
+- The rations, and that others can't cost a slow reader a turn or their connection by talking, or by
+  coming and going. slow/lines.py tries that on real sockets, and takes a few minutes.
 - That a paused game counts for the right addresses, and is kept for half an hour unless it's chosen to
   make room. That only a town's latest result is kept, and that it makes room before a paused game.
 - The computers' choices and what they make of offers, joining and leaving, and the limits on lines and

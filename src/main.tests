@@ -1184,17 +1184,22 @@ test "a line that's too long is skipped, unless it's the first" with scenarios {
   })
 }
 
-test "a flood of talk is slowed, and none of it is lost" with scenarios {
+const too_much_talk = "No: that's too much talk, so nobody heard it. Try again in"
+
+test "a flood of talk is slowed, and each line is either heard or refused" with scenarios {
   with_server(() => {
     join("bob", found_town("ann", "Ann"), "Bob")
-    _ = write_bytes("ann", "say hello\n".repeat(200), 10ms)
+    var replies = write_bytes("ann", "say hello\n".repeat(200), 10ms).bytes().utf8_lossy()
     wait(5s)
     var heard = write_bytes("bob", "", 10ms).bytes().utf8_lossy()
     expect 95 <= heard.count("\n") <= 105
 
     wait(11s)
     heard.add(receive("bob"))
-    expect heard == "<Ann> hello\n".repeat(200)
+    replies.add(receive("ann"))
+
+    // In those 15 seconds, the ration comes to 1,825 bytes.
+    expect heard == "<Ann> hello\n".repeat(152) and replies.count(too_much_talk) == 48
   })
 }
 
@@ -1295,6 +1300,46 @@ test "while a rival floods a game, ordinary talk gets through, and 100 bytes a s
     for line in 0..6 { expect heard.contains("<Cat> {"{line}".repeat(100)}\n") }
 
     expect heard.size < 60 * 100
+  })
+}
+
+test "three long lines get through after five quiet minutes, and a fourth has to wait"
+    with scenarios {
+  with_server(() => {
+    join("bob", found_town("ann", "Longestname0"), "Bob")
+    words = "a".repeat(500)
+    for _ in 0..2 {
+      expect send_raw("ann", "say {words}\n".repeat(4)).ends_with("{too_much_talk} 31 seconds.\n")
+      expect receive("bob") == "<Longestname0> {words}\n".repeat(3)
+      wait(5m)
+    }
+  })
+}
+
+const too_many_trips = "Some comings and goings are left out.\n"
+
+test "too many comings and goings are left out with a notice, and nobody else's are"
+    with scenarios {
+  with_server(() => {
+    (anns, bobs, _) = start_game_with_keys()
+    wait(30s)
+    for _ in 0..8 { hang_up_after("{anns}\n") }
+
+    trip = "Ann is back.\nAnn has gone offline. No computer will play for them for a minute.\n"
+    expect receive("cat") == trip.repeat(5) + too_many_trips
+    close("bob")
+    expect receive("cat") == bob_is_cut_off
+
+    // She still gets back in, with all that's her own, and an account has the notice too.
+    close("ann")
+    expect account_on_rejoining("Ann", anns) == bob_is_cut_off
+    expect receive("cat") == too_many_trips
+    expect account_on_rejoining("Bob", bobs) == too_many_trips
+
+    wait(30s)
+    _ = receive("cat")
+    _ = send("ann", "quit")
+    expect receive("cat").starts_with("Ann has gone offline. A computer stands in.\n")
   })
 }
 

@@ -58,4 +58,9 @@ pub const rules = """
   that you pass, or vote no. If you're cut off, you have a minute to rejoin before a
   computer stands in, and the clock runs on. When you rejoin, you get an account of what
   you missed in this round and the last.
+
+  Talk is rationed, so that nobody can bury a slow reader. Each place on a council may say
+  1600 bytes at once, counting the name, and gets 15 back each second. More is refused.
+  Ten of its comings and goings are told at once, and then one each 30 seconds. The rest
+  are left out, with a notice. Leaving or rejoining doesn't refill either ration.
   """

@@ -22,6 +22,7 @@ pub type Refusal =
   | town_is_full
   | name_is_taken
   | bad_speech
+  | too_much_talk(seconds: Int)
   | bad_number
   | bad_size
   | not_started
@@ -66,6 +67,7 @@ pub table Refusal.message(self) -> Text {
   :town_is_full         => "that council is full."
   :name_is_taken        => "someone on that council has that name."
   :bad_speech           => "say needs some words, with no control characters."
+  :too_much_talk(wait)  => "that's too much talk, so nobody heard it. Try again in {wait.with_noun("second", "seconds")}."
   :bad_number           => "that isn't a number."
   :bad_size             => "a council has 3 to 5 leaders, counting everyone who's here."
   :not_started          => "no game is being played. Type start when everyone's here."

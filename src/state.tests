@@ -1,3 +1,5 @@
+import ./blocs
+
 test "abandoned games can't use up the names of towns" {
   var state = State {}, tx = Tx.for_test()
   resident = state.connect(edit tx, source: 0)
@@ -171,6 +173,7 @@ test "whoever comes and goes, a player speaks as themselves, to just their own t
   var players = List.filled_by(4, _ => Player { id: connect() })
   opening: List<Step> = [:found(0), :join(1, 0), :start(0), :found(2)]
   for step in opening + steps {
+    _ = tasks.sleep(1m)  // Nobody's ration runs out.
     rejoined = take_step(edit players, step)
     for edit player in players { player.listen(rejoined) }
 
@@ -205,6 +208,7 @@ test "whatever others do, and however often, a player who's behind isn't cut off
 
   if each(false, true) { _ = take_step(edit players, :start(0)) }
   for _ in 0..400 {
+    _ = tasks.sleep(1m)  // Rations fill again.
     for step in steps.first_items(6) {
       rejoined = take_step(edit players, step)
       for edit player in players { player.listen(rejoined) }
@@ -238,7 +242,7 @@ test "a player who's behind is told of every offer, and a flood of them doesn't 
   // the others fill her outbox with talk, and make every offer that they can around each vote.
   (slow, others) = (ids[1], [0, 2, 3, 4])
   _ = Player { id: slow }.output()
-  for _ in 0..40 { order(ids[0], "say {"a".repeat(500)}") }
+  talk_at_length(ids[0], lines: 40)
 
   var heard = ""
   for turn, mover in [2, 3, 4, 0, 2, 3, 4, 0] {
@@ -298,12 +302,19 @@ fn answer_to(rejoin: Str) -> Text {
 
 const long_line = "say {"a".repeat(500)}"
 
+// This keeps within the ration. These tests run no timer, so nobody's turn runs out meanwhile.
+fn talk_at_length(id: ClientId, lines: Int) {
+  for _ in 0..lines {
+    expect is_accepted(id, long_line)
+    _ = tasks.sleep(35s)
+  }
+}
+
 test "a flood of talk is cut short in an account, and the game's news isn't" with Shared = new() {
   (ids, rejoin) = start_with(3)
   order(ids[0], "pass")
   hang_up(ids[0])
-  for _ in 0..200 { order(ids[1], long_line) }
-
+  talk_at_length(ids[1], lines: 200)
   order(ids[1], "pass")
 
   // Each line has 516 bytes, so it takes 32 to reach 16 KB.
@@ -329,7 +340,7 @@ test "talk in a round that's left out doesn't crowd out later talk" with Shared 
   order(ids[0], "quit")
   flooded_round = each(1, 2)
   if flooded_round == 2 { play_until_round(ids, 2) }
-  for _ in 0..40 { order(ids[1], long_line) }
+  talk_at_length(ids[1], lines: 40)
 
   play_until_round(ids, flooded_round + 1)
   order(ids[1], "say Later")
@@ -346,7 +357,7 @@ test "an account has room for a flood of talk and then two rounds full of offers
   // The first leader began round 6, and isn't needed again until the end of round 7.
   hang_up(ids[0])
   _ = Player { id: ids[1] }.output()
-  for _ in 0..40 { order(ids[1], long_line) }
+  talk_at_length(ids[1], lines: 40)
 
   var heard = ""
   for mover in [1, 2, 3, 4, 1, 2, 3, 4] {
@@ -573,4 +584,69 @@ test "whatever rivals repeat, a slow reader keeps up, and gets all of another's 
     _ = (bob.listen(), Player { id: cat }.output())
     for edit rival in rivals { rival.listen() }
   }
+}
+
+test "a stranger who keeps coming back to talk leaves a newcomer's ration alone"
+    with Shared = new() {
+  host = connect()
+  order(host, "new Ann")
+  town = shared_state.read(Shared, state => copy state.town_of.at(host))
+  for _ in 0..20 {
+    id = connect_from(stranger)
+    order(id, "join {town} Eve")
+    for _ in 0..47 { order(id, long_line) }
+
+    go(id, :for_good)
+  }
+
+  expect Player { id: host }.output().text.count("<Eve>") == 3
+  cat = connect_from(2)
+  order(cat, "join {town} Cat")
+  for _ in 0..3 { order(cat, long_line) }
+
+  expect Player { id: host }.output().text
+    == "Cat has joined.\n" + "<Cat> {"a".repeat(500)}\n".repeat(3)
+}
+
+test "behind a full account and four rivals' floods, a prompt is still under 30 KB away"
+    with Shared = new() {
+  (ids, rejoin) = start_with(5)
+  keys = ids[1..].map(id => rejoin_line(id))
+  for turn in 0..26 {
+    mover = (turn / 5 + turn % 5) % 5
+    order(
+      ids[mover],
+      if turn < 10 { "split {blocs.letter(3 * mover)} {2 + mover % 2}" } else { "pass" },
+    )
+  }
+
+  // The first leader began round 6, and isn't needed again until the end of round 7.
+  hang_up(ids[0])
+  talk_at_length(ids[1], lines: 40)
+  _ = tasks.sleep(5m)
+  for mover in [1, 2, 3, 4, 1, 2, 3] {
+    order(ids[mover], "move {blocs.letter(3 * mover)} {blocs.letter(3 * mover + 1)}")
+  }
+
+  reader = Player { id: connect() }
+  _ = reader.output()
+  order(reader.id, rejoin)
+  var heard = reader.output().text
+  for key in keys {
+    for _ in 0..20 {
+      id = connect()
+      order(id, key)
+      for _ in 0..20 { order(id, "say {"a".repeat(84)}") }
+
+      hang_up(id)
+      heard.add(reader.output().text)
+    }
+  }
+
+  last = connect()
+  for line in [keys[3], "pass"] { order(last, line) }
+
+  heard.add(reader.output().text)
+  expect heard.contains(left_out) and heard.contains("> Your turn, Longestname0")
+  expect heard.size < 30_000
 }

@@ -12,6 +12,7 @@ import ./outboxes { ClientId, MessageKind }
 import ./paused { Source }
 import ./polls { Ballot, Polls }
 import ./protocol { Bid, Name, TownCommand }
+import ./rations { Place, Rations }
 import ./refusal { Refusal }
 import ./view
 
@@ -31,6 +32,7 @@ data Member {
   client: ClientId? = none,
   key: Key? = none,
   source: Source? = none,  // Where they last connected from.
+  place: Place? = none,    // Whose ration they use.
   held_until: MonotonicTime? = none,
   missed: Missed? = none,  // While they're away, and may come back.
 }
@@ -58,6 +60,8 @@ pub type Town {
   waiting_since: MonotonicTime = MonotonicTime.distant_past(),  // For an answer.
   pub readonly deserted_since: MonotonicTime = MonotonicTime.distant_past(),
   rng: random.Rng,
+  rations: Rations,
+  warned: Set<Text> = Set(),  // Who knows that comings and goings are being left out.
   unsent: List<Message> = [],
   ending: Ending? = none,  // Of a game that has just finished, until it's taken.
 } where members.size <= blocs.max_leaders
@@ -126,7 +130,9 @@ spec fn keeps_places(was: [Member], now: [Member]) -> Bool {
   }
 }
 
-pub fn Town.new(name: Str, seed: u64) -> Town { Town { name, rng: random.new(seed) } }
+pub fn Town.new(name: Str, seed: u64) -> Town {
+  Town { name, rng: random.new(seed), rations: Rations(Clock.monotonic()) }
+}
 
 pub fn Town.is_open(self) -> Bool { @game is none and @members.size < blocs.max_leaders }
 
@@ -168,15 +174,40 @@ fn Town.leader_at(self, client: ClientId) -> Leader {
   @members.find_where(member => member.client == client) else panic("the client is in this town")
 }
 
+fn Town.place_of(self, leader: Leader) -> Place {
+  @members[leader].place else panic("a person has a place")
+}
+
 // ## Coming and going
+
+// Whether there's ration left to say that someone has come or gone. If there isn't, the others are
+// told so, but only once until it's next possible.
+fn Town.may_tell_of_trip(edit self, name: Str, place: Place) -> Bool {
+  claim same_but_for_missed(old @members, @members)
+
+  if @rations.spend_on_trip(place, Clock.monotonic()) {
+    @warned = Set()
+    return true
+  }
+
+  _ = @warned.swap_remove(name)
+  for leader in 0..@members.size {
+    if @members[leader].name != name and @warned.add(@members[leader].name) {
+      @inform(leader, "Some comings and goings are left out.", :chatter)
+    }
+  }
+
+  false
+}
 
 pub fn Town.join(edit self, client: ClientId, source: Source, name: Name) {
   if @game is not none { fail Refusal.already_started }
   if not @is_open() { fail Refusal.town_is_full }
   if @members.any(member => member.name.equals_no_case_ascii(name)) { fail Refusal.name_is_taken }
 
-  @announce("{name} has joined.", :chatter)
-  @members.push(Member { name, client, key: Key(), source })
+  place = @rations.assign(@members.filter_map(member => member.place), source, Clock.monotonic())
+  if @may_tell_of_trip(name, place) { @announce("{name} has joined.", :chatter) }
+  @members.push(Member { name, client, key: Key(), source, place })
   @tell(@leader_at(client), "Welcome to {@name}, {name}. On the council: {@roll()}.")
   @tell(@leader_at(client), "Others can come with: join {@name} NAME")
   @tell(@leader_at(client), "Type start when everyone's here. Computers take any empty places.")
@@ -225,10 +256,11 @@ pub fn Town.leave(edit self, client: ClientId, parting: Parting) {
   }
 
   leader = @leader_at(client)
-  name = @members[leader].name
+  (name, place) = (@members[leader].name, @place_of(leader))
   if @game is none {
     _ = @members.remove(leader)
-    return @announce("{name} has left.", :chatter)
+    if @may_tell_of_trip(name, place) { @announce("{name} has left.", :chatter) }
+    return
   }
 
   @members[leader].client = none
@@ -237,10 +269,14 @@ pub fn Town.leave(edit self, client: ClientId, parting: Parting) {
       @members[leader].key = none
       @announce("{name} has left. A computer takes over.")
     }
-    :for_now => @announce("{name} has gone offline. A computer stands in.", :chatter)
+    :for_now => if @may_tell_of_trip(name, place) {
+      @announce("{name} has gone offline. A computer stands in.", :chatter)
+    }
     :cut_off => {
       @members[leader].held_until = Clock.monotonic() + hold_time
-      @announce("{name} has gone offline. No computer will play for them for a minute.", :chatter)
+      if @may_tell_of_trip(name, place) {
+        @announce("{name} has gone offline. No computer will play for them for a minute.", :chatter)
+      }
     }
   }
 
@@ -300,13 +336,16 @@ pub fn Town.rejoin(edit self, client: ClientId, source: Source, key: Str) -> Cli
   if missed?.account() is some(account) { @tell(leader, account) }
 
   // This marks the end of their account, so they get it however long that is.
-  notice = "{@members[leader].name} is back."
-  spec returned = @members
-  for each in 0..@members.size {
-    // Nobody who's connected gains an account. Without this, the proof needs a long search.
-    invariant same_but_for_missed(returned, @members)
+  name = @members[leader].name
+  @inform(leader, "{name} is back.")
+  if @may_tell_of_trip(name, @place_of(leader)) {
+    spec returned = @members
+    for each in 0..@members.size {
+      // Nobody who's connected gains an account. Without this, the proof needs a long search.
+      invariant same_but_for_missed(returned, @members)
 
-    @inform(each, notice, if each == leader { :news } else { :chatter })
+      if each != leader { @inform(each, "{name} is back.", :chatter) }
+    }
   }
 
   if @game is some(game) { @tell(leader, view.board(@names(), game, leader)) }
@@ -368,7 +407,11 @@ pub fn Town.run(edit self, client: ClientId, command: TownCommand) {
 
   leader = @leader_at(client)
   match command {
-    :say(words) => @announce("<{@members[leader].name}> {words}", :chatter)
+    :say(words) => {
+      line = "<{@members[leader].name}> {words}"
+      @rations.spend_on_talk(@place_of(leader), line.size + 1, Clock.monotonic())
+      @announce(line, :chatter)
+    }
     :start(leaders) => @start(leaders else max(@members.size, blocs.min_leaders))
     :board => @tell(leader, view.board(@names(), @game else fail Refusal.not_started, leader))
     :why(bloc) => @tell(leader, explain.why(@game else fail Refusal.not_started, bloc))
@@ -536,6 +579,7 @@ fn Town.report(edit self, events: [Event]) {
 }
 
 fn Town.begin_round(edit self, heading: Str) {
+  @warned = Set()  // An account may begin here.
   @announce("\n{heading}")
   for edit member in @members {
     if edit member.missed is some(missed) { missed.begin_round(heading) }

@@ -233,6 +233,7 @@ test "a player who's behind can only miss talk, and who came and went" (steps: L
     " A computer stands in.",
     " for a minute.",
     " is back.",
+    "Some comings and goings are left out.",
   ]
   for step in opening + steps {
     for message in town.hear_step(step).0 {
@@ -349,6 +350,7 @@ test "an account is just what someone who stayed was told, with the player's own
 
   var away = Map<Leader, List<Text>>()
   loop {
+    _ = tasks.sleep(30s)  // Nobody's ration runs out, so everyone is told the same.
     step = any_step(edit rng)
     was_here = town.present()
     messages = town.hear_step(step).0

@@ -1,5 +1,5 @@
 #!/usr/bin/env python3
-"""A rival talks a megabyte while four players are away. Each still gets back in, is told the turn
+"""A rival tries to talk a megabyte while four players are away. Each still gets back in, is told the turn
 that they missed, and can go on.
 """
 import os
@@ -41,16 +41,16 @@ try:
     for player in players[1:]:
         player.drop()
 
-    # Each new connection has a fresh burst.
+    # Each new connection has a fresh burst of lines, but no fresh ration of talk.
     for _ in range(45):
-        rival = Player(rejoins[0] + f"say {'a' * 500}\n" * 47 + "say done\n", "<P0> done")
+        rival = Player(rejoins[0] + f"say {'a' * 500}\n" * 47 + "why A\n", "(Anglers) tips")
 
     rival.send("pass\n", "P0 passes.")
     for at in range(1, 5):
         players[at] = Player(rejoins[at], f"P{at} is back.")
         account = players[at].opening.split("While you were away:\n")[1]
-        assert account.endswith(f"comings and goings are left out.\nP0 passes.\nP{at} is back.\n"), account
-        assert 16 << 10 < len(account) < 17 << 10
+        assert "comings and goings are left out" in account and "P0 passes.\n" in account, account
+        assert account.endswith(f"P{at} is back.\n") and account.count("<P0> a") == 3, account
 
     players[1].send("pass\n", "P1 passes.")
 finally:
