@@ -1,13 +1,15 @@
 #!/usr/bin/env python3
-"""Slow lines, on real sockets and in real time. The cases run side by side, and take a little over
+"""Slow and dead lines, on real sockets and in real time. The cases run side by side, and take a little over
 three minutes, so the gate doesn't run them:
 
     stet build && PROGRAM=tmp/main PORT=7000 slow/lines.py
 """
 import concurrent.futures
+import ctypes
 import os
 import re
 import socket
+import struct
 import subprocess
 import threading
 import time
@@ -39,6 +41,12 @@ class Player:
 
     def send(self, lines):
         self.socket.sendall(lines.encode())
+
+    def die(self):
+        """Has Linux discard every packet that comes for this socket, by a filter that accepts none."""
+        time.sleep(0.5)
+        accept_none, attach_filter = ctypes.create_string_buffer(struct.pack("HBBI", 6, 0, 0, 0)), 26
+        self.socket.setsockopt(socket.SOL_SOCKET, attach_filter, struct.pack("HL", 1, ctypes.addressof(accept_none)))
 
     def hears(self, pattern, within=30):
         deadline = time.monotonic() + within
@@ -100,7 +108,38 @@ def slow_reader_stays(small_buffer):
     assert "Time's up.\nBob passes." in bob.heard
 
 
-CASES = [(prompt_comes_in_time, flood) for flood in ["bursts", "one line", "drops", "stranger"]]
+def dead_line_is_dropped():
+    _, ann, bob, _cat = gather()
+    start(ann)
+    rejoin = bob.hears(r"(?s)rejoin .*Waiting for Ann").split("\n")[0]
+    bob.die()
+    began = time.monotonic()
+    ann.send("pass\n")
+    ann.hears("Bob has gone offline. No computer will play", within=90)
+    assert time.monotonic() - began >= 60
+    ann.send("say Hello?\n")
+    ann.hears("<Ann> Hello")
+    Player(rejoin + "\n").hears(r"(?s)While you were away:\n<Ann> Hello\?\nBob is back.*> Your turn, Bob")
+
+
+def quiet_player_stays():
+    _, ann, _bob, _cat = gather()
+    start(ann)
+    ann.send("pass\n")
+    ann.hears("Time's up.\nBob passes.", within=125)
+    assert "offline" not in ann.heard
+
+
+def reader_who_is_far_behind_stays():
+    _, ann, bob, _cat = gather(rate=100, small_buffer=True)
+    start(ann)
+    bob.send("rules\n" * 12)
+    time.sleep(180)
+    assert not bob.is_closed and "offline" not in ann.heard
+
+
+CASES = [(dead_line_is_dropped,), (quiet_player_stays,), (reader_who_is_far_behind_stays,)]
+CASES += [(prompt_comes_in_time, flood) for flood in ["bursts", "one line", "drops", "stranger"]]
 CASES += [(slow_reader_stays, small_buffer) for small_buffer in [False, True]]
 
 server = subprocess.Popen([os.environ["PROGRAM"], "--listen", f"127.0.0.1:{PORT}"], stdout=subprocess.PIPE)

@@ -1,5 +1,6 @@
 // These tests run the real main on a simulated network and clock, so a wait takes no time and a
 // race can be repeated.
+import net
 import tasks
 import server/scenarios { checkpoint, close, send_sigterm, wait, write_bytes }
 import ./manual
@@ -1353,5 +1354,106 @@ test "a shutdown says goodbye, and doesn't wait for an idle player" with scenari
     elapsed_ms = checkpoint().at - since.at
     expect elapsed_ms < 1000
     expect receive("ann") == "The server is shutting down. Goodbye.\n"
+  })
+}
+
+// ## Dead lines
+
+// The simulated network acknowledges everything at once. With this, one chosen line has only taken
+// as many bytes as the test says.
+type Stall { latest: net.ConnId? = none, chosen: net.ConnId? = none, taken: Int = 0 }
+
+shared port Link = Stall { connect, stall_latest, take_bytes, taken_by }
+
+fn Stall.connect(edit self, line: net.ConnId) { @latest = line }
+
+fn Stall.stall_latest(edit self) {
+  (@chosen, @taken) = (@latest, Net.bytes_written(@latest else panic("someone is connected")))
+}
+
+fn Stall.take_bytes(edit self, count: Int) {
+  @taken = min(@taken + count, Net.bytes_written(@chosen else panic("a line was chosen")))
+}
+
+fn Stall.taken_by(self, line: net.ConnId) -> Int? {
+  if @chosen == line { @taken } else { none }
+}
+
+data StallingNet {}
+
+StallingNet is Net {
+  forward listen,
+    listen_as,
+    accept,
+    connect,
+    connect_public,
+    read,
+    write,
+    write_pieces,
+    write_counted,
+    read_some,
+    peek,
+    write_some,
+    wait_for_any,
+    wait_for_close,
+    bytes_written,
+    cancel_on_close,
+    shutdown,
+    cancel_holder,
+    close,
+    reset_on_close,
+    is_open,
+    keep_open,
+    attach_to_task
+
+  fn peer_key(self, c: net.Conn) -> net.PeerKey? {
+    Link.connect(c.id())
+    Net.peer_key(c)
+  }
+
+  fn unacked_bytes(self, c: net.Conn) -> Int {
+    taken = Link.taken_by(c.id()) else return 0
+    if Net.is_open(c) { Net.bytes_written(c) - taken } else { 0 }
+  }
+}
+
+fn stalling_main() -> u8 {
+  with Net = StallingNet {} { main() }
+}
+
+// Starts a game of Ann and Bob, whose line then stalls. The scenario is given his rejoin line.
+fn with_stalled_bob(scenario: fn(Str)) {
+  scenarios.run(stalling_main, settings: ["--listen", "127.0.0.1:8090"], () => {
+    rejoin = start_game_of_two()
+    Link.stall_latest()
+    scenario(rejoin)
+  })
+}
+
+test "a line that dies counts as dropped, and the usual minute and account follow"
+    with scenarios, Link = Stall {} {
+  with_stalled_bob(rejoin => {
+    _ = send("ann", "pass")
+    for _ in 0..58 { expect receive("ann") == "" }
+
+    var heard = ""
+    for _ in 0..30 { heard.add(receive("ann")) }
+
+    expect heard == bob_is_cut_off
+    _ = send("ann", "say Where are you?")
+    close("bob")
+    expect account_on_rejoining("Bob", rejoin) == "<Ann> Where are you?\n"
+    expect send("bob", "pass").starts_with("Bob passes.")
+  })
+}
+
+test "someone who's only quiet is never said to be offline" with scenarios {
+  with_server(() => {
+    _ = start_game_of_two()
+    _ = send("ann", "pass")
+    for _ in 0..118 { expect receive("ann") == "" }
+
+    wait(3s)
+    expect receive("ann").starts_with("Time's up.\nBob passes.")
   })
 }
