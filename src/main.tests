@@ -1363,7 +1363,7 @@ test "a shutdown says goodbye, and doesn't wait for an idle player" with scenari
 // as many bytes as the test says.
 type Stall { latest: net.ConnId? = none, chosen: net.ConnId? = none, taken: Int = 0 }
 
-shared port Link = Stall { connect, stall_latest, take_bytes, taken_by }
+shared port Link = Stall { connect, stall_latest, take_bytes, taken_by, is_behind }
 
 fn Stall.connect(edit self, line: net.ConnId) { @latest = line }
 
@@ -1378,6 +1378,8 @@ fn Stall.take_bytes(edit self, count: Int) {
 fn Stall.taken_by(self, line: net.ConnId) -> Int? {
   if @chosen == line { @taken } else { none }
 }
+
+fn Stall.is_behind(self) -> Bool { @chosen is some(line) and Net.bytes_written(line) > @taken }
 
 data StallingNet {}
 
@@ -1455,5 +1457,44 @@ test "someone who's only quiet is never said to be offline" with scenarios {
 
     wait(3s)
     expect receive("ann").starts_with("Time's up.\nBob passes.")
+  })
+}
+
+table Lull | seconds: Int {
+  brief    | 3
+  long     | 55
+  too_long | 95
+}
+
+type LineStep = ann_talks | bob_talks | takes_a_byte | takes_all | lull(Lull)
+
+test "a line is dropped when it has taken nothing for 60 to 90 seconds, and at no other time" (
+  steps: List<LineStep>,
+) with scenarios, Link = Stall {} {
+  set_time_limit(120s)
+  with_stalled_bob(_ => {
+    var stalled_since = checkpoint().at
+    for step in [LineStep.ann_talks] + steps.first_items(10) {
+      for _ in 0..if step is :lull(lull) { lull.seconds } else { 1 } {
+        if step is :takes_a_byte | :takes_all or not Link.is_behind() {
+          stalled_since = checkpoint().at
+        }
+
+        match step {
+          :bob_talks => _ = write_bytes("bob", "say hello\n", 1ms)
+          :takes_a_byte => Link.take_bytes(1)
+          :takes_all => Link.take_bytes(1 << 20)
+          else => {}
+        }
+
+        heard = if step is :ann_talks { send("ann", "say hello") } else { receive("ann") }
+        stalled_ms = checkpoint().at - stalled_since
+        expect stalled_ms <= 90_000
+        if heard.contains(bob_is_cut_off) {
+          expect stalled_ms >= 60_000
+          return
+        }
+      }
+    }
   })
 }
