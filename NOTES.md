@@ -5,6 +5,9 @@
   9 KB ahead of a prompt, or 26 KB just after a full account. The game's own news and offers aren't
   rationed, so in that second case, on a big council, they could take a prompt past 30 seconds at 1,000
   bytes a second. For now it stays at 16 KB.
+- Is it all right that a slow reader is dropped if their system's buffer stays full for a minute? TCP
+  shows no reading until a good part of it is free. At 100 bytes a second, that happened behind 22 KB
+  with buffers of 4 to 16 KB. It takes over 100 KB with Linux's usual buffer.
 - Is a "letter" of ordinary talk one byte? For now it is, so other alphabets use the ration up faster. If
   it counted letters, four rivals could outrun someone who reads 100 bytes a second.
 
@@ -83,8 +86,9 @@
 - An account says that a minute ran out and a computer stands in, even if the game was paused, so that
   the computer played nothing.
 - There's no account when a key takes over a connection that still counts as connected.
-- A line that dies without closing counts as connected until the server notices, so the clock passes
-  for that player.
+- A line that takes none of what's sent to it for a minute counts as dropped within ten seconds more.
+  Until then it counts as connected, so what was sent to it isn't in the account. A byte is taken once
+  the player's system has acknowledged it.
 - A game that nobody's connected to is paused, with nothing played, for 30 minutes and then dropped.
 - A pause stops the clock. If someone's back while two or more are still within their minute, it goes
   on from where it stopped. Otherwise the turn or vote gets its whole time again, once there's a rival
@@ -113,8 +117,8 @@
   playing, nor until a person has been asked for a turn. Nor does it propose a majority that someone
   who's connected or within their minute was asked about and didn't vote on, until they next type a turn.
 - The server takes 1,000 connections. A line is at most 512 bytes, and after a burst of 50, a
-  connection's lines are slowed to ten a second. A connection ends after an hour of silence, if it
-  takes none of what's being sent for a minute, or if 64 KB is waiting for it.
+  connection's lines are slowed to ten a second. A connection ends after an hour of silence, or if 64 KB
+  is waiting for it.
 - Talk is charged as it's shown, with the name and the line's end. A line that doesn't fit in the ration
   is refused whole, with the seconds to wait, and costs nothing.
 - A ration belongs to one of a town's five places, and lasts from game to game. A newcomer gets a free

@@ -50,9 +50,14 @@ be made at any point, and uses no turn.
 - Computers take offers, and make none. To them, all of the power is worth 1,000 coins.
 
 If you're cut off, come back with the `rejoin` line that you were given at the start. No computer plays
-for you for a minute, though the clock still runs: two minutes for a turn, and one for a vote. For half
-an hour after the game ends, the same line gives you the result, unless you've typed `leave`. If you
-still have a place in the town, you then return to it. If that place is in a newer game, you only rejoin.
+for you for a minute, though the clock still runs: two minutes for a turn, and one for a vote. A line
+that takes none of what's sent to it for a minute counts as cut off too. So does a slow reader whose
+system's buffer stays full for that long, as a small one can behind a long account, since the server
+can't tell the two apart.
+
+For half an hour after the game ends, the same `rejoin` line gives you the result, unless you've typed
+`leave`. If you still have a place in the town, you then return to it. If that place is in a newer game,
+you only rejoin.
 
 When you rejoin after being cut off or typing `quit`, "While you were away:" begins an account of what
 you'd have been told: turns, votes, offers, payouts, talk, and comings and goings, but no prompts. It
@@ -173,6 +178,8 @@ the line, finding the sender's town, and the wording and delivery of what's sent
   and rejoining, and that it ends a game in which nobody speaks. That nothing is played in a pause.
 - The rations, and that others can't cost a slow reader a turn or their connection by talking, or by
   coming and going. slow/lines.py tries that on real sockets, and takes a few minutes.
+- That a line which takes nothing for a minute is dropped within 90 seconds, and a quiet or slow one
+  isn't. That needs a system that reports what's unacknowledged, as Linux and macOS do.
 - That a paused game counts for the right addresses, and is kept for half an hour unless it's chosen to
   make room. That only a town's latest result is kept, and that it makes room before a paused game.
 - The computers' choices and what they make of offers, joining and leaving, and the limits on lines and

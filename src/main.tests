@@ -2,7 +2,7 @@
 // race can be repeated.
 import net
 import tasks
-import server/scenarios { checkpoint, close, send_sigterm, wait, write_bytes }
+import server/scenarios { checkpoint, close, send_sigterm, wait, write_bytes, write_bytes_until }
 import ./manual
 
 fn with_server(scenario: fn()) {
@@ -1443,6 +1443,8 @@ test "a line that dies counts as dropped, and the usual minute and account follo
 
     expect heard == bob_is_cut_off
     _ = send("ann", "say Where are you?")
+    last = write_bytes_until("bob", "", 1s, reply => reply.is_closed())
+    expect last.is_closed() and not last.bytes().contains("Goodbye")
     close("bob")
     expect account_on_rejoining("Bob", rejoin) == "<Ann> Where are you?\n"
     expect send("bob", "pass").starts_with("Bob passes.")

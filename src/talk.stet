@@ -10,6 +10,8 @@ import ./refusal { Refusal }
 import ./state { Shared }
 
 const max_line_size = 512
+const max_stall = 60s  // How long a line may take none of what's sent to it.
+const stall_check_interval = 5s
 
 // A connection's lines that come faster than this wait their turn.
 const pace = rate_limit.BucketLimit { n: 10, per: 1s, burst: 50 }
@@ -33,26 +35,58 @@ fn disconnect(id: ClientId) {
 pub fn handle_connection(edit connection: listener.Connection) {
   source = connection.source()
   client = Client { id: shared_state.change(Shared, (state, tx) => state.connect(edit tx, source)) }
+  socket = connection.socket
+  tasks.cancel_when(
+    () => converse(edit connection, client.id),
+    () => wait_for_stall(socket),
+  ) catch :draining {
+    // That's also how a read that's canceled between lines fails.
+    fail if listener.is_draining() {
+      listener.EndReason.draining
+    } else {
+      listener.EndReason.aborted
+    }
+  }
+}
+
+// The listener's own timeout only covers a write that has to wait. A game sends too little for
+// that, so this goes by what the other end has acknowledged.
+fn wait_for_stall(socket: net.Conn) {
+  var last_taken = 0, stalled_since: MonotonicTime? = none
+  while tasks.sleep(stall_check_interval) is :woke {
+    waiting = Net.unacked_bytes(socket)
+    taken = Net.bytes_written(socket) - waiting
+    if waiting > 0 and taken == last_taken and stalled_since is some(since) {
+      if Clock.monotonic() - since >= max_stall { return }
+    } else {
+      stalled_since = if waiting > 0 { Clock.monotonic() } else { none }
+    }
+
+    last_taken = taken
+  }
+}
+
+fn converse(edit connection: listener.Connection, client: ClientId) {
   var allowance = rate_limit.Bucket.full(pace, Clock.monotonic()), has_spoken = false
   loop {
-    outbox = shared_state.change(Shared, (state, _) => state.take_output(client.id))
+    outbox = shared_state.change(Shared, (state, _) => state.take_output(client))
     connection.send(outbox.text)
     if outbox.is_last { return }
 
     connection.mark_idle()
-    line = next_line(edit connection, client.id) catch :too_long {
+    line = next_line(edit connection, client) catch :too_long {
       // A first line that long may be a browser's, which the listener hasn't recognized yet.
       if not has_spoken { fail listener.EndReason.too_long }
       connection.skip_line()
       keep_pace(edit connection, edit allowance)
-      refuse(client.id, :too_long)
+      refuse(client, :too_long)
       continue
     }
 
     text = (line else continue).utf8_lossy()
     has_spoken = true
     keep_pace(edit connection, edit allowance)
-    run_line(client.id, text)
+    run_line(client, text)
   }
 }
 
