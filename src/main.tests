@@ -714,6 +714,29 @@ test "an account has a vote and a payout, with the player's own examples and no 
   })
 }
 
+test "an account has the payout and its example after all the talk that a round allows"
+    with scenarios {
+  with_server(() => {
+    rejoin = start_game()
+    _ = send("ann", "move D A")
+    close("ann")
+
+    for _ in 0..8 {
+      for person in ["bob", "cat"] { _ = send_raw(person, "say {"a".repeat(500)}\n".repeat(4)) }
+
+      wait(5s)
+    }
+
+    _ = send("bob", "propose 19")
+    _ = send("cat", "yes 19\npass")
+    account = account_on_rejoining("Ann", rejoin)
+    expect account.contains(
+      "A Anglers      Ann        10  (was 9)     2  50.0%  (was 33.3%)  500\n"
+    )
+    expect account.contains("A (Anglers) gained power. For example, it now tips D+G:\n")
+  })
+}
+
 test "an account has talk, and the offers that were paid or lapsed" with scenarios {
   with_server(() => {
     rejoin = start_second_round()
@@ -1314,6 +1337,14 @@ test "three long lines get through after five quiet minutes, and a fourth has to
       expect receive("bob") == "<Longestname0> {words}\n".repeat(3)
       wait(5m)
     }
+  })
+}
+
+test "the longest line fits in a ration, even if every byte is shown as three" with scenarios {
+  with_server(() => {
+    _ = found_town("ann", "Longestname0")
+    reply = write_bytes("ann", concat(["say ", List.filled(508, u8(0xff)), "\n"]), 1s)
+    expect reply.bytes().utf8_lossy() == "<Longestname0> {"\u{fffd}".repeat(508)}\n"
   })
 }
 
