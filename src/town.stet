@@ -593,6 +593,9 @@ fn Town.finish(edit self) {
     ending.keys.has(key) == any member in old @members { member.key == key }
   }
 
+  // Everyone who's connected stays, just as they were.
+  claim every member in old @members { member.client is none or @members.has(member) }
+
   outcome = view.result(@names(), @current_game())
   @ending = Ending(
     "Your game in {@name} is over.\n{view.purses(@names(), @current_game())}\n{outcome}",
