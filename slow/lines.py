@@ -6,41 +6,36 @@ three minutes, so the gate doesn't run them:
 """
 import concurrent.futures
 import ctypes
-import os
-import re
+import pathlib
 import socket
 import struct
-import subprocess
+import sys
 import threading
 import time
 
-PORT = int(os.environ["PORT"])
-LONG_TALK = f"say {'a' * 500}\n" * 47
+sys.path.append(str(pathlib.Path(__file__).resolve().parent.parent / "test"))
+from harness import LONG_TALK, Client, running_server
+
+SMALL_BUFFER = [(socket.SOL_SOCKET, socket.SO_RCVBUF, 4096), (socket.IPPROTO_TCP, socket.TCP_MAXSEG, 1400)]
 
 
-class Player:
+class Player(Client):
     """Reads all the time, at `rate` bytes a second or as fast as it can."""
 
     def __init__(self, lines, rate=None, small_buffer=False):
-        self.socket, self.heard, self.is_closed = socket.socket(), "", False
-        if small_buffer:
-            self.socket.setsockopt(socket.SOL_SOCKET, socket.SO_RCVBUF, 4096)
-            self.socket.setsockopt(socket.IPPROTO_TCP, socket.TCP_MAXSEG, 1400)
-        self.socket.connect(("127.0.0.1", PORT))
-        self.send(lines)
-        threading.Thread(target=self.read, args=[rate], daemon=True).start()
+        super().__init__(lines, socket_options=SMALL_BUFFER if small_buffer else [])
+        self.socket.settimeout(None)
+        threading.Thread(target=self.keep_reading, args=[rate], daemon=True).start()
 
-    def read(self, rate):
+    def keep_reading(self, rate):
         try:
-            while text := self.socket.recv(rate // 10 if rate else 1 << 16):
-                self.heard += text.decode()
-                time.sleep(len(text) / rate if rate else 0)
+            while size := self.read(rate // 10 if rate else 1 << 16):
+                time.sleep(size / rate if rate else 0)
         except ConnectionError:
-            pass
-        self.is_closed = True
+            self.is_closed = True
 
-    def send(self, lines):
-        self.socket.sendall(lines.encode())
+    def wait_for_more(self):
+        time.sleep(0.05)
 
     def die(self):
         """Has Linux discard every packet that comes for this socket, by a filter that accepts none."""
@@ -48,25 +43,14 @@ class Player:
         accept_none, attach_filter = ctypes.create_string_buffer(struct.pack("HBBI", 6, 0, 0, 0)), 26
         self.socket.setsockopt(socket.SOL_SOCKET, attach_filter, struct.pack("HL", 1, ctypes.addressof(accept_none)))
 
-    def hears(self, pattern, within=30):
-        deadline = time.monotonic() + within
-        while not (found := re.search(pattern, self.heard)):
-            assert time.monotonic() < deadline, f"no {pattern!r} after {self.heard[-500:]!r}"
-            time.sleep(0.05)
-        return found[0]
-
 
 def visit(lines):
-    with socket.create_connection(("127.0.0.1", PORT), 30) as connection:
-        connection.sendall(lines.encode())
-        connection.shutdown(socket.SHUT_WR)
-        while connection.recv(1 << 16):
-            pass
+    Client(lines).hang_up()
 
 
 def gather(**bobs_line):
     ann = Player("new Ann\n")
-    town = ann.hears(r"(?<=Welcome to )\w+(?=,)")
+    town = ann.town()
     bob = Player(f"join {town} Bob\n", **bobs_line)
     ann.hears("Bob has joined")
     cat = Player(f"join {town} Cat\n")
@@ -76,7 +60,7 @@ def gather(**bobs_line):
 
 def start(ann):
     ann.send("start\n")
-    return ann.hears(r"rejoin \w+ \w{32}\n")
+    return ann.rejoin_line()
 
 
 def prompt_comes_in_time(flood):
@@ -111,7 +95,7 @@ def slow_reader_stays(small_buffer):
 def dead_line_is_dropped():
     _, ann, bob, _cat = gather()
     start(ann)
-    rejoin = bob.hears(r"(?s)rejoin .*Waiting for Ann").split("\n")[0]
+    bob.hears("Waiting for Ann")
     bob.die()
     began = time.monotonic()
     ann.send("pass\n")
@@ -119,7 +103,7 @@ def dead_line_is_dropped():
     assert time.monotonic() - began >= 60
     ann.send("say Hello?\n")
     ann.hears("<Ann> Hello")
-    Player(rejoin + "\n").hears(r"(?s)While you were away:\n<Ann> Hello\?\nBob is back.*> Your turn, Bob")
+    Player(bob.rejoin_line()).hears(r"(?s)While you were away:\n<Ann> Hello\?\nBob is back.*> Your turn, Bob")
 
 
 def quiet_player_stays():
@@ -142,13 +126,9 @@ CASES = [(dead_line_is_dropped,), (quiet_player_stays,), (reader_who_is_far_behi
 CASES += [(prompt_comes_in_time, flood) for flood in ["bursts", "one line", "drops", "stranger"]]
 CASES += [(slow_reader_stays, small_buffer) for small_buffer in [False, True]]
 
-server = subprocess.Popen([os.environ["PROGRAM"], "--listen", f"127.0.0.1:{PORT}"], stdout=subprocess.PIPE)
-try:
-    assert server.stdout.readline().startswith(b"listening on")
+with running_server():
     with concurrent.futures.ThreadPoolExecutor(len(CASES)) as pool:
         runs = [pool.submit(*case) for case in CASES]
     for (case, *arguments), run in zip(CASES, runs):
         print(case.__name__, *arguments, "passed" if run.exception() is None else f"FAILED: {run.exception()!r:.200}")
     assert all(run.exception() is None for run in runs)
-finally:
-    server.kill()

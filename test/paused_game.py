@@ -6,51 +6,34 @@ its clients different addresses.
 import os
 import re
 import socket
-import subprocess
 import sys
 
-PLAYER, STRANGER, PORT = "127.0.0.1", "127.0.0.2", int(os.environ["PORT"])
+from harness import Client, running_server
 
-
-class Client:
-    def __init__(self, address):
-        self.socket = socket.create_connection((PLAYER, PORT), 30, (address, 0))
-        self.replies = self.socket.makefile()
-
-    def send(self, lines, until):
-        """Returns the first line that has `until` in it."""
-        self.socket.sendall(lines.encode())
-        return next(line for line in self.replies if until in line)
-
-    def go(self, lines=""):
-        """Sends some lines and hangs up. Returns all that the server said before it did the same."""
-        with self.socket, self.replies:
-            self.socket.sendall(lines.encode())
-            self.socket.shutdown(socket.SHUT_WR)
-            return self.replies.read()
+STRANGER = "127.0.0.2"
 
 
 def pause_alone():
-    """Returns a text with Ann's key in it, and the seats that she last saw."""
-    told = Client(PLAYER).go("new Ann\nstart\nsplit A 4\nboard\n")
-    return told, seats_in(told)
+    """Returns the line by which Ann can rejoin, and the seats that she last saw."""
+    ann = Client("new Ann\nstart\nsplit A 4\nboard\n")
+    return ann.rejoin_line(), seats_in(ann.hang_up())
 
 
 def pause_with_stranger(last_words, stranger_goes_first):
-    ann, eve = Client(PLAYER), Client(STRANGER)
-    town = re.search(r"Welcome to (\w+)", ann.send("new Ann\n", "Welcome to"))[1]
-    eve.send(f"join {town} Eve\n", "Welcome to")
-    opening = ann.send("start\n", "rejoin")
-    ann.send("split A 4\n", "Ann splits")
+    ann = Client("new Ann\n")
+    eve = Client(f"join {ann.town()} Eve\n", STRANGER)
+    eve.hears("Welcome to")
+    ann.send("start\nsplit A 4\n")
+    ann.hears("Ann splits")
 
     # A computer that plays for Eve while Ann is still there may take one of her seats.
     if stranger_goes_first:
-        eve.go(last_words)
-        return opening, seats_in(ann.go("board\n"))
+        eve.hang_up(last_words)
+        return ann.rejoin_line(), seats_in(ann.hang_up("board\n"))
 
-    ann.go()
-    eve.go(last_words)
-    return opening, {"A": "5", "B": "4"}
+    ann.hang_up()
+    eve.hang_up(last_words)
+    return ann.rejoin_line(), {"A": "5", "B": "4"}
 
 
 def seats_in(reply):
@@ -66,18 +49,14 @@ except OSError:
         reason.write("this machine has only one loopback address")
     sys.exit()
 
-server = subprocess.Popen([os.environ["PROGRAM"], "--listen", f"{PLAYER}:{PORT}"], stdout=subprocess.PIPE)
-try:
-    assert server.stdout.readline().startswith(b"listening on")
+with running_server():
     games = [pause_alone()]
     for last_words in ["leave\n", "quit\n", ""]:
         games += [pause_with_stranger(last_words, goes_first) for goes_first in [False, True]]
 
     for _ in range(1100):
-        assert "is in session" in Client(STRANGER).go("new Eve\nstart\n")
+        assert "is in session" in Client("new Eve\nstart\n", STRANGER).hang_up()
 
-    for opening, seats in games:
-        reply = Client(PLAYER).go(re.search(r"rejoin .*\n", opening)[0])
+    for rejoin, seats in games:
+        reply = Client(rejoin).hang_up()
         assert "Ann is back." in reply and seats_in(reply) == seats and "B" in seats, reply
-finally:
-    server.kill()

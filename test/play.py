@@ -10,14 +10,13 @@ import asyncio
 import fractions
 import functools
 import itertools
-import os
 import random
 import re
 import resource
-import subprocess
+
+from harness import HOST, PORT, running_server
 
 TOWNS, LEADERS, ROUNDS, SEATS = 200, 5, 10, 45
-PORT = int(os.environ["PORT"])
 
 PAYOUT = re.compile(r"== Payout .*?needs (\d+)(.*?)Of (\d+) coins, (\d+) are paid out and (\d+)", re.S)
 ROW = re.compile(r"^  [A-O] .*? P(\d) +(\d+) +(\d+) +\S+ +(\d+)$", re.M)
@@ -175,7 +174,7 @@ async def play(leader, reader, writer, rng):
 async def gather_council():
     players, town = [], None
     for leader in range(LEADERS):
-        reader, writer = await asyncio.open_connection("127.0.0.1", PORT)
+        reader, writer = await asyncio.open_connection(HOST, PORT)
         writer.write((f"join {town} P{leader}\n" if town else "new P0\n").encode())
         town = (await read_until(reader, "Welcome to")).split()[2].rstrip(",")
         players.append((reader, writer))
@@ -192,16 +191,14 @@ async def play_game(seed, players):
 
 async def play_all():
     councils = [await gather_council() for _ in range(TOWNS)]
-    reader, _writer = await asyncio.open_connection("127.0.0.1", PORT)
+    reader, _writer = await asyncio.open_connection(HOST, PORT)
     await read_until(reader, "The server is full.")
     return await asyncio.gather(*itertools.starmap(play_game, enumerate(councils)))
 
 
 _, most_files = resource.getrlimit(resource.RLIMIT_NOFILE)
 resource.setrlimit(resource.RLIMIT_NOFILE, (min(most_files, 4096), most_files))
-server = subprocess.Popen([os.environ["PROGRAM"], "--listen", f"127.0.0.1:{PORT}"], stdout=subprocess.PIPE)
-try:
-    assert server.stdout.readline().startswith(b"listening on")
+with running_server() as server:
     games = asyncio.run(asyncio.wait_for(play_all(), 120))
     for game in games:
         check(game[0])
@@ -212,5 +209,3 @@ try:
     assert all(len(seen) == 1 for seen in keys) and len({seen[0] for seen in keys}) == len(keys)
     server.terminate()
     assert server.wait(10) == 0
-finally:
-    server.kill()
