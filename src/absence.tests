@@ -1,15 +1,13 @@
 // Players come and go at random in one game, which runs on the server's own timer. It's judged only
 // by what they type and read.
-import shared_state
 import tasks
+import ./driver { Who, connect, hang_up, receive, send }
 import ./outboxes { ClientId }
-import ./protocol
 import ./state { Shared }
+import ./transcript { rejoin_line, text_between, town_joined }
 
 const names: List<Text> = ["Ann", "Bob", "Cat"]
 const tick = 1s  // The timer may be this late.
-
-type Who = Int where 0 <= it < 3
 
 // These often end between a deadline and the timer's next tick.
 table Pause     | length: Duration {
@@ -35,45 +33,16 @@ data Session {
   news: Text = "",          // The latest that was heard.
 }
 
-fn connect() -> ClientId {
-  shared_state.change(Shared, (state, tx) => state.connect(edit tx, source: 0))
-}
-
-fn hang_up(id: ClientId) {
-  shared_state.change(Shared, (state, tx) => state.disconnect(edit tx, id))
-}
-
-fn send(id: ClientId, line: Str) {
-  {
-    command = protocol.parse(line)
-    shared_state.change(Shared, (state, tx) => state.run(edit tx, id, command))
-  } catch refusal {
-    shared_state.change(Shared, (state, tx) => state.refuse(edit tx, id, refusal))
-  }
-}
-
-fn receive(id: ClientId) -> Text {
-  shared_state.change(Shared, (state, _) => state.take_output(id)).text
-}
-
-fn text_between(text: Str, before: Str, after: Str) -> Text {
-  (text.cut_text(before).1 else panic("it isn't there")).cut_text(after).0
-}
-
 // With two people, a computer is third.
 fn Session.new(people: Int) -> Session {
   ids = List.filled_by(people, _ => connect())
   send(ids[0], "new Ann")
-  town = text_between(receive(ids[0]), "Welcome to ", ",")
+  town = town_joined(receive(ids[0]))
   for who in 1..people { send(ids[who], "join {town} {names[who]}") }
 
   send(ids[0], "start")
   now = Clock.monotonic()
-  players = ids.map(id => Player {
-    id,
-    rejoin_line: text_between(receive(id), "come back with: ", "\n"),
-    connected_at: now,
-  })
+  players = ids.map(id => Player { id, rejoin_line: rejoin_line(receive(id)), connected_at: now })
 
   var session = Session { players, asked_at: now }
   session.look()
@@ -222,8 +191,8 @@ fn Session.play_on(edit self) {
       continue
     }
 
-    if not @status.contains("majority of ") { return @type_line(who, "pass") }
-    return @type_line(who, "no {text_between(@status, "majority of ", " ").trim_suffix(".")}")
+    majority = text_between(@status, "majority of ", " ") else return @type_line(who, "pass")
+    return @type_line(who, "no {majority.trim_suffix(".")}")
   }
 
   @let_time_pass(tick)

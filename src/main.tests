@@ -4,6 +4,7 @@ import net
 import tasks
 import server/scenarios { checkpoint, close, send_sigterm, wait, write_bytes, write_bytes_until }
 import ./manual
+import ./transcript { rejoin_line, town_in, town_joined }
 
 fn with_server(scenario: fn()) {
   scenarios.run(main, settings: ["--listen", "127.0.0.1:8090"], scenario)
@@ -24,7 +25,8 @@ fn connect(connection: Str) { expect receive(connection) == "{manual.welcome}\n"
 fn found_town(connection: Str, name: Str) -> Text {
   connect(connection)
   welcome = send(connection, "new {name}")
-  welcome.trim_prefix("Welcome to ").cut(',').0
+  expect welcome.starts_with("Welcome to ")
+  town_joined(welcome)
 }
 
 fn join(connection: Str, town: Str, name: Str) {
@@ -90,12 +92,6 @@ fn start_game_with_keys() -> (Text, Text, Text) {
 }
 
 fn start_game() -> Text { start_game_with_keys().0 }
-
-fn rejoin_line(opening: Str) -> Text {
-  (opening.cut_text("come back with: ").1 else panic("there's no key")).cut('\n').0
-}
-
-fn town_in(rejoin: Str) -> Text { rejoin.words().get(1) else panic("there's no town") }
 
 fn catch_up() {
   for person in people { _ = receive(person) }

@@ -1,4 +1,14 @@
 import ./blocs
+import ./driver { Who, connect, hang_up, receive, run_line, send, take_outbox }
+import ./transcript { find_rejoin_line, rejoin_line, town_in }
+
+const long_line = "say {"a".repeat(500)}"
+
+// Returns the new town's name.
+fn found_town(id: ClientId, name: Str) -> Text {
+  run_line(id, "new {name}")
+  shared_state.read(Shared, state => copy state.town_of.at(id))
+}
 
 test "abandoned games can't use up the names of towns" {
   var state = State {}, tx = Tx.for_test()
@@ -100,33 +110,17 @@ type Step =
   | use_key(Client, owner: Client)
 
 // All that a player knows, going by what they've been told. `id` is their connection.
-data Player { id: ClientId, town: Text? = none, name: Text = "", rejoin: (Text, Text)? = none }
-
-fn connect() -> ClientId {
-  shared_state.change(Shared, (state, tx) => state.connect(edit tx, source: 0))
-}
-
-fn hang_up(id: ClientId) {
-  shared_state.change(Shared, (state, tx) => state.disconnect(edit tx, id))
-}
-
-fn send(id: ClientId, command: Command) {
-  _ = shared_state.change(Shared, (state, tx) => state.run(edit tx, id, command)) catch _ {}
-}
+data Player { id: ClientId, town: Text? = none, name: Text = "", rejoin: Text? = none }
 
 fn Player.reconnect(edit self) {
   hang_up(@id)
   (@id, @town) = (connect(), none)
-  expect @output().text == "{manual.welcome}\n"
-}
-
-fn Player.output(self) -> Outbox {
-  shared_state.change(Shared, (state, _) => state.take_output(@id))
+  expect receive(@id) == "{manual.welcome}\n"
 }
 
 // Reads what has arrived. `rejoined` is the town that the player has just offered a key to.
 fn Player.listen(edit self, rejoined: Text?) {
-  outbox = @output()
+  outbox = take_outbox(@id)
   was_seated = @town is not none
   for line in outbox.text.lines() {
     match line.words().list() {
@@ -134,12 +128,11 @@ fn Player.listen(edit self, rejoined: Text?) {
         (@town, @name) = (copy town.trim_suffix(","), copy name.trim_suffix("."))
       // Their own return comes after any that's in their account.
       [name, "is", "back."] if not was_seated => (@town, @name) = (rejoined, copy name)
-      ["If", "you're", "cut", "off,", _, _, _, "rejoin", town, key] =>
-        @rejoin = (copy town, copy key)
       else => {}
     }
   }
 
+  if find_rejoin_line(outbox.text) is some(line) { @rejoin = line }
   if outbox.is_last { @reconnect() }
 }
 
@@ -147,20 +140,20 @@ fn Player.listen(edit self, rejoined: Text?) {
 fn take_step(edit players: [Player], step: Step) -> Text? {
   var rejoined: Text? = none
   match step {
-    :found(who) => send(players[who].id, :new("P{who}"))
-    :join(who, host) => send(players[who].id, :join(players[host].town else "", "P{who}"))
-    :start(who) => send(players[who].id, :in_town(:start(none)))
-    :pass(who) => send(players[who].id, :in_town(:play(:pass)))
-    :say(who) => send(players[who].id, :in_town(:say("a".repeat(500))))
+    :found(who) => send(players[who].id, "new P{who}")
+    :join(who, host) => send(players[who].id, "join {players[host].town else "Atlantis"} P{who}")
+    :start(who) => send(players[who].id, "start")
+    :pass(who) => send(players[who].id, "pass")
+    :say(who) => send(players[who].id, long_line)
     :leave(who) => {
-      send(players[who].id, :leave)
+      send(players[who].id, "leave")
       players[who].town = none
-      _ = players[who].output()
+      _ = receive(players[who].id)
     }
     :reconnect(who) => players[who].reconnect()
-    :use_key(who, owner) => if players[owner].rejoin is some((town, key)) {
-      rejoined = town
-      send(players[who].id, :rejoin(town, key))
+    :use_key(who, owner) => if players[owner].rejoin is some(line) {
+      rejoined = town_in(line)
+      send(players[who].id, line)
     }
   }
 
@@ -178,10 +171,10 @@ test "whoever comes and goes, a player speaks as themselves, to just their own t
     for edit player in players { player.listen(rejoined) }
 
     for speaker in players {
-      send(speaker.id, :in_town(:say("hi")))
+      run_line(speaker.id, "say hi") catch _ {}
       for hearer in players {
         is_beside = speaker.town is not none and hearer.town == speaker.town
-        expect hearer.output().text == if is_beside { "<{speaker.name}> hi\n" } else { "" }
+        expect receive(hearer.id) == if is_beside { "<{speaker.name}> hi\n" } else { "" }
       }
 
       expect speaker.town is none
@@ -203,8 +196,8 @@ test "whatever others do, and however often, a player who's behind isn't cut off
 
   // Ann has 60 of her 64 KB waiting, which leaves room for a game to get as far as her turn.
   ann = connect()
-  send(ann, :join(players[0].town else panic("it was just founded"), "Ann"))
-  for _ in 0..(60 << 10) / (manual.help.size + 1) { send(ann, :help) }
+  run_line(ann, "join {players[0].town else panic("it was just founded")} Ann")
+  for _ in 0..(60 << 10) / (manual.help.size + 1) { send(ann, "help") }
 
   if each(false, true) { _ = take_step(edit players, :start(0)) }
   for _ in 0..400 {
@@ -215,33 +208,30 @@ test "whatever others do, and however often, a player who's behind isn't cut off
     }
   }
 
-  expect not shared_state.change(Shared, (state, _) => state.take_output(ann)).is_last
+  expect not take_outbox(ann).is_last
 }
 
 test "a long list of towns is cut short" with Shared = new() {
-  for _ in 0..22 { send(connect(), :new("Ann")) }
+  for _ in 0..22 { send(connect(), "new Ann") }
 
   lines = shared_state.read(Shared, state => state.list_towns()).lines().map(line => copy line)
   expect lines.size == 22 and lines[21] == "  and 2 more"
 }
 
-fn order(id: ClientId, line: Str) { send(id, protocol.parse(line)) }
-
 test "a player who's behind is told of every offer, and a flood of them doesn't cut her off"
     with Shared = new() {
   names = List.filled_by(5, at => "Longestname{at}")
   ids = names.map(_ => connect())
-  order(ids[0], "new {names[0]}")
-  town = shared_state.read(Shared, state => copy state.town_of.at(ids[0]))
-  for at in 1..5 { order(ids[at], "join {town} {names[at]}") }
+  town = found_town(ids[0], names[0])
+  for at in 1..5 { send(ids[at], "join {town} {names[at]}") }
 
-  order(ids[0], "start")
-  for at in [0, 1, 2, 3, 4, 1] { order(ids[at], "pass") }
+  send(ids[0], "start")
+  for at in [0, 1, 2, 3, 4, 1] { send(ids[at], "pass") }
 
   // The second leader began round 2, and isn't needed again until the end of round 3. In between,
   // the others fill her outbox with talk, and make every offer that they can around each vote.
   (slow, others) = (ids[1], [0, 2, 3, 4])
-  _ = Player { id: slow }.output()
+  _ = receive(slow)
   talk_at_length(ids[0], lines: 40)
 
   var heard = ""
@@ -249,19 +239,19 @@ test "a player who's behind is told of every offer, and a flood of them doesn't 
     majority = 24 + turn % 2
     for line in ["propose {majority}", "yes {majority}"] {
       for payer in ids {
-        for name in names { order(payer, "offer {name} 1 for yes {majority}") }
+        for name in names { send(payer, "offer {name} 1 for yes {majority}") }
       }
 
       for at in if line.starts_with("yes") { others[..] } else { [mover][..] } {
-        order(ids[at], line)
+        send(ids[at], line)
       }
     }
 
-    heard.add(Player { id: ids[0] }.output().text)
-    for at in [2, 3, 4] { _ = Player { id: ids[at] }.output() }
+    heard.add(receive(ids[0]))
+    for at in [2, 3, 4] { _ = receive(ids[at]) }
   }
 
-  outbox = Player { id: slow }.output()
+  outbox = take_outbox(slow)
   expect outbox.has_skipped_chatter and not outbox.is_last
   expect outbox.text.contains("> Your turn, {names[1]}")
   for word in [" offers ", " pays ", " has lapsed."] {
@@ -277,45 +267,37 @@ const left_out = "You're behind, so some talk and comings and goings are left ou
 // the first can rejoin.
 fn start_with(people: Int) -> (List<ClientId>, Text) {
   ids = List.filled_by(people, _ => connect())
-  order(ids[0], "new Longestname0")
-  town = shared_state.read(Shared, state => copy state.town_of.at(ids[0]))
-  for at in 1..people { order(ids[at], "join {town} Longestname{at}") }
+  town = found_town(ids[0], "Longestname0")
+  for at in 1..people { send(ids[at], "join {town} Longestname{at}") }
 
-  order(ids[0], "start")
-  (ids, rejoin_line(ids[0]))
-}
-
-fn rejoin_line(id: ClientId) -> Text {
-  opening = Player { id }.output().text
-  (opening.cut_text("come back with: ").1 else panic("there's no key")).cut('\n').0
+  send(ids[0], "start")
+  (ids, rejoin_line(receive(ids[0])))
 }
 
 // Returns what's sent to someone who rejoins, who mustn't be cut off by it.
 fn answer_to(rejoin: Str) -> Text {
-  player = Player { id: connect() }
-  _ = player.output()
-  order(player.id, rejoin)
-  outbox = player.output()
+  id = connect()
+  _ = receive(id)
+  send(id, rejoin)
+  outbox = take_outbox(id)
   expect not outbox.is_last
   outbox.text
 }
 
-const long_line = "say {"a".repeat(500)}"
-
 // This keeps within the ration. These tests run no timer, so nobody's turn runs out meanwhile.
 fn talk_at_length(id: ClientId, lines: Int) {
   for _ in 0..lines {
-    expect is_accepted(id, long_line)
+    run_line(id, long_line)
     _ = tasks.sleep(35s)
   }
 }
 
 test "a flood of talk is cut short in an account, and the game's news isn't" with Shared = new() {
   (ids, rejoin) = start_with(3)
-  order(ids[0], "pass")
+  send(ids[0], "pass")
   hang_up(ids[0])
   talk_at_length(ids[1], lines: 200)
-  order(ids[1], "pass")
+  send(ids[1], "pass")
 
   // Each line has 516 bytes, so it takes 32 to reach 16 KB.
   talk = "<Longestname1> {"a".repeat(500)}\n".repeat(32)
@@ -326,24 +308,24 @@ test "a flood of talk is cut short in an account, and the game's news isn't" wit
 
 // Everyone who's there passes or votes no until this round begins.
 fn play_until_round(ids: [ClientId], round: Int) {
-  while not Player { id: ids[1] }.output().text.contains("== Round {round} of") {
+  while not receive(ids[1]).contains("== Round {round} of") {
     for majority in 14..=20 {
-      for id in ids[1..] { order(id, "no {majority}") }
+      for id in ids[1..] { send(id, "no {majority}") }
     }
 
-    for id in ids[1..] { order(id, "pass") }
+    for id in ids[1..] { send(id, "pass") }
   }
 }
 
 test "talk in a round that's left out doesn't crowd out later talk" with Shared = new() {
   (ids, rejoin) = start_with(3)
-  order(ids[0], "quit")
+  send(ids[0], "quit")
   flooded_round = each(1, 2)
   if flooded_round == 2 { play_until_round(ids, 2) }
   talk_at_length(ids[1], lines: 40)
 
   play_until_round(ids, flooded_round + 1)
-  order(ids[1], "say Later")
+  send(ids[1], "say Later")
   play_until_round(ids, flooded_round + 2)
   answer = answer_to(rejoin)
   expect answer.contains("<Longestname1> Later\n") and not answer.contains(left_out)
@@ -352,22 +334,22 @@ test "talk in a round that's left out doesn't crowd out later talk" with Shared 
 test "an account has room for a flood of talk and then two rounds full of offers"
     with Shared = new() {
   (ids, rejoin) = start_with(5)
-  for turn in 0..26 { order(ids[(turn / 5 + turn % 5) % 5], "pass") }
+  for turn in 0..26 { send(ids[(turn / 5 + turn % 5) % 5], "pass") }
 
   // The first leader began round 6, and isn't needed again until the end of round 7.
   hang_up(ids[0])
-  _ = Player { id: ids[1] }.output()
+  _ = receive(ids[1])
   talk_at_length(ids[1], lines: 40)
 
   var heard = ""
   for mover in [1, 2, 3, 4, 1, 2, 3, 4] {
     for at in [mover] + [1, 2, 3, 4].filter(voter => voter != mover) {
       for payer in ids[1..] {
-        for payee in 0..5 { order(payer, "offer Longestname{payee} 1 for no 33") }
+        for payee in 0..5 { send(payer, "offer Longestname{payee} 1 for no 33") }
       }
 
-      order(ids[at], if at == mover { "propose 33" } else { "no 33" })
-      heard.add(Player { id: ids[1] }.output().text)
+      send(ids[at], if at == mover { "propose 33" } else { "no 33" })
+      heard.add(receive(ids[1]))
     }
   }
 
@@ -383,10 +365,6 @@ test "an account has room for a flood of talk and then two rounds full of offers
 
 // ## Paused games
 
-fn connect_from(source: Source) -> ClientId {
-  shared_state.change(Shared, (state, tx) => state.connect(edit tx, source))
-}
-
 // Leaves just a few names free, so that a few abandoned games use them up.
 fn occupy_most_towns() {
   shared_state.change(Shared, (state, _) => {
@@ -400,8 +378,8 @@ fn occupy_most_towns() {
 
 fn go(id: ClientId, parting: Parting) {
   match parting {
-    :for_good => order(id, "leave")
-    :for_now => order(id, "quit")
+    :for_good => send(id, "leave")
+    :for_now => send(id, "quit")
     :cut_off => {}
   }
 
@@ -410,7 +388,6 @@ fn go(id: ClientId, parting: Parting) {
 
 const stranger: Source = 1
 
-type Who = Int where 0 <= it < 3
 type Address = Source where 1 <= it <= 3
 type Trip = go(Who, Parting) | come_back(Who, Address)
 
@@ -423,8 +400,8 @@ fn Traveler.make(edit self, trip: Trip) {
       @has_left = parting is :for_good
     }
     :come_back(_, address) => if not @has_left {
-      id = connect_from(address)
-      order(id, @rejoin)
+      id = connect(address)
+      send(id, @rejoin)
       if replace(edit @id, id) is some(previous) { hang_up(previous) }
       @address = address
     }
@@ -439,16 +416,15 @@ test "however a game was paused, a stranger can't take it from a player at anoth
 ) with Shared = new() {
   set_time_limit(120s)
   occupy_most_towns()
-  ids = addresses[..].map(address => connect_from(address))
-  order(ids[0], "new P0")
-  town = shared_state.read(Shared, state => copy state.town_of.at(ids[0]))
-  for who in 1..3 { order(ids[who], "join {town} P{who}") }
+  ids = addresses[..].map(address => connect(address))
+  town = found_town(ids[0], "P0")
+  for who in 1..3 { send(ids[who], "join {town} P{who}") }
 
-  order(ids[0], "start")
+  send(ids[0], "start")
   var players = List.filled_by(3, who => Traveler {
     id: ids[who],
     address: addresses[who],
-    rejoin: rejoin_line(ids[who]),
+    rejoin: rejoin_line(receive(ids[who])),
   })
 
   exits = [1, 2, 3].map(at => Trip.go((last_to_go + at) % 3, partings[at - 1]))
@@ -459,8 +435,8 @@ test "however a game was paused, a stranger can't take it from a player at anoth
 
   for _ in 0..8 {
     _ = tasks.sleep(1s)
-    id = connect_from(stranger)
-    for line in ["new Eve", "start"] { order(id, line) }
+    id = connect(stranger)
+    for line in ["new Eve", "start"] { send(id, line) }
 
     hang_up(id)
   }
@@ -487,7 +463,7 @@ type Nuisance =
 data Listener { id: ClientId, backlog: Int = 0, knows_of_gap: Bool = false }
 
 fn Listener.listen(edit self) -> Text {
-  heard = Player { id: @id }.output().text
+  heard = receive(@id)
   @backlog += heard.size
 
   // Even behind an account's 16 KB, this is under 30 seconds at 1,000 bytes a second.
@@ -509,25 +485,16 @@ fn Listener.expect_news_of(edit self, name: Str) {
   }
 }
 
-fn is_accepted(id: ClientId, line: Str) -> Bool {
-  {
-    command = protocol.parse(line)
-    shared_state.change(Shared, (state, tx) => state.run(edit tx, id, command))
-  } catch _ {
-    return false
-  }
-
-  true
-}
-
 data Rival { name: Text, id: ClientId? = none, rejoin: Text? = none }
 
 fn Rival.annoy(edit self, edit bob: Listener, town: Str, nuisance: Nuisance) {
   match nuisance {
     :say(_, length) => {
       words = "a".repeat(length)
-      is_said = is_accepted(@id else return, "say {words}")
-      expect bob.listen() == if is_said { "<{@name}> {words}\n" } else { "" }
+      var said = "<{@name}> {words}\n"
+      run_line(@id else return, "say {words}") catch _ { said = "" }
+
+      expect bob.listen() == said
     }
     :go(_, parting) => {
       go(@id.take() else return, parting)
@@ -535,19 +502,19 @@ fn Rival.annoy(edit self, edit bob: Listener, town: Str, nuisance: Nuisance) {
       bob.expect_news_of(@name)
     }
     :come(_, address) => {
-      id = connect_from(address)
-      if not is_accepted(id, @rejoin else "join {town} {@name}") { return hang_up(id) }
+      id = connect(address)
+      run_line(id, @rejoin else "join {town} {@name}") catch _ { return hang_up(id) }
+
       if replace(edit @id, id) is some(previous) { hang_up(previous) }
       bob.expect_news_of(@name)
     }
-    :start(_) => order(@id else return, "start")
+    :start(_) => send(@id else return, "start")
     :wait(_) => {}
   }
 }
 
 fn Rival.listen(edit self) {
-  heard = Player { id: @id else return }.output().text
-  if heard.cut_text("come back with: ").1 is some(rest) { @rejoin = copy rest.cut('\n').0 }
+  if find_rejoin_line(receive(@id else return)) is some(line) { @rejoin = line }
 }
 
 test "whatever rivals repeat, a slow reader keeps up, and gets all of another's ordinary talk" (
@@ -556,10 +523,9 @@ test "whatever rivals repeat, a slow reader keeps up, and gets all of another's 
 ) with Shared = new() {
   set_time_limit(120s)
   var bob = Listener { id: connect() }
-  order(bob.id, "new Bob")
-  town = shared_state.read(Shared, state => copy state.town_of.at(bob.id))
+  town = found_town(bob.id, "Bob")
   cat = connect()
-  order(cat, "join {town} Longestname3")
+  send(cat, "join {town} Longestname3")
   _ = bob.listen()
 
   var rivals = List.filled_by(3, who => Rival { name: "Longestname{who}" }), seconds = 0
@@ -576,12 +542,12 @@ test "whatever rivals repeat, a slow reader keeps up, and gets all of another's 
         bob.backlog = max(bob.backlog - 100, 0)
         seconds += 1
         if seconds % 10 != 0 { continue }
-        order(cat, "say {"c".repeat(100)}")
+        send(cat, "say {"c".repeat(100)}")
         expect bob.listen() == "<Longestname3> {"c".repeat(100)}\n"
       }
     }
 
-    _ = (bob.listen(), Player { id: cat }.output())
+    _ = (bob.listen(), receive(cat))
     for edit rival in rivals { rival.listen() }
   }
 }
@@ -589,32 +555,30 @@ test "whatever rivals repeat, a slow reader keeps up, and gets all of another's 
 test "a stranger who keeps coming back to talk leaves a newcomer's ration alone"
     with Shared = new() {
   host = connect()
-  order(host, "new Ann")
-  town = shared_state.read(Shared, state => copy state.town_of.at(host))
+  town = found_town(host, "Ann")
   for _ in 0..20 {
-    id = connect_from(stranger)
-    order(id, "join {town} Eve")
-    for _ in 0..47 { order(id, long_line) }
+    id = connect(stranger)
+    send(id, "join {town} Eve")
+    for _ in 0..47 { send(id, long_line) }
 
     go(id, :for_good)
   }
 
-  expect Player { id: host }.output().text.count("<Eve>") == 3
-  cat = connect_from(2)
-  order(cat, "join {town} Cat")
-  for _ in 0..3 { order(cat, long_line) }
+  expect receive(host).count("<Eve>") == 3
+  cat = connect(2)
+  send(cat, "join {town} Cat")
+  for _ in 0..3 { send(cat, long_line) }
 
-  expect Player { id: host }.output().text
-    == "Cat has joined.\n" + "<Cat> {"a".repeat(500)}\n".repeat(3)
+  expect receive(host) == "Cat has joined.\n" + "<Cat> {"a".repeat(500)}\n".repeat(3)
 }
 
 test "behind a full account and four rivals' floods, a prompt is still under 30 KB away"
     with Shared = new() {
   (ids, rejoin) = start_with(5)
-  keys = ids[1..].map(id => rejoin_line(id))
+  keys = ids[1..].map(id => rejoin_line(receive(id)))
   for turn in 0..26 {
     mover = (turn / 5 + turn % 5) % 5
-    order(
+    send(
       ids[mover],
       if turn < 10 { "split {blocs.letter(3 * mover)} {2 + mover % 2}" } else { "pass" },
     )
@@ -625,28 +589,28 @@ test "behind a full account and four rivals' floods, a prompt is still under 30 
   talk_at_length(ids[1], lines: 40)
   _ = tasks.sleep(5m)
   for mover in [1, 2, 3, 4, 1, 2, 3] {
-    order(ids[mover], "move {blocs.letter(3 * mover)} {blocs.letter(3 * mover + 1)}")
+    send(ids[mover], "move {blocs.letter(3 * mover)} {blocs.letter(3 * mover + 1)}")
   }
 
-  reader = Player { id: connect() }
-  _ = reader.output()
-  order(reader.id, rejoin)
-  var heard = reader.output().text
+  reader = connect()
+  _ = receive(reader)
+  send(reader, rejoin)
+  var heard = receive(reader)
   for key in keys {
     for _ in 0..20 {
       id = connect()
-      order(id, key)
-      for _ in 0..20 { order(id, "say {"a".repeat(84)}") }
+      send(id, key)
+      for _ in 0..20 { send(id, "say {"a".repeat(84)}") }
 
       hang_up(id)
-      heard.add(reader.output().text)
+      heard.add(receive(reader))
     }
   }
 
   last = connect()
-  for line in [keys[3], "pass"] { order(last, line) }
+  for line in [keys[3], "pass"] { send(last, line) }
 
-  heard.add(reader.output().text)
+  heard.add(receive(reader))
   expect heard.contains(left_out) and heard.contains("> Your turn, Longestname0")
   expect heard.size < 30_000
 }
