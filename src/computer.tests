@@ -1,5 +1,5 @@
 import ./blocs { LeaderCount }
-import ./deed { Offer }
+import ./samples { make_offer, pass_turns }
 
 fn share(council: Council, leader: Leader) -> F64 {
   powers = council.powers()
@@ -51,64 +51,56 @@ test "computers outearn a leader who only passes" {
 
 // ## Offers
 
-fn Game.pass(edit self, turns: Int) {
-  for _ in 0..turns { _ = @play(@mover(), :pass) }
-}
-
-fn Game.offer(edit self, payer: Leader, payee: Leader, price: Int, deed: Deed) {
-  _ = @make_offer(Offer { payer, payee, price, deed })
-}
-
 test "a computer takes an offer that's worth just more than its best move, and none below a pass" {
   var game = Game(3), rng = random.new(u64(each(0..40)))
-  game.pass(3)
+  pass_turns(edit game, 3)
   (price, action, is_taken) =
     each((167, Action.move_seat(6, 3), true), (166, Action.move_seat(6, 0), false))
-  game.offer(0, 2, price, :turn(action))
+  _ = make_offer(edit game, 0, 2, price, :turn(action))
   _ = game.play(1, :split(3, 4))
   expect (choose(game, 2, edit rng, true, []) == action) == is_taken
 }
 
 test "a computer notices any legal turn that has an offer, however it's written" {
   var game = Game(3), rng = random.new(u64(each(0..20)))
-  game.pass(2)
+  pass_turns(edit game, 2)
   _ = game.play(2, :split(6, 1))
-  game.pass(1)
+  pass_turns(edit game, 1)
   action = each(Action.split(6, 7), Action.merge(7, 6), Action.pass)
-  for payer in [0, 1] { game.offer(payer, 2, 333, :turn(action)) }
+  for payer in [0, 1] { _ = make_offer(edit game, payer, 2, 333, :turn(action)) }
 
   expect choose(game, 2, edit rng, true, []) == action
 }
 
 test "a computer ignores an offer for a turn that's no longer legal" {
   var game = Game(3), rng = random.new(1)
-  game.pass(3)
-  game.offer(0, 2, 333, :turn(:split(6, 8)))
+  pass_turns(edit game, 3)
+  _ = make_offer(edit game, 0, 2, 333, :turn(:split(6, 8)))
   _ = game.play(1, :move_seat(6, 3))
   expect act(edit game, 2, edit rng)[1] is :lapsed(_)
 }
 
 test "a computer votes for the side that's worth more, and yes on an exact tie" {
   var game = Game(3), rng = random.new(1)
-  game.pass(3)
+  pass_turns(edit game, 3)
 
   // Among equals, no majority changes anyone's share, so the offers decide.
   (for_no, is_for) = each((6, true), (7, true), (8, false))
-  game.offer(0, 2, 7, :vote(true, 19))
-  game.offer(1, 2, for_no, :vote(false, 19))
+  _ = make_offer(edit game, 0, 2, 7, :vote(true, 19))
+  _ = make_offer(edit game, 1, 2, for_no, :vote(false, 19))
   _ = game.play(1, :propose(19))
   expect act(edit game, 2, edit rng)[0] == :voted(2, is_for)
 }
 
 test "a computer counts the offers to the voters when it weighs a proposal, and not its own" {
   var game = Game(3)
-  game.pass(6)
+  pass_turns(edit game, 6)
   _ = game.play(2, :move_seat(0, 6))
 
   // With 8, 9 and 10 seats, a majority of 19 leaves the first leader nothing, and the others half.
   after = game.preview(2, :propose(19))
-  game.offer(0, 2, 200, :vote(false, 19))
+  _ = make_offer(edit game, 0, 2, 200, :vote(false, 19))
   expect would_be_carried(game, 2, after)
-  game.offer(0, 1, 167, :vote(false, 19))
+  _ = make_offer(edit game, 0, 1, 167, :vote(false, 19))
   expect not would_be_carried(game, 2, after)
 }

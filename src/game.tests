@@ -1,13 +1,10 @@
 import random
+import ./samples { make_offer, pass_turns }
 
 const a = 0
 const b = 1
 const d = 3
 const g = 6
-
-fn Game.pass(edit self, turns: Int) {
-  for _ in 0..turns { _ = @play(@mover(), :pass) }
-}
 
 test "only the mover may act, and a refused action doesn't use the turn" {
   var game = Game(3)
@@ -20,7 +17,7 @@ test "only the mover may act, and a refused action doesn't use the turn" {
 test "the treasury is paid out when everyone has had a turn" {
   var game = Game(3)
   _ = game.play(0, :split(a, 4))
-  game.pass(1)
+  pass_turns(edit game, 1)
   expect game.accounts.purses == [0, 0, 0]
 
   // With 5, 4, 9 and 9 seats, the bloc of 4 is never needed to reach 14.
@@ -29,7 +26,7 @@ test "the treasury is paid out when everyone has had a turn" {
   expect report.payout.coins == [333, 0, 0, 333, 0, 0, 333, 0, 0]
   expect game.accounts.purses == [333, 333, 333]
 
-  game.pass(3)
+  pass_turns(edit game, 3)
   expect game.last_report?.before == report.after
   expect game.last_report?.treasury == 1001
 }
@@ -37,12 +34,12 @@ test "the treasury is paid out when everyone has had a turn" {
 test "nobody takes a rival's seat on two turns running" {
   var game = Game(3)
   _ = game.play(0, :move_seat(d, a))
-  game.pass(4)
+  pass_turns(edit game, 4)
   expect game.play(0, :move_seat(g, a)) fails :took_last_turn
   expect game.preview(0, :move_seat(g, a)) fails :took_last_turn
 
   _ = game.play(0, :move_seat(a, g))
-  game.pass(1)
+  pass_turns(edit game, 1)
   expect game.play(0, :move_seat(g, a)) == [:moved_seat(0, g, a)]
 }
 
@@ -50,9 +47,9 @@ test "everyone has the last turn equally often, and then the game is over" {
   (leaders, rounds) = each((3, 6), (4, 8), (5, 10))
   var game = Game(leaders), last_turns = List.filled(leaders, 0)
   for _ in 0..rounds {
-    game.pass(leaders - 1)
+    pass_turns(edit game, leaders - 1)
     last_turns[game.mover()] += 1
-    game.pass(1)
+    pass_turns(edit game, 1)
   }
 
   expect last_turns == List.filled(leaders, 2)
@@ -110,7 +107,7 @@ test "two noes don't defeat a proposal that three other leaders can carry" {
 test "it's the seats that are counted, so two of four leaders can outvote the others" {
   var game = Game(4)
   _ = game.play(0, :move_seat(d, a))
-  game.pass(2)
+  pass_turns(edit game, 2)
   _ = game.play(3, :propose(25))
   expect game.vote(1, false, 25) == [:voted(1, false)]
   expect game.vote(2, false, 25) == [:voted(2, false)]
@@ -119,7 +116,7 @@ test "it's the seats that are counted, so two of four leaders can outvote the ot
 
 test "a round's last proposal is decided before the payout" {
   var game = Game(3)
-  game.pass(2)
+  pass_turns(edit game, 2)
   _ = game.play(2, :propose(19))
   expect game.last_report is none
   _ = game.vote(0, true, 19)
@@ -273,22 +270,17 @@ test "the events of a whole game tell all that happened, as try foretold it" (se
 // Round 2 is about to begin, in the order 1, 2, 0, and each leader has 333 coins.
 fn second_round() -> Game {
   var game = Game(3)
-  game.pass(3)
+  pass_turns(edit game, 3)
   game
-}
-
-fn Game.offer(edit self, payer: Leader, payee: Leader, price: Int, deed: Deed) -> Offer {
-  offer = Offer { payer, payee, price, deed }
-  event = @make_offer(offer)
-  expect event == :offered(offer)
-  offer
 }
 
 test "only the very deed earns an offer, and a turn ends the others to that leader" {
   var game = second_round()
-  (four, five) =
-    (game.offer(0, 1, 10, :turn(:split(d, 4))), game.offer(2, 1, 20, :turn(:split(d, 5))))
-  to_another = game.offer(0, 2, 30, :turn(:pass))
+  (four, five) = (
+    make_offer(edit game, 0, 1, 10, :turn(:split(d, 4))),
+    make_offer(edit game, 2, 1, 20, :turn(:split(d, 5))),
+  )
+  to_another = make_offer(edit game, 0, 2, 30, :turn(:pass))
   expect game.play(1, :split(d, 5))[1..] == [:earned(five), :lapsed(four)]
   expect game.accounts.purses == [333, 353, 313] and game.accounts.offers == [to_another]
 }
@@ -306,17 +298,20 @@ test "a turn that's offered for has to be legal for that leader now, even during
   )
 
   var refusal: Refusal? = none
-  _ = game.offer(0, 1, 5, :turn(action)) catch why { refusal = why }
+  _ = make_offer(edit game, 0, 1, 5, :turn(action)) catch why { refusal = why }
   expect refusal == reason
-  _ = game.offer(0, 1, 5, :turn(:split(d, 9)))
+  _ = make_offer(edit game, 0, 1, 5, :turn(:split(d, 9)))
 }
 
 test "a vote is paid for as it's cast, even if the proposal is then defeated" {
   var game = Game(4)
-  game.pass(4)
+  pass_turns(edit game, 4)
   _ = game.play(1, :propose(20))
-  (yes, no) = (game.offer(0, 2, 10, :vote(true, 20)), game.offer(1, 2, 20, :vote(false, 20)))
-  last_no = game.offer(1, 3, 40, :vote(false, 20))
+  (yes, no) = (
+    make_offer(edit game, 0, 2, 10, :vote(true, 20)),
+    make_offer(edit game, 1, 2, 20, :vote(false, 20)),
+  )
+  last_no = make_offer(edit game, 1, 3, 40, :vote(false, 20))
   expect game.vote(2, true, 20) == [:voted(2, true), :earned(yes)]
   _ = game.vote(0, false, 20)
   expect game.vote(3, false, 20) == [:voted(3, false), :earned(last_no), :defeated(20)]
@@ -325,20 +320,23 @@ test "a vote is paid for as it's cast, even if the proposal is then defeated" {
 
 test "a proposer's own yes earns nothing, and an offer made during the vote outlasts it" {
   var game = second_round()
-  early = game.offer(0, 1, 10, :vote(true, 19))
+  early = make_offer(edit game, 0, 1, 10, :vote(true, 19))
   expect game.play(1, :propose(19)) == [:proposed(1, 19), :lapsed(early)]
-  late = game.offer(0, 1, 10, :vote(true, 19))
+  late = make_offer(edit game, 0, 1, 10, :vote(true, 19))
   expect game.vote(2, true, 19) == [:voted(2, true), :carried(19)]
   expect game.accounts.purses == [333, 333, 333] and game.accounts.offers == [late]
 }
 
 test "when a vote ends the game, it's paid for first, and the other offers lapse" {
   var game = Game(3)
-  game.pass(17)
+  pass_turns(edit game, 17)
   _ = game.play(1, :propose(19))
-  (cast, uncast) = (game.offer(1, 0, 1, :vote(true, 19)), game.offer(1, 2, 2, :vote(true, 19)))
+  (cast, uncast) = (
+    make_offer(edit game, 1, 0, 1, :vote(true, 19)),
+    make_offer(edit game, 1, 2, 2, :vote(true, 19)),
+  )
   events = game.vote(0, true, 19)
   expect events[1..4] == [:earned(cast), :carried(19), :lapsed(uncast)] and events[4] is :paid(_)
   expect game.winners() == [0]
-  expect game.offer(0, 1, 1, :turn(:pass)) fails :not_started
+  expect make_offer(edit game, 0, 1, 1, :turn(:pass)) fails :not_started
 }

@@ -1,7 +1,20 @@
-// Councils for other tests to try.
+// Councils for other tests to try, and ways to get a game to where a test needs it.
 import random
-import ./blocs { LeaderCount }
+import ./blocs { Leader, LeaderCount }
 import ./council { Council }
+import ./deed { Deed, Offer }
+import ./game { Game }
+
+pub fn pass_turns(edit game: Game, turns: Int) {
+  for _ in 0..turns { _ = game.play(game.mover(), :pass) }
+}
+
+pub fn make_offer(edit game: Game, payer: Leader, payee: Leader, price: Int, deed: Deed) -> Offer {
+  offer = Offer { payer, payee, price, deed }
+  event = game.make_offer(offer)
+  expect event == :offered(offer)
+  offer
+}
 
 // Returns a council from partway through a game, and the same one about a round later. Between
 // them, the seeds use every letter.

@@ -120,8 +120,7 @@ test "an offer's deed is written as it would be typed" {
 
 test "a prompt shows just the offers that a legal answer would earn" {
   var game = Game(4)
-  for _ in 0..4 { _ = game.play(game.mover(), :pass) }
-
+  samples.pass_turns(edit game, 4)
   deeds: List<(Leader, Deed)> = [
     (0, :turn(:split(6, 8))),
     (1, :turn(:split(6, 7))),
