@@ -4,34 +4,11 @@ import net
 import tasks
 import server/scenarios { checkpoint, close, send_sigterm, wait, write_bytes, write_bytes_until }
 import ./manual
-import ./transcript { rejoin_line, town_in, town_joined }
-
-fn with_server(scenario: fn()) {
-  scenarios.run(main, settings: ["--listen", "127.0.0.1:8090"], scenario)
-}
-
-// Sends text on the named connection, which stays open, and returns what arrives within a second.
-fn send_raw(connection: Str, text: Str) -> Text {
-  write_bytes(connection, text, 1s).bytes().utf8_lossy()
-}
-
-fn send(connection: Str, line: Str) -> Text { send_raw(connection, "{line}\n") }
-
-fn receive(connection: Str) -> Text { send_raw(connection, "") }
-
-fn connect(connection: Str) { expect receive(connection) == "{manual.welcome}\n" }
-
-// Returns the new town's name.
-fn found_town(connection: Str, name: Str) -> Text {
-  connect(connection)
-  welcome = send(connection, "new {name}")
-  expect welcome.starts_with("Welcome to ")
-  town_joined(welcome)
-}
-
-fn join(connection: Str, town: Str, name: Str) {
-  connect(connection)
-  expect send(connection, "join {town} {name}").starts_with("Welcome to {town}, {name}.")
+import ./transcript { rejoin_line, town_in }
+import ./scenes/steps {
+  account_on_rejoining, anns_turn, bob_is_cut_off, bobs_turn, catch_up, cats_turn, connect,
+  finish_game, found_town, idle_answer, join, offer, pass_turns, people, receive, send, send_raw,
+  start_game, start_game_of_two, start_game_with_keys, start_second_round, with_server,
 }
 
 test "players find a town, join it and talk, and other towns don't hear" with scenarios {
@@ -72,29 +49,6 @@ test "of six players who join at once, four get a place" with scenarios {
     expect replies.count(reply => reply.contains("Welcome to {town}")) == 4
     expect replies.count(reply => reply.contains("No: that council is full.")) == 2
   })
-}
-
-const anns_turn = "> Your turn, Ann: move, split, merge, propose or pass.\n"
-const people: List<Text> = ["ann", "bob", "cat"]
-
-// Starts a game of three people, in which it's Ann's turn. Returns the lines by which each can
-// rejoin.
-fn start_game_with_keys() -> (Text, Text, Text) {
-  town = found_town("ann", "Ann")
-  join("bob", town, "Bob")
-  join("cat", town, "Cat")
-  opening = send("ann", "start")
-  expect opening.ends_with(anns_turn)
-  (bobs, cats) = (receive("bob"), receive("cat"))
-  expect not bobs.contains(rejoin_line(opening))
-  _ = receive("ann")
-  (rejoin_line(opening), rejoin_line(bobs), rejoin_line(cats))
-}
-
-fn start_game() -> Text { start_game_with_keys().0 }
-
-fn catch_up() {
-  for person in people { _ = receive(person) }
 }
 
 test "three people play a round, and each acts only for themselves" with scenarios {
@@ -216,39 +170,9 @@ test "two votes at once decide a proposal once" with scenarios {
   })
 }
 
-// Has everyone pass in their turn, from the start of a game of three, and reads all that they're
-// told.
-fn pass_turns(from: Int, to: Int) {
-  for turn in from..to {
-    person = people[(turn / 3 + turn % 3) % 3]
-    expect not send(person, "pass").contains("No: ")
-  }
-
-  catch_up()
-}
-
-// Each has 333 coins, and the order is Bob, Cat, Ann. Returns the line by which Ann can rejoin.
-fn start_second_round() -> Text {
-  rejoin = start_game()
-  pass_turns(0, 3)
-  rejoin
-}
-
-// Everyone is told of the offer, in the words that were typed, and of nothing else.
-fn offer(payer: Str, payee: Str, price: Int, deed: Str) {
-  catch_up()
-  told = "{payer} offers {payee} {price.with_noun("coin", "coins")} for {deed}.\n"
-  expect send(payer.lower_ascii(), "offer {payee.lower_ascii()} {price} for {deed}") == told
-  for person in people {
-    if person != payer.lower_ascii() { expect receive(person) == told }
-  }
-}
-
 fn coins() -> Text {
   send("ann", "board").lines().last_where(line => line.starts_with("Coins: ")) else ""
 }
-
-const cats_turn = "> Your turn, Cat: move, split, merge, propose or pass.\n"
 
 test "an offer is tried in private, made in public and paid at once" with scenarios {
   with_server(() => {
@@ -479,12 +403,6 @@ test "offers that race a deed are paid just if they came first, and none overdra
   })
 }
 
-// Passes, or votes no in the words of the prompt that was seen last.
-fn idle_answer(seen: Str) -> Text {
-  prompt = seen.lines().last() else panic("there's no prompt")
-  if prompt.cut_text(" or no ").1 is some(rest) { "no {rest.trim_suffix(".")}" } else { "pass" }
-}
-
 test "one person plays a whole game against computers, and then another" with scenarios {
   with_server(() => {
     _ = found_town("ann", "Ann")
@@ -513,17 +431,6 @@ test "a computer takes over from someone who leaves on their turn" with scenario
     expect send("ann", rejoin).starts_with("No: no place is being kept")
   })
 }
-
-// Starts a game of Ann, Bob and a computer, in which it's Ann's turn. Returns the line by which Bob
-// can rejoin.
-fn start_game_of_two() -> Text {
-  join("bob", found_town("ann", "Ann"), "Bob")
-  expect send("ann", "start").ends_with(anns_turn)
-  rejoin_line(receive("bob"))
-}
-
-const bob_is_cut_off = "Bob has gone offline. No computer will play for them for a minute.\n"
-const bobs_turn = "> Your turn, Bob: move, split, merge, propose or pass.\n"
 
 test "a game waits for someone who's cut off, and they play on when they rejoin" with scenarios {
   with_server(() => {
@@ -661,19 +568,6 @@ test "a drop that races a rival's move and a return never lets a computer in" wi
     board = send("bob again", "board")
     expect board.contains("== Round 1 of 6") and board.ends_with(bobs_turn)
   })
-}
-
-// Rejoins on a new connection, and returns the lines between "While you were away:" and the
-// player's own return, which the board has to follow.
-fn account_on_rejoining(name: Str, rejoin: Str) -> Text {
-  person = name.lower_ascii()
-  connect(person)
-  reply = send(person, rejoin)
-  told = reply.strip_suffix("{name} is back.\n{send(person, "board")}") else panic("no board")
-  if told.is_empty() { return "" }
-  account = told.strip_prefix("While you were away:\n") else panic("the account has no first line")
-  expect not account.is_blank()
-  account
 }
 
 test "an account has a vote and a payout, with the player's own examples and no prompts"
@@ -921,19 +815,6 @@ test "there's no account for a key that takes over a connection" with scenarios 
     connect("bob again")
     expect send("bob again", rejoin) == "Bob is back.\n{board}"
   })
-}
-
-// Ann passes or votes no until the game is over. Returns the last lines about who has what, and who
-// won.
-fn finish_game() -> Text {
-  var seen = send("ann", "board")
-  while not seen.ends_with("Type start to play again, or leave.\n") {
-    seen = send("ann", idle_answer(seen))
-  }
-
-  [.., coins, "", winner, _] = seen.lines() else panic("there's no result")
-  expect coins.starts_with("Coins: ") and winner.starts_with("== The council rises.")
-  "{coins}\n{winner}\n"
 }
 
 test "someone who was away at the end can get the result for half an hour" with scenarios {
