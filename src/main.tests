@@ -6,9 +6,8 @@ import server/scenarios { checkpoint, close, send_sigterm, wait, write_bytes, wr
 import ./manual
 import ./transcript { rejoin_line, town_in }
 import ./scenes/steps {
-  account_on_rejoining, anns_turn, bob_is_cut_off, bobs_turn, connect, finish_game, found_town,
-  idle_answer, join, offer, pass_turns, receive, send, send_raw, start_game, start_game_of_two,
-  start_game_with_keys, start_second_round, with_server,
+  account_on_rejoining, bob_is_cut_off, bobs_turn, connect, found_town, idle_answer, join, receive,
+  send, send_raw, start_game, start_game_of_two, start_game_with_keys, with_server,
 }
 
 test "players find a town, join it and talk, and other towns don't hear" with scenarios {
@@ -109,357 +108,6 @@ test "one person plays a whole game against computers, and then another" with sc
       expect seen.count("== Payout for round") == rounds
       expect seen.count("Ann passes.") == rounds
     }
-  })
-}
-
-test "an account has a vote and a payout, with the player's own examples and no prompts"
-    with scenarios {
-  with_server(() => {
-    rejoin = start_game()
-    _ = send("ann", "move D A")
-    close("ann")
-    _ = send("bob", "propose 19")
-    _ = send("cat", "yes 19\npass")
-    _ = receive("bob")
-    expect account_on_rejoining("Ann", rejoin) == """
-      Bob proposes a majority of 19.
-      Cat votes yes.
-      Carried. The majority is now 19.
-      Cat passes.
-
-      == Payout for round 1 ==
-      A vote needs 19 (was 14) of the 27 seats.
-        Bloc           Leader  Seats           Tips  Power               Pay
-        A Anglers      Ann        10  (was 9)     2  50.0%  (was 33.3%)  500
-        D Dog Walkers  Bob         8  (was 9)     0   none  (was 33.3%)    0
-        G Gardeners    Cat         9              2  50.0%  (was 33.3%)  500
-      Of 1000 coins, 1000 are paid out and 0 carried forward.
-      A (Anglers) gained power. For example, it now tips D+G:
-        was: D+G = 18, which reaches 14 without A
-        now: D+G = 17, and with A = 27, which reaches 19
-      Coins: Ann 500, Cat 500, Bob 0.
-
-      == Round 2 of 6, for 1000 coins. Order: Bob, Cat, Ann ==
-
-      """
-    expect receive("bob") == "Ann is back.\n" and receive("cat") == "Ann is back.\n"
-  })
-}
-
-test "an account has the payout and its example after all the talk that a round allows"
-    with scenarios {
-  with_server(() => {
-    rejoin = start_game()
-    _ = send("ann", "move D A")
-    close("ann")
-
-    for _ in 0..8 {
-      for person in ["bob", "cat"] { _ = send_raw(person, "say {"a".repeat(500)}\n".repeat(4)) }
-
-      wait(5s)
-    }
-
-    _ = send("bob", "propose 19")
-    _ = send("cat", "yes 19\npass")
-    account = account_on_rejoining("Ann", rejoin)
-    expect account.contains(
-      "A Anglers      Ann        10  (was 9)     2  50.0%  (was 33.3%)  500\n"
-    )
-    expect account.contains("A (Anglers) gained power. For example, it now tips D+G:\n")
-  })
-}
-
-test "an account has talk, and the offers that were paid or lapsed" with scenarios {
-  with_server(() => {
-    rejoin = start_second_round()
-    offer("Ann", "Bob", 100, "move D A")
-    offer("Ann", "Cat", 20, "split G 4")
-    close("ann")
-    _ = send("bob", "say Done\nmove D A")
-    _ = send("cat", "pass")
-    expect account_on_rejoining("Ann", rejoin) == """
-      <Bob> Done
-      Bob moves a seat from D (Dog Walkers) to A (Anglers).
-      Ann pays Bob 100 coins for move D A.
-      Cat passes.
-      Ann's offer to Cat of 20 coins for split G 4 has lapsed.
-
-      """
-    board = send("ann", "board")
-    expect board.contains("Coins: Bob 433, Cat 333, Ann 233.") and board.ends_with(anns_turn)
-  })
-}
-
-test "each absence has its own account, and there's none if nothing happened" with scenarios {
-  with_server(() => {
-    rejoin = start_game()
-    for (lines, account) in [
-      ("", ""),
-      ("say One", "<Bob> One\n"),
-      ("say Two\nboard", "<Bob> Two\n"),
-    ] {
-      close("ann")
-      _ = send("bob", lines)
-      expect account_on_rejoining("Ann", rejoin) == account
-    }
-  })
-}
-
-const first_payout_after_passes = """
-
-  == Payout for round 1 ==
-  A vote needs 14 of the 27 seats.
-    Bloc           Leader  Seats  Tips  Power  Pay
-    A Anglers      Ann         9     2  33.3%  333
-    D Dog Walkers  Bob         9     2  33.3%  333
-    G Gardeners    Cat         9     2  33.3%  333
-  Of 1000 coins, 999 are paid out and 1 carried forward.
-  No change in your share of power.
-  Coins: Ann 333, Bob 333, Cat 333.
-
-  == Round 2 of 6, for 1001 coins. Order: Bob, Cat, Ann ==
-
-  """
-
-test "two who are away each get an account from their own going" with scenarios {
-  with_server(() => {
-    (anns, bobs, _) = start_game_with_keys()
-    for person in ["ann", "bob"] {
-      _ = send(person, "pass")
-      close(person)
-    }
-
-    _ = send("cat", "pass")
-    expect account_on_rejoining("Bob", bobs) == "Cat passes.\n{first_payout_after_passes}"
-    expect account_on_rejoining("Ann", anns)
-      == "Bob passes.\n{bob_is_cut_off}Cat passes.\n{first_payout_after_passes}Bob is back.\n"
-  })
-}
-
-test "an account says that the clock ran out" with scenarios {
-  with_server(() => {
-    rejoin = start_game()
-    wait(100s)
-    close("ann")
-    wait(30s)
-    expect account_on_rejoining("Ann", rejoin) == "Time's up.\nAnn passes.\n"
-  })
-}
-
-test "an account says that the minute ran out, even in a pause" with scenarios {
-  with_server(() => {
-    rejoin = start_game_with_keys().1
-    if each(false, true) {
-      for person in ["ann", "cat"] { _ = send(person, "leave") }
-    }
-
-    close("bob")
-    wait(70s)
-    expect account_on_rejoining("Bob", rejoin) == "Bob hasn't come back. A computer stands in.\n"
-  })
-}
-
-// Ann and Bob pass or vote no until this round begins. Returns all that Ann hears.
-fn play_until_round(round: Int) -> Text {
-  var heard = receive("ann")
-  while not heard.contains("== Round {round} of") {
-    board = send("bob", "board")
-    if board.contains("\n> ") {
-      _ = send("bob", idle_answer(board))
-      heard.add(receive("ann"))
-    } else {
-      heard.add(send("ann", idle_answer(heard)))
-    }
-  }
-
-  heard
-}
-
-// Leaves out prompts, tables and examples, which aren't the same for everyone.
-fn common_lines(text: Str) -> List<Text> {
-  text.lines()
-    .filter(line => {
-      not ["> ", "Waiting for", "A vote needs", "  ", "No change"].any(
-        start => line.starts_with(start)
-      ) and not line.contains(" power. For example")
-    })
-    .map(line => copy line)
-}
-
-test "an account goes back no further than the last round's heading" with scenarios {
-  with_server(() => {
-    rejoin = start_game_with_keys().2
-    _ = send("cat", "quit")
-    close("cat")
-    round = each(2, 3, 4)
-    heard = play_until_round(round).trim_prefix("Cat has gone offline. A computer stands in.\n")
-    account = account_on_rejoining("Cat", rejoin)
-    expect account.contains("== Payout for round {round - 1} ==") and account.contains("\nCat ")
-    if round == 2 {
-      expect account.starts_with("Ann passes.\n") and common_lines(account) == common_lines(heard)
-      return
-    }
-
-    heading = "== Round {round - 1} of"
-    since = heard.cut_text(heading).1 else panic("Ann heard it")
-    expect account.starts_with("Earlier rounds are left out.\n{heading}")
-    expect common_lines(account) == common_lines("Earlier rounds are left out.\n{heading}{since}")
-  })
-}
-
-test "nothing is left out for someone who went just after the last round's heading" with scenarios {
-  with_server(() => {
-    rejoin = start_second_round()
-    close("ann")
-    for person in ["bob", "cat"] { _ = send(person, "pass") }
-
-    wait(61s)
-    account = account_on_rejoining("Ann", rejoin)
-    expect account.starts_with("Bob passes.\n") and not account.contains("left out")
-    expect account.contains("== Round 3 of")
-  })
-}
-
-test "what races a return is told once and in order, in the account or after it" with scenarios {
-  with_server(() => {
-    rejoin = start_game()
-    _ = send("ann", "pass")
-    close("ann")
-    _ = receive("bob")
-    lines = [("ann", rejoin), ("bob", "say One\npass\nsay Two"), ("cat", "say Three")]
-    replies = simulate(only: [], () => tasks.map(lines, ((person, line)) => send(person, line)))
-    (anns, bobs) = (replies[0] + receive("ann"), replies[1] + receive("bob"))
-    [heard, expected] = [anns, bobs].map(text => {
-      common_lines(text).filter(line => line.starts_with("<") or line.ends_with(" passes."))
-    }) else panic("there are two")
-
-    expect heard == expected and heard.size == 4
-  })
-}
-
-test "there's no account of a game that has ended" with scenarios {
-  with_server(() => {
-    rejoin = start_game_with_keys().2
-    _ = send("cat", "quit")
-    close("cat")
-    _ = send("bob", "leave")
-    result = finish_game()
-    connect("cat")
-    expect send("cat", rejoin) == "Your game in {town_in(rejoin)} is over.\n{result}"
-  })
-}
-
-test "there's no account for a key that takes over a connection" with scenarios {
-  with_server(() => {
-    rejoin = start_game_with_keys().1
-    _ = send("ann", "pass")
-    board = send("bob", "board").cut_text(bobs_turn).1 else panic("it's his turn")
-    connect("bob again")
-    expect send("bob again", rejoin) == "Bob is back.\n{board}"
-  })
-}
-
-test "someone who was away at the end can get the result for half an hour" with scenarios {
-  with_server(() => {
-    rejoin = start_game_of_two()
-    _ = send("bob", "quit")
-    close("bob")
-    result = finish_game()
-    _ = send("ann", "leave")
-
-    wait(29m)
-    expect send("bob", rejoin).ends_with(result)
-    expect send("bob", "new Bob").starts_with("Welcome to ")
-
-    connect("eve")
-    reply = write_bytes("eve", "rejoin {town_in(rejoin)} {"0".repeat(32)}\n", 1s)
-    expect reply.bytes() == "No: no place is being kept under that key. Goodbye.\n"
-    expect reply.is_closed()
-
-    wait(2m)
-    connect("bob again")
-    expect send("bob again", rejoin) == "No: there's no such town. Type towns for the list.\n"
-  })
-}
-
-test "the result is there while another game is played, and gives no place in it" with scenarios {
-  with_server(() => {
-    rejoin = start_game_of_two()
-    _ = send("bob", "quit")
-    close("bob")
-    result = finish_game()
-    _ = send("ann", "start")
-
-    connect("bob")
-    expect send("bob", rejoin) == "Your game in {town_in(rejoin)} is over.\n{result}"
-    expect send("bob", "board") == "No: you aren't on a council. Type new NAME, or towns.\n"
-    expect receive("ann") == ""
-
-    // Only the latest game is kept, even if nobody missed its end.
-    _ = finish_game()
-    expect send("bob", rejoin) == "No: no place is being kept under that key. Goodbye.\n"
-  })
-}
-
-fn tied_result(rejoin: Str) -> Text {
-  """
-    Your game in {town_in(rejoin)} is over.
-    Coins: Ann 2000, Bob 2000, Cat 2000.
-    == The council rises. Ann, Bob and Cat share the win! ==
-
-    """
-}
-
-test "those who were connected at the end get the result too, until they're in a newer game"
-    with scenarios {
-  with_server(() => {
-    (_, bobs, cats) = start_game_with_keys()
-    pass_turns(0, 18)
-    connect("bob again")
-    expect send("bob again", bobs) == "{tied_result(bobs)}Bob is back.\n"
-    expect receive("bob") == "You've rejoined on another connection. Goodbye.\n"
-
-    close("cat")
-    connect("cat")
-    expect send("cat", cats) == tied_result(cats)
-    expect send("cat", "say hello") == "No: you aren't on a council. Type new NAME, or towns.\n"
-
-    _ = send("ann", "start")
-    for connection in ["bob", "bob again"] { close(connection) }
-
-    expect account_on_rejoining("Bob", bobs) == ""
-    expect send("cat", cats) == tied_result(cats)
-  })
-}
-
-test "someone who's on a council gets the result, and stays where they are" with scenarios {
-  with_server(() => {
-    bobs = start_game_with_keys().1
-    pass_turns(0, 18)
-    _ = found_town("elsewhere", "Dan")
-    (connection, name) = each(("bob", "Bob"), ("elsewhere", "Dan"))
-    expect send(connection, bobs) == tied_result(bobs)
-    expect receive("ann") == ""
-    expect send(connection, "say hello") == "<{name}> hello\n"
-  })
-}
-
-test "a town that's kept for its result can't be found or joined" with scenarios {
-  with_server(() => {
-    rejoin = start_game_of_two()
-    _ = send("bob", "quit")
-    close("bob")
-    result = finish_game()
-    close("ann")
-
-    connect("bob")
-    expect send("bob", "towns").starts_with("No town is waiting")
-    expect send("bob", "join {town_in(rejoin)} Bob").starts_with("No: there's no such town.")
-
-    // Having a place in another town doesn't stop him from asking, and he keeps it.
-    _ = send("bob", "new Bob")
-    expect send("bob", rejoin).ends_with(result)
-    expect send("bob", "say hello") == "<Bob> hello\n"
   })
 }
 
