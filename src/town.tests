@@ -330,7 +330,7 @@ fn Town.as_told_to(self, leader: Leader, messages: [Message]) -> List<Text> {
   told
 }
 
-// This is written from the ticket's words, and starts from all that was missed.
+// A slow model of Missed. It keeps all that was missed, and only then cuts it at a round's heading.
 fn plain_account(missed: [Text]) -> List<Text> {
   if missed.is_empty() { return [] }
   headings = List.filled_by(missed.size, at => at).filter(at => missed[at].contains("== Round "))

@@ -6,7 +6,8 @@ import ./steps {
   start_game, start_game_with_keys, with_server,
 }
 
-const long_talk = "say {"a".repeat(500)}\n".repeat(47)
+const long_line = "say {"a".repeat(500)}\n"
+const long_talk = long_line.repeat(47)
 const too_much_talk = "No: that's too much talk, so nobody heard it. Try again in"
 const too_many_trips = "Some comings and goings are left out.\n"
 
@@ -84,50 +85,40 @@ test "too many comings and goings are left out with a notice, and nobody else's 
 
 // ## Floods
 
-test "a rival who keeps rejoining to talk can't cut off a player on a slow link" with scenarios {
-  with_server(() => {
-    rejoin = start_game()
-    close("cat")
-    _ = send("ann", "pass")
+type Flood = from_a_stranger | in_bursts | on_one_line | of_drops | of_takeovers
 
-    // Each connection has a fresh burst, and Bob reads none of it for a few seconds.
-    burst = "say {"a".repeat(500)}\n".repeat(49)
-    for attempt in 0..10 { _ = send_raw("ann {attempt}", "{rejoin}\n{burst}") }
-
-    expect not write_bytes("bob", "", 1s).is_closed()
-    expect send("bob", "pass").starts_with("Bob passes.")
-  })
-}
-
-test "whatever a rival floods a game with, a slow reader's prompt is under 30 KB away"
+test "whatever a rival floods a game with, a slow reader stays, and his prompt is under 30 KB away"
     with scenarios {
   set_time_limit(120s)
   with_server(() => {
     town = found_town("ann", "Ann")
     join("bob", town, "Bob")
     join("cat", town, "Cat")
-    flood = each("stranger", "bursts", "one line", "drops")
-    if flood == "stranger" {
+    flood = each(Flood.all)
+    if flood is :from_a_stranger {
       for _ in 0..20 { hang_up_after("join {town} Eve\n{long_talk}leave\n") }
     }
 
     rejoin = rejoin_line(send("ann", "start"))
-    if flood == "bursts" {
-      for _ in 0..20 { hang_up_after("{rejoin}\n{long_talk}") }
-    }
+    match flood {
+      :from_a_stranger => {}
+      :in_bursts => for _ in 0..20 { hang_up_after("{rejoin}\n{long_talk}") }
+      :on_one_line => for _ in 0..3 { _ = send_raw("ann", long_talk) }
+      :of_drops => for _ in 0..400 { hang_up_after("{rejoin}\n") }
 
-    if flood == "drops" {
-      for _ in 0..400 { hang_up_after("{rejoin}\n") }
-    }
-
-    if flood == "one line" {
-      for _ in 0..3 { _ = send_raw("ann", long_talk) }
+      // This one comes during Bob's turn, when he's the only rival who's connected.
+      :of_takeovers => {
+        close("cat")
+        _ = send("ann", "pass")
+        for at in 0..10 { _ = send_raw("ann {at}", "{rejoin}\n{long_line.repeat(49)}") }
+      }
     }
 
     _ = send("ann again", "{rejoin}\npass")
 
-    waiting = receive("bob")
-    expect waiting.size < 30_000 and waiting.contains(bobs_turn)
+    reply = write_bytes("bob", "", 1s)
+    expect not reply.is_closed()
+    expect reply.bytes().size < 30_000 and reply.bytes().contains(bobs_turn)
     expect send("bob", "split D 4").starts_with("Bob splits 4 seats")
   })
 }
