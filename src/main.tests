@@ -3,9 +3,10 @@
 import tasks
 import server/scenarios { checkpoint, close, send_sigterm, wait, write_bytes }
 import ./manual
-import ./transcript { town_in }
+import ./transcript { rejoin_line, town_in }
 import ./scenes/steps {
-  connect, found_town, idle_answer, join, receive, send, send_raw, start_game, with_server,
+  anns_turn, connect, found_town, idle_answer, join, receive, send, send_raw, start_game,
+  with_server,
 }
 
 // ## Towns
@@ -159,6 +160,21 @@ test "every kind of line counts against the pace" with scenarios {
     expect receive("bob") == ""
     wait(2s)
     expect receive("bob") == "<Ann> done\n"
+  })
+}
+
+test "waiting for a game counts toward the hour of silence" with scenarios {
+  with_server(() => {
+    join("bob", found_town("ann", "Ann"), "Bob")
+    wait(30m)
+    _ = send("bob", "say hello")
+    wait(29m)
+    _ = send("bob", "start")
+    rejoin = rejoin_line(receive("ann"))
+    wait(61s)
+    expect receive("ann") == "You've been quiet for an hour. Goodbye.\n"
+    expect receive("bob") == "Ann has gone offline. No computer will play for them for a minute.\n"
+    expect send("ann again", rejoin).ends_with(anns_turn)
   })
 }
 

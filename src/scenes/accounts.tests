@@ -1,10 +1,11 @@
 // The account of an absence, which a player gets when they rejoin.
 import tasks
-import server/scenarios { close, wait }
-import ../transcript { town_in }
+import server/scenarios { checkpoint, close, wait }
+import ../transcript { rejoin_line, town_in }
 import ./steps {
-  account_on_rejoining, anns_turn, bob_is_cut_off, bobs_turn, connect, finish_game, idle_answer,
-  offer, receive, send, send_raw, start_game, start_game_with_keys, start_second_round, with_server,
+  account_on_rejoining, anns_turn, bob_is_cut_off, bobs_turn, connect, finish_game, found_town,
+  idle_answer, join, offer, receive, send, send_raw, start_game, start_game_with_keys,
+  start_second_round, with_server,
 }
 
 const first_payout_after_passes = """
@@ -106,6 +107,44 @@ test "an account has the payout and its example after all the talk that a round 
       "A Anglers      Ann        10  (was 9)     2  50.0%  (was 33.3%)  500\n"
     )
     expect account.contains("A (Anglers) gained power. For example, it now tips D+G:\n")
+  })
+}
+
+test "an account that's filled by rationed talk leaves the rest out, and still has the payout"
+    with scenarios {
+  with_server(() => {
+    town = found_town("ann", "Ann")
+    for name in ["Bob", "Cat", "Dan"] { join(name.lower_ascii(), town, name) }
+
+    rejoin = rejoin_line(send("ann", "start"))
+    _ = send("ann", "move D A\nquit")
+    close("ann")
+
+    rivals = ["bob", "cat", "dan"]
+    began = checkpoint().at
+    for second in 0..=330 by 5 {
+      wait(Duration.from_ms(max(began + 1000 * second - checkpoint().at, 0)))
+      if second % 35 == 0 {
+        talk = "say {"a".repeat(500)}\n".repeat(if second == 0 { 3 } else { 1 })
+        for rival in rivals { _ = send_raw(rival, talk) }
+      }
+
+      if second is 110 | 220 | 330 { _ = send(rivals[second / 110 - 1], "pass") }
+    }
+
+    account = account_on_rejoining("Ann", rejoin)
+    (talk, rest) =
+      account.cut_text("You're behind, so some talk and comings and goings are left out.\n")
+    expect talk.lines().count(line => line.starts_with("<")) == 33
+    payout = rest else panic("nothing was left out")
+    expect payout.starts_with("Dan passes.\n\n== Payout for round 1 ==\n")
+    expect payout.lines().any(line => line.starts_with("  A Anglers ") and line.ends_with(" 416"))
+    expect payout.contains("""
+      A (Anglers) gained power. For example, it now tips G:
+        was: G = 9, and with A = 18, which falls short of 19
+        now: G = 9, and with A = 19, which reaches 19
+
+      """)
   })
 }
 

@@ -2,8 +2,8 @@
 import tasks
 import server/scenarios { close, wait }
 import ./steps {
-  anns_turn, catch_up, cats_turn, offer, pass_turns, receive, send, start_game, start_second_round,
-  with_server,
+  anns_turn, catch_up, cats_turn, found_town, offer, pass_turns, receive, send, start_game,
+  start_second_round, with_server,
 }
 
 fn coins() -> Text {
@@ -173,6 +173,18 @@ test "offers that race a deed are paid just if they came first, and none overdra
 }
 
 // ## Computers and the clock
+
+test "an offer to a computer needs its whole name" with scenarios {
+  with_server(() => {
+    _ = found_town("ann", "Ann")
+    expect send("ann", "start 5").contains(
+      "== Round 1 of 10, for 1000 coins. Order: Ann, Bot-Mabel, Bot-Cyril, Bot-Edna, Bot-Percy ==\n"
+    )
+    expect send("ann", "offer Percy 1 for pass") == "No: nobody on the council has that name.\n"
+    expect send("ann", "offer bot-percy 1 for pass")
+      == "No: you have 0 coins to spare, after any open offers.\n"
+  })
+}
 
 test "two offers together can buy a computer's vote, but not for a coin less" with scenarios {
   with_server(() => {

@@ -174,6 +174,23 @@ test "nothing is played when a minute or the clock runs out in a paused game" wi
   })
 }
 
+test "after a shared outage of over a minute, the first one back sets the computers playing"
+    with scenarios {
+  with_server(() => {
+    rejoin = start_game()
+    _ = send("ann", "propose 15")
+    for person in people { close(person) }
+
+    wait(70s)
+    expect send("ann", rejoin).contains("""
+      Waiting for Bob and Cat to vote on a majority of 15.
+      Bob votes yes.
+      Carried. The majority is now 15.
+
+      """)
+  })
+}
+
 // ## Keys
 
 test "each player is told one key, which is for their own place" with scenarios {

@@ -48,6 +48,18 @@ test "three long lines get through after five quiet minutes, and a fourth has to
   })
 }
 
+test "a ration counts bytes, and starting a game doesn't refill it" with scenarios {
+  with_server(() => {
+    join("bob", found_town("ann", "Ann"), "Bob")
+    words = "é".repeat(250)
+    replies = send("ann", "say {words}\n".repeat(3) + "start\nsay {words}\nsay hello")
+    expect replies.count(too_much_talk) == 1 and replies.ends_with(" seconds.\n<Ann> hello\n")
+    heard = receive("bob")
+    expect heard.starts_with("<Ann> {words}\n".repeat(3)) and heard.count(words) == 3
+    expect heard.ends_with("<Ann> hello\n")
+  })
+}
+
 test "the longest line fits in a ration, even if every byte is shown as three" with scenarios {
   with_server(() => {
     _ = found_town("ann", "Longestname0")
@@ -80,6 +92,21 @@ test "too many comings and goings are left out with a notice, and nobody else's 
     _ = receive("cat")
     _ = send("ann", "quit")
     expect receive("cat").starts_with("Ann has gone offline. A computer stands in.\n")
+  })
+}
+
+test "the notice comes again in a new round, and leaving for good is always told" with scenarios {
+  with_server(() => {
+    rejoin = start_game()
+    for at in 0..12 { _ = send("ann {at}", rejoin) }
+
+    expect receive("cat") == "Ann is back.\n".repeat(9) + too_many_trips
+    for connection in ["ann 11", "bob", "cat"] { _ = send(connection, "pass") }
+
+    _ = send("ann 12", rejoin)
+    expect receive("cat") == too_many_trips
+    _ = send("ann 12", "leave")
+    expect receive("cat") == "Ann has left. A computer takes over.\n"
   })
 }
 

@@ -109,3 +109,25 @@ test "a town that's kept for its result can't be found or joined" with scenarios
     expect send("bob", "say hello") == "<Bob> hello\n"
   })
 }
+
+test "a wrong town or key is refused, and only a guess from outside a council ends a connection"
+    with scenarios {
+  with_server(() => {
+    cats = start_game_with_keys().2
+    town = town_in(cats)
+    guess = "rejoin {town} {"0".repeat(32)}"
+    pass_turns(0, 18)
+    close("cat")
+    _ = receive("bob")
+    expect send("bob", guess) == "No: you're already on a council.\n"
+    expect send("bob", "say hello") == "<Bob> hello\n"
+
+    connect("cat")
+    expect send("cat", cats.replace(town, "Atlantis"))
+      == "No: there's no such town. Type towns for the list.\n"
+    expect send("cat", cats.replace(town, town.upper_ascii())) == tied_result(cats)
+    reply = write_bytes("cat", "{guess}\n", 1s)
+    expect reply.bytes() == "No: no place is being kept under that key. Goodbye.\n"
+    expect reply.is_closed()
+  })
+}

@@ -47,6 +47,17 @@ test "a vote has to name the open proposal, and nobody else hears of a slip" wit
   })
 }
 
+test "nobody can take a turn during a vote, and it stays open" with scenarios {
+  with_server(() => {
+    _ = start_game()
+    _ = send("ann", "propose 15")
+    catch_up()
+    expect send("bob", "pass") == "No: it isn't your turn.\n"
+    expect send("ann", "pass") == "No: the council is voting. Wait for the result.\n"
+    expect send("bob", "yes 15").starts_with("Bob votes yes.\nCarried. The majority is now 15.\n")
+  })
+}
+
 test "a vote that races a rival's next proposal never counts on it" with scenarios {
   with_server(() => {
     _ = start_game()
