@@ -1,7 +1,7 @@
 // A computer player. It looks one move ahead, and overlooks some moves so that it can be beaten.
 // It takes offers, and makes none.
 import random
-import ./accounts { grant }
+import ./finances { grant }
 import ./blocs { Leader }
 import ./council { Council }
 import ./deed { Action, Deed }
@@ -108,7 +108,7 @@ fn Worth.exceeds(self, other: Worth) -> Bool {
 // earns.
 fn worth(game: Game, leader: Leader, deed: Deed, after: Council) -> Worth {
   powers = after.powers()
-  offered = game.accounts.offers.sum(offer => if offer.is_earned_by(leader, deed) {
+  offered = game.finances.offers.sum(offer => if offer.is_earned_by(leader, deed) {
     offer.price
   } else {
     0

@@ -19,7 +19,7 @@ test "computers finish a game, and never make a move that costs them power" (
     }
   }
 
-  expect game.accounts.purses.sum() + game.accounts.carried == 1000 * game.rounds()
+  expect game.finances.purses.sum() + game.finances.carried == 1000 * game.rounds()
 }
 
 test "a computer votes against a majority that costs it power, and for any other" {
@@ -42,8 +42,8 @@ test "computers outearn a leader who only passes" {
       _ = if is_idle { game.play(0, :pass) } else { act(edit game, leader, edit rng) }
     }
 
-    idle_coins += game.accounts.purses[0]
-    all_coins += game.accounts.purses.sum()
+    idle_coins += game.finances.purses[0]
+    all_coins += game.finances.purses.sum()
   }
 
   expect idle_coins * 4 < all_coins

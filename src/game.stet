@@ -1,7 +1,7 @@
 // One game, as a series of turns and rounds. It knows nothing of names, clocks or connections.
 part game_rules, proofs/game
 
-import ./accounts { Accounts, due, owed }
+import ./finances { Finances, due, owed }
 import ./blocs { Bloc, Leader, LeaderCount }
 import ./council { Council, seats_held }
 import ./deed { Action, Deed, Offer }
@@ -30,7 +30,7 @@ pub type Event =
 
 pub type Game {
   pub readonly council: Council,
-  pub readonly accounts: Accounts,
+  pub readonly finances: Finances,
   pub readonly proposal: Proposal? = none,  // The mover's turn lasts until this is decided.
   pub readonly last_report: Report? = none,
   pub readonly turns_taken: Size = 0,
@@ -41,15 +41,15 @@ pub type Game {
   // Only a turn or a vote changes the council.
   claim every method except [play, vote, count_votes] { @council == old @council }
   // The treasury is paid out once for each round.
-  claim @accounts.rounds_paid == @turns_taken / @council.leaders
+  claim @finances.rounds_paid == @turns_taken / @council.leaders
   // Each list has an item for each leader.
-  claim @accounts.purses.size == @council.leaders and @has_just_taken.size == @council.leaders
+  claim @finances.purses.size == @council.leaders and @has_just_taken.size == @council.leaders
   // Only a turn or a vote moves any coins.
   claim every method except [play, vote, settle_offers, count_votes, end_turn] {
-    @accounts.purses == (old @accounts).purses and @accounts.spent == (old @accounts).spent
+    @finances.purses == (old @finances).purses and @finances.spent == (old @finances).spent
   }
   // No offer outlasts the game.
-  claim if @turns_taken >= last_turn(@council.leaders) { @accounts.offers.is_empty() }
+  claim if @turns_taken >= last_turn(@council.leaders) { @finances.offers.is_empty() }
   // An open proposal is one that could be carried, and that someone has yet to vote on.
   claim if @proposal is some(open) {
     @council.may_have_majority(open.majority)
@@ -60,7 +60,7 @@ pub type Game {
 pub fn Game.new(leaders: LeaderCount) -> Game {
   Game {
     council: Council(leaders),
-    accounts: Accounts(leaders),
+    finances: Finances(leaders),
     has_just_taken: List.filled(leaders, false),
   }
 }
@@ -71,7 +71,7 @@ pub fn Game.rounds(self) -> Size { min_rounds.round_up(@council.leaders) }
 pub fn Game.is_over(self) -> Bool {
   claim result == (@turns_taken >= last_turn(@council.leaders))
 
-  @accounts.rounds_paid >= @rounds()
+  @finances.rounds_paid >= @rounds()
 }
 
 // This round's order of play. Whoever began the round before goes last.
@@ -80,7 +80,7 @@ pub fn Game.order(self) -> List<Leader> {
   claim result.size == @council.leaders
   claim every leader: Leader { result.has(leader) == (leader < @council.leaders) }
 
-  List.filled_by(@council.leaders, at => (@accounts.rounds_paid + at) % @council.leaders)
+  List.filled_by(@council.leaders, at => (@finances.rounds_paid + at) % @council.leaders)
 }
 
 pub fn Game.mover(self) -> Leader { @order()[@turns_taken % @council.leaders] }
@@ -106,10 +106,10 @@ pub fn Game.winners(self) -> List<Leader> {
   claim every leader: Leader {
     result.has(leader)
       == (leader < @council.leaders
-        and every coins in @accounts.purses { coins <= @accounts.purses[leader] })
+        and every coins in @finances.purses { coins <= @finances.purses[leader] })
   }
 
-  purses = @accounts.purses
+  purses = @finances.purses
   @order().sorted().filter(leader => purses.all(coins => coins <= purses[leader]))
 }
 
@@ -144,20 +144,20 @@ pub fn Game.make_offer(edit self, offer: Offer) -> Event {
 
   // An offer is accepted just when the rules allow it, and changes nothing but the open offers.
   claim succeeds == (old self).allows_offer(offer)
-  claim @accounts.offers == (old @accounts).offers + if succeeds { [offer] } else { [] }
-  claim identical(self, Game { ..old self, accounts: @accounts })
+  claim @finances.offers == (old @finances).offers + if succeeds { [offer] } else { [] }
+  claim identical(self, Game { ..old self, finances: @finances })
   claim if fails { self == old self }
 
   if @is_over() { fail Refusal.not_started }
   _ = @preview_deed(offer)
-  @accounts.promise(offer)
+  @finances.promise(offer)
   :offered(offer)
 }
 
 // The open offers that a leader could earn by their vote on the open proposal, or else by a turn
 // now.
 pub fn Game.earnable_offers(self, leader: Leader) -> List<Offer> {
-  @accounts.offers.filter(
+  @finances.offers.filter(
     offer => offer.payee == leader and match offer.deed {
       :turn(action) => @proposal is none and @is_legal(leader, action)
       :vote(_, majority) => @proposal?.majority == majority
@@ -257,13 +257,13 @@ pub fn Game.vote(edit self, leader: Leader, is_for: Bool, named: Int?) -> List<E
 // A deed earns the offers that name it, and a turn ends that leader's others.
 fn Game.settle_offers(edit self, edit events: List<Event>, leader: Leader, deed: Deed) {
   claim (old self).pays_for(self, leader, deed) and (old self).pays_nothing(self)
-  claim identical(self, Game { ..old self, accounts: @accounts })
+  claim identical(self, Game { ..old self, finances: @finances })
 
-  proof paid_then_lapsed(@accounts.offers, leader, deed)
-  for offer in @accounts.pay_for(leader, deed) { events.push(:earned(offer)) }
+  proof paid_then_lapsed(@finances.offers, leader, deed)
+  for offer in @finances.pay_for(leader, deed) { events.push(:earned(offer)) }
 
   if deed is :turn(_) {
-    for offer in @accounts.lapse_offers_to(leader) { events.push(:lapsed(offer)) }
+    for offer in @finances.lapse_offers_to(leader) { events.push(:lapsed(offer)) }
   }
 }
 
@@ -272,7 +272,7 @@ fn Game.count_votes(edit self, edit events: List<Event>, open: Proposal) {
   proved require @council.may_have_majority(open.majority)
     and @turns_taken < last_turn(@council.leaders)
   claim (old self).settles_to(self, open.majority, open.ayes, open.noes)
-  claim (old self).moves_coins(self, [], (old @accounts).offers)
+  claim (old self).moves_coins(self, [], (old @finances).offers)
   claim @has_just_taken == old @has_just_taken
 
   match open.outcome(@council) {
@@ -319,18 +319,18 @@ fn Game.apply(self, edit council: Council, leader: Leader, action: Action) -> Ev
 
 fn Game.end_turn(edit self, edit events: List<Event>) {
   proved require @proposal is none
-  claim (old self).ends_turn(self) and (old self).moves_coins(self, [], (old @accounts).offers)
+  claim (old self).ends_turn(self) and (old self).moves_coins(self, [], (old @finances).offers)
   claim @council == old @council and @has_just_taken == old @has_just_taken
 
   if @turns_taken + 1 == @rounds() * @council.leaders {
-    for offer in @accounts.lapse_all_offers() { events.push(:lapsed(offer)) }
+    for offer in @finances.lapse_all_offers() { events.push(:lapsed(offer)) }
   }
 
   if (@turns_taken + 1) % @council.leaders == 0 {
-    treasury = @accounts.treasury()
-    payout = @accounts.pay_round(@council)
+    treasury = @finances.treasury()
+    payout = @finances.pay_round(@council)
     report = Report {
-      round: @accounts.rounds_paid,
+      round: @finances.rounds_paid,
       before: @last_report?.after else Council(@council.leaders),
       after: @council,
       treasury,

@@ -18,13 +18,13 @@ test "the treasury is paid out when everyone has had a turn" {
   var game = Game(3)
   _ = game.play(0, :split(a, 4))
   pass_turns(edit game, 1)
-  expect game.accounts.purses == [0, 0, 0]
+  expect game.finances.purses == [0, 0, 0]
 
   // With 5, 4, 9 and 9 seats, the bloc of 4 is never needed to reach 14.
   [:passed(2), :paid(report)] = game.play(2, :pass) else panic("the round didn't end")
   expect report.before == Council(3) and report.after == game.council
   expect report.payout.coins == [333, 0, 0, 333, 0, 0, 333, 0, 0]
-  expect game.accounts.purses == [333, 333, 333]
+  expect game.finances.purses == [333, 333, 333]
 
   pass_turns(edit game, 3)
   expect game.last_report?.before == report.after
@@ -153,7 +153,7 @@ test "whatever is tried, the totals hold and the game can go on" (steps: List<St
     _ = game.take_step(step) catch _ { expect game == before }
 
     expect game.council.seats.sum() == 27
-    expect game.accounts.purses.sum() + game.accounts.carried == 1000 * (game.turns_taken / 3)
+    expect game.finances.purses.sum() + game.finances.carried == 1000 * (game.turns_taken / 3)
     expect game.awaited().is_empty() == (game.turns_taken == 18)
   }
 }
@@ -259,7 +259,7 @@ test "the events of a whole game tell all that happened, as try foretold it" (se
     }
 
     expect listener.is_right_about(game.council)
-    expect (listener.turns, listener.rounds) == (game.turns_taken, game.accounts.rounds_paid)
+    expect (listener.turns, listener.rounds) == (game.turns_taken, game.finances.rounds_paid)
   }
 
   expect listener.rounds == 2 * leaders
@@ -282,7 +282,7 @@ test "only the very deed earns an offer, and a turn ends the others to that lead
   )
   to_another = make_offer(edit game, 0, 2, 30, :turn(:pass))
   expect game.play(1, :split(d, 5))[1..] == [:earned(five), :lapsed(four)]
-  expect game.accounts.purses == [333, 353, 313] and game.accounts.offers == [to_another]
+  expect game.finances.purses == [333, 353, 313] and game.finances.offers == [to_another]
 }
 
 test "a turn that's offered for has to be legal for that leader now, even during a vote" {
@@ -315,7 +315,7 @@ test "a vote is paid for as it's cast, even if the proposal is then defeated" {
   expect game.vote(2, true, 20) == [:voted(2, true), :earned(yes)]
   _ = game.vote(0, false, 20)
   expect game.vote(3, false, 20) == [:voted(3, false), :earned(last_no), :defeated(20)]
-  expect game.accounts.purses == [240, 210, 260, 290] and game.accounts.offers == [no]
+  expect game.finances.purses == [240, 210, 260, 290] and game.finances.offers == [no]
 }
 
 test "a proposer's own yes earns nothing, and an offer made during the vote outlasts it" {
@@ -324,7 +324,7 @@ test "a proposer's own yes earns nothing, and an offer made during the vote outl
   expect game.play(1, :propose(19)) == [:proposed(1, 19), :lapsed(early)]
   late = make_offer(edit game, 0, 1, 10, :vote(true, 19))
   expect game.vote(2, true, 19) == [:voted(2, true), :carried(19)]
-  expect game.accounts.purses == [333, 333, 333] and game.accounts.offers == [late]
+  expect game.finances.purses == [333, 333, 333] and game.finances.offers == [late]
 }
 
 test "when a vote ends the game, it's paid for first, and the other offers lapse" {

@@ -36,7 +36,7 @@ spec fn Game.allows_vote(self, leader: Leader) -> Bool {
 }
 
 spec fn Game.allows_offer(self, offer: Offer) -> Bool {
-  @turns_taken < last_turn(@council.leaders) and @accounts.may_promise(offer) and match offer.deed {
+  @turns_taken < last_turn(@council.leaders) and @finances.may_promise(offer) and match offer.deed {
     :turn(action) => action is not :propose(_) and @would_allow(offer.payee, action)
     :vote(_, majority) => @council.may_have_majority(majority)
   }
@@ -98,8 +98,8 @@ spec fn Game.ends_turn(self, after: Game) -> Bool {
 
 // The treasury is left alone.
 spec fn Game.pays_nothing(self, after: Game) -> Bool {
-  after.accounts.carried == @accounts.carried
-    and after.accounts.rounds_paid == @accounts.rounds_paid
+  after.finances.carried == @finances.carried
+    and after.finances.rounds_paid == @finances.rounds_paid
     and after.last_report == @last_report
 }
 
@@ -108,29 +108,29 @@ spec fn Game.pays_round(self, after: Game) -> Bool {
   report = after.last_report else return false
   report.after == after.council
     and (if @last_report is some(previous) { report.before == previous.after })
-    and report.round == after.accounts.rounds_paid
-    and report.treasury == @accounts.carried + 1000
+    and report.round == after.finances.rounds_paid
+    and report.treasury == @finances.carried + 1000
     and report.payout.is_share_out(report.treasury, after.council.seats, after.council.majority)
-    and after.accounts.carried == report.payout.remainder
-    and after.accounts.rounds_paid == @accounts.rounds_paid + 1
+    and after.finances.carried == report.payout.remainder
+    and after.finances.rounds_paid == @finances.rounds_paid + 1
 }
 
 // Whether `after` has the purses and the open offers that follow from a leader's deed. One that's
 // paid is closed, and a turn closes all of the offers to that leader.
 spec fn Game.pays_for(self, after: Game, leader: Leader, deed: Deed) -> Bool {
   kept = match deed {
-    :turn(_) => @accounts.offers.filter(offer => offer.payee != leader)
+    :turn(_) => @finances.offers.filter(offer => offer.payee != leader)
     :vote(_, _) =>
-      @accounts.offers.filter(offer => not (offer.payee == leader and offer.deed == deed))
+      @finances.offers.filter(offer => not (offer.payee == leader and offer.deed == deed))
   }
 
-  @moves_coins(after, @accounts.naming(leader, deed), kept)
+  @moves_coins(after, @finances.naming(leader, deed), kept)
 }
 
 // Each purse changes by just the offers that were earned, and any payout. The offers that are
 // `kept` stay open, unless the game is over.
 spec fn Game.moves_coins(self, after: Game, earned: [Offer], kept: [Offer]) -> Bool {
-  (was, now) = (@accounts, after.accounts)
+  (was, now) = (@finances, after.finances)
   now.offers == (if after.turns_taken < last_turn(@council.leaders) { kept } else { [] })
     and now.purses.size == was.purses.size
     and every leader, had in was.purses {
@@ -142,7 +142,7 @@ spec fn Game.moves_coins(self, after: Game, earned: [Offer], kept: [Offer]) -> B
 
 // What a leader's own blocs earned, if a round has been paid by `after`.
 spec fn Game.payout_to(self, after: Game, leader: Int) -> Int {
-  if after.accounts.rounds_paid == @accounts.rounds_paid { return 0 }
+  if after.finances.rounds_paid == @finances.rounds_paid { return 0 }
   report = after.last_report else return 0
   coins = report.payout.coins
   (coins.get(3 * leader) else 0)

@@ -162,10 +162,10 @@ test "offers are accepted, paid, lapsed and told of as a plain ledger says" (see
       for bloc, coins in report.payout.coins { ledger.coins[bloc / 3] += coins }
     }
 
-    expect game.accounts.offers == ledger.open
+    expect game.finances.offers == ledger.open
     for each, coins in ledger.coins {
-      expect game.accounts.purses[each] == coins and ledger.paid[each] <= 500
-      expect game.accounts.may_still_offer(each) == ledger.room(each)
+      expect game.finances.purses[each] == coins and ledger.paid[each] <= 500
+      expect game.finances.may_still_offer(each) == ledger.room(each)
     }
   }
 }

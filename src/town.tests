@@ -281,7 +281,7 @@ test "a computer can be made an offer by its name" {
   var town = Town("Mudby", seed: 1)
   town.join(ann, home, "Ann")
   town.run(ann, :start(3))
-  while town.current_game().accounts.purses[0] == 0 or town.current_game().proposal is not none {
+  while town.current_game().finances.purses[0] == 0 or town.current_game().proposal is not none {
     majority = town.current_game().proposal?.majority
     town.run(ann, if majority is none { :play(:pass) } else { :vote(false, majority) })
   }

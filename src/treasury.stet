@@ -22,7 +22,7 @@ pub fn share_out(treasury: Size, seats: [Size], majority: Size) -> Payout {
   require 0 < majority <= seats.sum()
   claim result.is_share_out(treasury, seats, majority)
 
-  // **Exact accounts.** No coin is made or lost, and only the odd coins are held back.
+  // **Exact sums.** No coin is made or lost, and only the odd coins are held back.
   claim result.coins.sum() + result.remainder == treasury
   claim result.remainder < seats.size
 

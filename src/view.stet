@@ -48,8 +48,8 @@ fn as_typed(deed: Deed) -> Text {
 
 pub fn round_heading(names: [Text], game: Game) -> Text {
   order = game.order().map(leader => names[leader]).join(", ")
-  round = "Round {game.accounts.rounds_paid + 1} of {game.rounds()}"
-  "== {round}, for {game.accounts.treasury()} coins. Order: {order} =="
+  round = "Round {game.finances.rounds_paid + 1} of {game.rounds()}"
+  "== {round}, for {game.finances.treasury()} coins. Order: {order} =="
 }
 
 // Everything that a player needs to pick up the game.
@@ -59,14 +59,14 @@ pub fn board(names: [Text], game: Game, leader: Leader) -> Text {
     balance(names, game.council, game.council),
     purses(names, game),
     open_offers(names, game),
-    "You may still offer {in_coins(game.accounts.may_still_offer(leader))}.",
+    "You may still offer {in_coins(game.finances.may_still_offer(leader))}.",
     status(names, game, leader),
   ].join("\n")
 }
 
 fn open_offers(names: [Text], game: Game) -> Text {
-  if game.accounts.offers.is_empty() { return "No offers are open." }
-  "Open offers:{game.accounts.offers.map(offer => "\n  {offer_line(names, offer)}").join("")}"
+  if game.finances.offers.is_empty() { return "No offers are open." }
+  "Open offers:{game.finances.offers.map(offer => "\n  {offer_line(names, offer)}").join("")}"
 }
 
 // What a leader is told when a turn or a vote begins. The mover sees the council too, unless the
@@ -125,8 +125,8 @@ fn waiting_line(names: [Text], game: Game) -> Text {
 }
 
 pub fn purses(names: [Text], game: Game) -> Text {
-  richest_first = game.order().sorted_by(leader => (-game.accounts.purses[leader], leader))
-  "Coins: {richest_first.map(leader => "{names[leader]} {game.accounts.purses[leader]}").join(", ")}."
+  richest_first = game.order().sorted_by(leader => (-game.finances.purses[leader], leader))
+  "Coins: {richest_first.map(leader => "{names[leader]} {game.finances.purses[leader]}").join(", ")}."
 }
 
 pub fn result(names: [Text], game: Game) -> Text {

@@ -9,7 +9,7 @@ import ./treasury { Payout }
 pub const grant = 1000      // What the treasury receives each round.
 const spending_limit = 500  // For a whole game, so that a loser can't just hand over their purse.
 
-pub type Accounts {
+pub type Finances {
   pub readonly purses: List<Size>,        // For each leader.
   pub readonly spent: List<Size>,         // What each has paid to rivals.
   pub readonly offers: List<Offer> = [],  // The open ones, oldest first.
@@ -47,16 +47,16 @@ pub spec fn due(offers: [Offer], leader: Int) -> Int {
   offers.sum(offer => if offer.payee == leader { offer.price } else { 0 })
 }
 
-pub fn Accounts.new(leaders: LeaderCount) -> Accounts {
-  Accounts { purses: List.filled(leaders, 0), spent: List.filled(leaders, 0) }
+pub fn Finances.new(leaders: LeaderCount) -> Finances {
+  Finances { purses: List.filled(leaders, 0), spent: List.filled(leaders, 0) }
 }
 
 // What the next payout will share out.
-pub fn Accounts.treasury(self) -> Size { @carried + grant }
+pub fn Finances.treasury(self) -> Size { @carried + grant }
 
-// Whether `after` is these accounts with one more round paid. Each leader gets what their own blocs
+// Whether `after` is these finances with one more round paid. Each leader gets what their own blocs
 // earned, and nothing else.
-pub spec fn Accounts.is_credited_to(self, after: Accounts, payout: Payout) -> Bool {
+pub spec fn Finances.is_credited_to(self, after: Finances, payout: Payout) -> Bool {
   after.carried == payout.remainder
     and after.rounds_paid == @rounds_paid + 1
     and after.purses.size == @purses.size
@@ -66,7 +66,7 @@ pub spec fn Accounts.is_credited_to(self, after: Accounts, payout: Payout) -> Bo
     }
 }
 
-pub fn Accounts.pay_round(edit self, council: Council) -> Payout {
+pub fn Finances.pay_round(edit self, council: Council) -> Payout {
   require @purses.size == council.leaders
   claim result.is_share_out(old @carried + grant, council.seats, council.majority)
   claim (old self).is_credited_to(self, result)
@@ -85,50 +85,50 @@ pub fn Accounts.pay_round(edit self, council: Council) -> Payout {
     purses[leader] += blocs.total_for(leader, payout.coins)
   }
 
-  self = Accounts { ..self, purses, carried: payout.remainder, rounds_paid: @rounds_paid + 1 }
+  self = Finances { ..self, purses, carried: payout.remainder, rounds_paid: @rounds_paid + 1 }
   payout
 }
 
 // ## Offers
 
-pub spec fn Accounts.room(self, leader: Leader) -> Int {
+pub spec fn Finances.room(self, leader: Leader) -> Int {
   min(@purses[leader], 500 - @spent[leader]) - owed(@offers, leader)
 }
 
-pub spec fn Accounts.may_promise(self, offer: Offer) -> Bool {
+pub spec fn Finances.may_promise(self, offer: Offer) -> Bool {
   offer.payer != offer.payee
     and offer.price <= @room(offer.payer)
     and every open in @offers { open.payer != offer.payer or open.payee != offer.payee }
 }
 
 // The open offers to this leader that name this very deed.
-pub spec fn Accounts.naming(self, leader: Leader, deed: Deed) -> [Offer] {
+pub spec fn Finances.naming(self, leader: Leader, deed: Deed) -> [Offer] {
   @offers.filter(offer => offer.payee == leader and offer.deed == deed)
 }
 
-fn Accounts.promised_by(self, leader: Leader) -> Size {
+fn Finances.promised_by(self, leader: Leader) -> Size {
   @offers.sum(offer => if offer.payer == leader { offer.price } else { 0 })
 }
 
-fn Accounts.unpromised(self, leader: Leader) -> Size { @purses[leader] - @promised_by(leader) }
+fn Finances.unpromised(self, leader: Leader) -> Size { @purses[leader] - @promised_by(leader) }
 
-fn Accounts.allowance(self, leader: Leader) -> Size {
+fn Finances.allowance(self, leader: Leader) -> Size {
   spending_limit - @spent[leader] - @promised_by(leader)
 }
 
 // The highest price that a leader could offer now.
-pub fn Accounts.may_still_offer(self, leader: Leader) -> Size {
+pub fn Finances.may_still_offer(self, leader: Leader) -> Size {
   claim result == @room(leader)
 
   min(@unpromised(leader), @allowance(leader))
 }
 
 // The coins stay in the payer's purse until they're earned.
-pub fn Accounts.promise(edit self, offer: Offer) {
+pub fn Finances.promise(edit self, offer: Offer) {
   require offer.payer < @purses.size and offer.payee < @purses.size
   claim succeeds == (old self).may_promise(offer)
   claim @offers == if succeeds { old @offers + [offer] } else { old @offers }
-  claim identical(self, Accounts { ..old self, offers: @offers })
+  claim identical(self, Finances { ..old self, offers: @offers })
 
   Offer { payer, payee, price, .. } = offer
   if payer == payee { fail Refusal.offer_to_self }
@@ -142,7 +142,7 @@ pub fn Accounts.promise(edit self, offer: Offer) {
 }
 
 // Pays the offers that a leader's deed earns, and returns them.
-pub fn Accounts.pay_for(edit self, leader: Leader, deed: Deed) -> List<Offer> {
+pub fn Finances.pay_for(edit self, leader: Leader, deed: Deed) -> List<Offer> {
   claim result == (old self).naming(leader, deed)
   claim @offers == (old @offers).filter(offer => not (offer.payee == leader and offer.deed == deed))
   claim @purses.size == (old @purses).size and every each, had in old @purses {
@@ -182,10 +182,10 @@ pub fn Accounts.pay_for(edit self, leader: Leader, deed: Deed) -> List<Offer> {
 }
 
 // Ends the offers to a leader without paying them, and returns them.
-pub fn Accounts.lapse_offers_to(edit self, leader: Leader) -> List<Offer> {
+pub fn Finances.lapse_offers_to(edit self, leader: Leader) -> List<Offer> {
   lapsed = @offers.filter(offer => offer.payee == leader)
   @offers.retain(offer => offer.payee != leader)
   lapsed
 }
 
-pub fn Accounts.lapse_all_offers(edit self) -> List<Offer> { replace(edit @offers, []) }
+pub fn Finances.lapse_all_offers(edit self) -> List<Offer> { replace(edit @offers, []) }
