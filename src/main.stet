@@ -12,7 +12,7 @@ import ./game { Game }
 import ./keys { Key }
 import ./missed { Missed }
 import ./state { Shared, State }
-import ./talk
+import ./connections
 import ./town { Town }
 
 // **Keys.** A key is only read to tell it to its owner, and to check one that's offered for a
@@ -43,10 +43,10 @@ fn main() {
     has_listened = listener.serve(
       address.host,
       address.port,
-      talk.options,
+      connections.options,
       port => Console.line("listening on {address.line_with_port(port)}"),
-      connection => talk.handle_connection(edit connection),
-      talk.send_goodbye,
+      connection => connections.handle_connection(edit connection),
+      connections.send_goodbye,
       background: state.keep_time,
     )
     if not has_listened { tasks.quit(1) }
