@@ -1,8 +1,8 @@
 // Players come and go at random in one game, which runs on the server's own timer. It's judged only
 // by what they type and read.
 import tasks
+import ./clients { ClientId }
 import ./driver { Who, connect, hang_up, receive, send }
-import ./outboxes { ClientId }
 import ./state { Shared }
 import ./transcript { rejoin_line, text_between, town_joined }
 

@@ -4,7 +4,8 @@ import rate_limit
 import shared_state
 import tasks
 import server/listener
-import ./outboxes { ClientId }
+import ./clients { ClientId }
+import ./outboxes
 import ./protocol
 import ./refusal { Refusal }
 import ./state { Shared }

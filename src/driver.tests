@@ -1,7 +1,7 @@
 // Does to the shared state what a connection would, for tests that need no network.
 import shared_state
-import ./outboxes { ClientId, Outbox }
-import ./paused { Source }
+import ./clients { ClientId, Source }
+import ./outboxes { Outbox }
 import ./protocol
 import ./state { Shared }
 

@@ -2,13 +2,12 @@
 // replies and its news stay in order, and a slow reader delays nobody else.
 import shared_state { Table, Tx, Visitor }
 import tasks
+import ./clients { ClientId }
 
 const max_outbox_size = 64 << 10  // A client that falls further behind than this is disconnected.
 const max_size_for_chatter = 16 << 10  // The rest of an outbox is kept for the game.
 const behind_notice = "You're behind, so some talk and comings and goings are left out.\n"
 const output_added = tasks.Notify.new()
-
-pub type ClientId = Int
 
 // A game soon has to wait for each player, so there's only so much news. Chatter is whatever others
 // can repeat at will, and a player who's behind may miss it.

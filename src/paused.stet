@@ -1,7 +1,5 @@
 // Chooses which paused game is dropped when every name for a town is in use.
-
-// Stands for the address that a client connects from.
-pub type Source = u64
+import ./clients { Source }
 
 // `sources` has that of each player who can still rejoin.
 pub data PausedGame { town: Text, sources: Set<Source>, since: MonotonicTime }

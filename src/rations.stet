@@ -3,7 +3,7 @@
 // send someone under 10 KB at once, and then under 100 bytes a second.
 import rate_limit { Bucket, BucketLimit }
 import ./blocs
-import ./paused { Source }
+import ./clients { Source }
 import ./refusal { Refusal }
 
 const talk_limit = BucketLimit { n: 15, per: 1s, burst: 1600 }  // In bytes, as they're shown.

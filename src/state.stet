@@ -2,10 +2,11 @@
 // state stays as it was and the other connections carry on.
 import shared_state { SharedState, Table, Tx, Visitor }
 import tasks
+import ./clients { ClientId, Source }
 import ./ending { Ending }
 import ./manual
-import ./outboxes { ClientId, Outbox, Outboxes }
-import ./paused { PausedGame, Source }
+import ./outboxes { Outbox, Outboxes }
+import ./paused { PausedGame }
 import ./protocol { Command, Name }
 import ./refusal { Refusal }
 import ./town { Parting, Town }

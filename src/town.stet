@@ -1,6 +1,7 @@
 // A town: the people on its council, their game, and what each of them is told.
 import random
 import ./blocs { Leader, LeaderCount }
+import ./clients { ClientId, Source }
 import ./computer
 import ./deed { Offer }
 import ./ending { Ending }
@@ -8,8 +9,7 @@ import ./explain
 import ./game { Event, Game }
 import ./keys { Key }
 import ./missed { Missed }
-import ./outboxes { ClientId, MessageKind }
-import ./paused { Source }
+import ./outboxes { MessageKind }
 import ./polls { Ballot, Polls }
 import ./protocol { Bid, Name, TownCommand }
 import ./rations { Place, Rations }
