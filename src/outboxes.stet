@@ -64,30 +64,37 @@ pub fn Outboxes.take_output(edit self, client: ClientId) -> Outbox {
 }
 
 // `text` is one or more lines, without the last one's ending.
-pub fn Outboxes.tell(edit self, edit tx: Tx, client: ClientId, text: Str) {
-  if @table.at(client).text.size + text.size > max_outbox_size {
+pub fn Outboxes.tell(
+  edit self,
+  edit tx: Tx,
+  client: ClientId,
+  text: Str,
+  kind: MessageKind = :news,
+) {
+  // Chatter is left out long before this, so it never costs anyone their connection.
+  if kind is :news and @table.at(client).text.size + text.size > max_outbox_size {
     return @dismiss(edit tx, client, "You've fallen too far behind. Goodbye.")
   }
 
-  @add(edit tx, client, text, is_last: false)
-}
-
-pub fn Outboxes.offer_chatter(edit self, edit tx: Tx, client: ClientId, text: Str) {
-  edit outbox = @table.at_to_edit(client)
-  if outbox.is_last { return }
-  outbox.add(text, :chatter)
-  tx.wake_all(signal(client))
+  @add(edit tx, client, text, kind, is_last: false)
 }
 
 // Tells a client one last thing, and then ends its connection.
 pub fn Outboxes.dismiss(edit self, edit tx: Tx, client: ClientId, text: Str) {
-  @add(edit tx, client, text, is_last: true)
+  @add(edit tx, client, text, :news, is_last: true)
 }
 
-fn Outboxes.add(edit self, edit tx: Tx, client: ClientId, text: Str, is_last: Bool) {
+fn Outboxes.add(
+  edit self,
+  edit tx: Tx,
+  client: ClientId,
+  text: Str,
+  kind: MessageKind,
+  is_last: Bool,
+) {
   edit outbox = @table.at_to_edit(client)
   if outbox.is_last { return }
-  outbox.add(text, :news)
+  outbox.add(text, kind)
   outbox.is_last = is_last
   tx.wake_all(signal(client))
 }
@@ -107,10 +114,10 @@ test "a client that's behind is told once that chatter is left out, and misses n
   var outboxes = Outboxes(), tx = Tx.for_test()
   client = outboxes.open()
   for _ in 0..2 {
-    for _ in 0..100 { outboxes.offer_chatter(edit tx, client, "x".repeat(1023)) }
+    for _ in 0..100 { outboxes.tell(edit tx, client, "x".repeat(1023), :chatter) }
 
     outboxes.tell(edit tx, client, "Your turn.")
-    outboxes.offer_chatter(edit tx, client, "x")
+    outboxes.tell(edit tx, client, "x", :chatter)
     expect outboxes.take_output(client).text
       == "{"x".repeat(1023)}\n".repeat(16)
         + "You're behind, so some talk and comings and goings are left out.\nYour turn.\n"

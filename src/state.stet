@@ -144,10 +144,7 @@ fn State.change_town<E>(edit self, edit tx: Tx, name: Str, change: fn(edit Town)
   edit town = @towns.at_to_edit(name)
   change(edit town)
   for message in town.take_messages() {
-    match message.kind {
-      :news => @outboxes.tell(edit tx, message.client, message.text)
-      :chatter => @outboxes.offer_chatter(edit tx, message.client, message.text)
-    }
+    @outboxes.tell(edit tx, message.client, message.text, message.kind)
   }
 
   if town.take_ending() is some(ending) { @endings.put(name, ending) }
