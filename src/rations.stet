@@ -9,32 +9,40 @@ import ./refusal { Refusal }
 const talk_limit = BucketLimit { n: 15, per: 1s, burst: 1600 }  // In bytes, as they're shown.
 const trip_limit = BucketLimit { n: 1, per: 30s, burst: 10 }    // Notices of coming or going.
 
-// A ration outlasts its holder, so that nobody gets a fresh one by leaving and joining again.
-pub type Place = Int where 0 <= it < blocs.max_leaders
+// A town has a ration for each person that it has room for. One outlasts its holder, so that nobody
+// gets a fresh one by leaving and joining again.
+pub type RationId = Int where 0 <= it < blocs.max_leaders
 
 data Ration { talk: Bucket, trips: Bucket, last_taken_from: Source? = none }
 
-pub type Rations { places: List<Ration> } where places.size == blocs.max_leaders
+pub type Rations { all: List<Ration> } where all.size == blocs.max_leaders
 
 pub fn Rations.new(now: MonotonicTime) -> Rations {
   full = Ration { talk: Bucket.full(talk_limit, now), trips: Bucket.full(trip_limit, now) }
-  Rations { places: List.filled(blocs.max_leaders, full) }
+  Rations { all: List.filled(blocs.max_leaders, full) }
 }
 
-// A newcomer gets a place that their address had before, so that someone who keeps coming back uses
-// up just the one. Failing that, they get the one with the most talk left.
-pub fn Rations.assign(edit self, taken: [Place], source: Source, now: MonotonicTime) -> Place {
-  free = List.filled_by(blocs.max_leaders, at => Place(at)).filter(at => not taken.has(at))
-  place = free.max_by(at => {
-    (@places[at].last_taken_from == source, @places[at].talk.remaining(talk_limit, now))
+fn ids() -> List<RationId> { List.filled_by(blocs.max_leaders, at => RationId(at)) }
+
+// A newcomer gets a ration that their address had before, so that someone who keeps coming back
+// uses up just the one. Failing that, they get the one with the most talk left.
+pub fn Rations.assign(
+  edit self,
+  taken: [RationId],
+  source: Source,
+  now: MonotonicTime,
+) -> RationId {
+  free = ids().filter(id => not taken.has(id))
+  chosen = free.max_by(id => {
+    (@all[id].last_taken_from == source, @all[id].talk.remaining(talk_limit, now))
   }) else panic("the town has room")
 
-  @places[place].last_taken_from = source
-  place
+  @all[chosen].last_taken_from = source
+  chosen
 }
 
-pub fn Rations.spend_on_talk(edit self, place: Place, bytes: Size, now: MonotonicTime) {
-  decision = @places[place].talk.try_take_many(talk_limit, now, bytes) catch _ {
+pub fn Rations.spend_on_talk(edit self, speaker: RationId, bytes: Size, now: MonotonicTime) {
+  decision = @all[speaker].talk.try_take_many(talk_limit, now, bytes) catch _ {
     panic("a ration holds the longest line")
   }
 
@@ -42,6 +50,6 @@ pub fn Rations.spend_on_talk(edit self, place: Place, bytes: Size, now: Monotoni
 }
 
 // Returns false if the notice has to be left out.
-pub fn Rations.spend_on_trip(edit self, place: Place, now: MonotonicTime) -> Bool {
-  @places[place].trips.try_take(trip_limit, now) is :allowed
+pub fn Rations.spend_on_trip(edit self, traveler: RationId, now: MonotonicTime) -> Bool {
+  @all[traveler].trips.try_take(trip_limit, now) is :allowed
 }

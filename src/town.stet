@@ -12,7 +12,7 @@ import ./missed { Missed }
 import ./outboxes { MessageKind }
 import ./polls { Ballot, Polls }
 import ./protocol { Bid, Name, TownCommand }
-import ./rations { Place, Rations }
+import ./rations { RationId, Rations }
 import ./refusal { Refusal }
 import ./view
 
@@ -32,7 +32,7 @@ data Member {
   client: ClientId? = none,
   key: Key? = none,
   source: Source? = none,  // Where they last connected from.
-  place: Place? = none,    // Whose ration they use.
+  ration: RationId? = none,
   held_until: MonotonicTime? = none,
   missed: Missed? = none,  // While they're away, and may come back.
 }
@@ -174,18 +174,18 @@ fn Town.leader_at(self, client: ClientId) -> Leader {
   @members.find_where(member => member.client == client) else panic("the client is in this town")
 }
 
-fn Town.place_of(self, leader: Leader) -> Place {
-  @members[leader].place else panic("a person has a place")
+fn Town.ration_of(self, leader: Leader) -> RationId {
+  @members[leader].ration else panic("a person has a ration")
 }
 
 // ## Coming and going
 
 // Whether there's ration left to say that someone has come or gone. If there isn't, the others are
 // told so, but only once until it's next possible.
-fn Town.may_tell_of_trip(edit self, name: Str, place: Place) -> Bool {
+fn Town.may_tell_of_trip(edit self, name: Str, ration: RationId) -> Bool {
   claim same_but_for_missed(old @members, @members)
 
-  if @rations.spend_on_trip(place, Clock.monotonic()) {
+  if @rations.spend_on_trip(ration, Clock.monotonic()) {
     @warned = Set()
     return true
   }
@@ -205,9 +205,9 @@ pub fn Town.join(edit self, client: ClientId, source: Source, name: Name) {
   if not @is_open() { fail Refusal.town_is_full }
   if @members.any(member => member.name.equals_no_case_ascii(name)) { fail Refusal.name_is_taken }
 
-  place = @rations.assign(@members.filter_map(member => member.place), source, Clock.monotonic())
-  if @may_tell_of_trip(name, place) { @announce("{name} has joined.", :chatter) }
-  @members.push(Member { name, client, key: Key(), source, place })
+  ration = @rations.assign(@members.filter_map(member => member.ration), source, Clock.monotonic())
+  if @may_tell_of_trip(name, ration) { @announce("{name} has joined.", :chatter) }
+  @members.push(Member { name, client, key: Key(), source, ration })
   @tell(@leader_at(client), "Welcome to {@name}, {name}. On the council: {@roll()}.")
   @tell(@leader_at(client), "Others can come with: join {@name} NAME")
   @tell(@leader_at(client), "Type start when everyone's here. Computers take any empty places.")
@@ -256,10 +256,10 @@ pub fn Town.leave(edit self, client: ClientId, parting: Parting) {
   }
 
   leader = @leader_at(client)
-  (name, place) = (@members[leader].name, @place_of(leader))
+  (name, ration) = (@members[leader].name, @ration_of(leader))
   if @game is none {
     _ = @members.remove(leader)
-    if @may_tell_of_trip(name, place) { @announce("{name} has left.", :chatter) }
+    if @may_tell_of_trip(name, ration) { @announce("{name} has left.", :chatter) }
     return
   }
 
@@ -269,12 +269,12 @@ pub fn Town.leave(edit self, client: ClientId, parting: Parting) {
       @members[leader].key = none
       @announce("{name} has left. A computer takes over.")
     }
-    :for_now => if @may_tell_of_trip(name, place) {
+    :for_now => if @may_tell_of_trip(name, ration) {
       @announce("{name} has gone offline. A computer stands in.", :chatter)
     }
     :cut_off => {
       @members[leader].held_until = Clock.monotonic() + hold_time
-      if @may_tell_of_trip(name, place) {
+      if @may_tell_of_trip(name, ration) {
         @announce("{name} has gone offline. No computer will play for them for a minute.", :chatter)
       }
     }
@@ -338,7 +338,7 @@ pub fn Town.rejoin(edit self, client: ClientId, source: Source, key: Str) -> Cli
   // This marks the end of their account, so they get it however long that is.
   name = @members[leader].name
   @inform(leader, "{name} is back.")
-  if @may_tell_of_trip(name, @place_of(leader)) {
+  if @may_tell_of_trip(name, @ration_of(leader)) {
     spec returned = @members
     for each in 0..@members.size {
       // Nobody who's connected gains an account. Without this, the proof needs a long search.
@@ -409,7 +409,7 @@ pub fn Town.run(edit self, client: ClientId, command: TownCommand) {
   match command {
     :say(words) => {
       line = "<{@members[leader].name}> {words}"
-      @rations.spend_on_talk(@place_of(leader), line.size + 1, Clock.monotonic())
+      @rations.spend_on_talk(@ration_of(leader), line.size + 1, Clock.monotonic())
       @announce(line, :chatter)
     }
     :start(leaders) => @start(leaders else max(@members.size, blocs.min_leaders))
