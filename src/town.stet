@@ -61,7 +61,6 @@ pub type Town {
   pub readonly deserted_since: MonotonicTime = MonotonicTime.distant_past(),
   rng: random.Rng,
   rations: Rations,
-  warned: Set<Text> = Set(),  // Who knows that comings and goings are being left out.
   unsent: List<Message> = [],
   ending: Ending? = none,  // Of a game that has just finished, until it's taken.
 } where members.size <= blocs.max_leaders
@@ -180,24 +179,19 @@ fn Town.ration_of(self, leader: Leader) -> RationId {
 
 // ## Coming and going
 
-// Whether there's ration left to say that someone has come or gone. If there isn't, the others are
-// told so, but only once until it's next possible.
-fn Town.may_tell_of_trip(edit self, name: Str, ration: RationId) -> Bool {
+// Tells the others that someone has come or gone, as far as that person's ration allows.
+fn Town.announce_trip(edit self, traveler: Leader, text: Str) {
   claim same_but_for_missed(old @members, @members)
+  claim @members.get(traveler) == (old @members).get(traveler)
 
-  if @rations.spend_on_trip(ration, Clock.monotonic()) {
-    @warned = Set()
-    return true
-  }
-
-  _ = @warned.swap_remove(name)
-  for leader in 0..@members.size {
-    if @members[leader].name != name and @warned.add(@members[leader].name) {
-      @inform(leader, "Some comings and goings are left out.", :chatter)
+  match @rations.spend_on_trip(@ration_of(traveler), Clock.monotonic()) {
+    :told => @announce(text, :chatter, skipping: traveler)
+    :left_out(to_warn) => for leader in 0..@members.size {
+      if leader != traveler and @members[leader].ration is some(ration) and to_warn.has(ration) {
+        @inform(leader, "Some comings and goings are left out.", :chatter)
+      }
     }
   }
-
-  false
 }
 
 pub fn Town.join(edit self, client: ClientId, source: Source, name: Name) {
@@ -206,11 +200,13 @@ pub fn Town.join(edit self, client: ClientId, source: Source, name: Name) {
   if @members.any(member => member.name.equals_no_case_ascii(name)) { fail Refusal.name_is_taken }
 
   ration = @rations.assign(@members.filter_map(member => member.ration), source, Clock.monotonic())
-  if @may_tell_of_trip(name, ration) { @announce("{name} has joined.", :chatter) }
   @members.push(Member { name, client, key: Key(), source, ration })
-  @tell(@leader_at(client), "Welcome to {@name}, {name}. On the council: {@roll()}.")
-  @tell(@leader_at(client), "Others can come with: join {@name} NAME")
-  @tell(@leader_at(client), "Type start when everyone's here. Computers take any empty places.")
+
+  leader = @leader_at(client)
+  @announce_trip(leader, "{name} has joined.")
+  @tell(leader, "Welcome to {@name}, {name}. On the council: {@roll()}.")
+  @tell(leader, "Others can come with: join {@name} NAME")
+  @tell(leader, "Type start when everyone's here. Computers take any empty places.")
 }
 
 // These are `leave`, `quit`, and any other end of a connection.
@@ -256,10 +252,10 @@ pub fn Town.leave(edit self, client: ClientId, parting: Parting) {
   }
 
   leader = @leader_at(client)
-  (name, ration) = (@members[leader].name, @ration_of(leader))
+  name = @members[leader].name
   if @game is none {
+    @announce_trip(leader, "{name} has left.")
     _ = @members.remove(leader)
-    if @may_tell_of_trip(name, ration) { @announce("{name} has left.", :chatter) }
     return
   }
 
@@ -269,14 +265,13 @@ pub fn Town.leave(edit self, client: ClientId, parting: Parting) {
       @members[leader].key = none
       @announce("{name} has left. A computer takes over.")
     }
-    :for_now => if @may_tell_of_trip(name, ration) {
-      @announce("{name} has gone offline. A computer stands in.", :chatter)
-    }
+    :for_now => @announce_trip(leader, "{name} has gone offline. A computer stands in.")
     :cut_off => {
       @members[leader].held_until = Clock.monotonic() + hold_time
-      if @may_tell_of_trip(name, ration) {
-        @announce("{name} has gone offline. No computer will play for them for a minute.", :chatter)
-      }
+      @announce_trip(
+        leader,
+        "{name} has gone offline. No computer will play for them for a minute.",
+      )
     }
   }
 
@@ -338,16 +333,7 @@ pub fn Town.rejoin(edit self, client: ClientId, source: Source, key: Str) -> Cli
   // This marks the end of their account, so they get it however long that is.
   name = @members[leader].name
   @inform(leader, "{name} is back.")
-  if @may_tell_of_trip(name, @ration_of(leader)) {
-    spec returned = @members
-    for each in 0..@members.size {
-      // Nobody who's connected gains an account. Without this, the proof needs a long search.
-      invariant same_but_for_missed(returned, @members)
-
-      if each != leader { @inform(each, "{name} is back.", :chatter) }
-    }
-  }
-
+  @announce_trip(leader, "{name} is back.")
   if @game is some(game) { @tell(leader, view.board(@names(), game, leader)) }
   @carry_on()
   previous
@@ -579,7 +565,7 @@ fn Town.report(edit self, events: [Event]) {
 }
 
 fn Town.begin_round(edit self, heading: Str) {
-  @warned = Set()  // An account may begin here.
+  @rations.begin_round()
   @announce("\n{heading}")
   for edit member in @members {
     if edit member.missed is some(missed) { missed.begin_round(heading) }
@@ -726,17 +712,23 @@ fn Town.inform(edit self, leader: Leader, text: Str, kind: MessageKind = :news) 
   if edit @members[leader].missed is some(missed) { missed.add(text, kind) }
 }
 
-fn Town.announce(edit self, text: Str, kind: MessageKind = :news) {
+fn Town.announce(edit self, text: Str, kind: MessageKind = :news, skipping: Leader? = none) {
   claim same_but_for_missed(old @members, @members)
 
   // **Accounts.** What's sent to everyone who's there goes once into each account.
   claim every at, had in old @members {
-    (had.client is none
-        or had.client is some(client) and @unsent.has(Message { client, text, kind }))
-      and if had.missed is some(was) {
-        @members[at].missed is some(now) and was.grows_to(now, text, kind)
-      }
+    if skipping == at {
+      @members[at] == had
+    } else {
+      (had.client is none
+          or had.client is some(client) and @unsent.has(Message { client, text, kind }))
+        and if had.missed is some(was) {
+          @members[at].missed is some(now) and was.grows_to(now, text, kind)
+        }
+    }
   }
 
-  for leader in 0..@members.size { @inform(leader, text, kind) }
+  for leader in 0..@members.size {
+    if skipping != leader { @inform(leader, text, kind) }
+  }
 }
