@@ -9,31 +9,30 @@ import ./game { Event, Game }
 
 const chance_to_notice = 0.7
 
-// Takes a turn or casts a vote, whichever the game is waiting for from this leader. It never
-// proposes a majority that's in `avoided`.
-pub fn act(
-  edit game: Game,
-  leader: Leader,
-  edit rng: random.Rng,
-  may_propose: Bool = true,
-  avoided: [Size] = [],
-) -> List<Event> {
+// What a computer may not propose.
+pub type Ban = every_proposal | majorities(List<Size>)
+
+fn Ban.covers(self, majority: Size) -> Bool {
+  match self {
+    :every_proposal => true
+    :majorities(banned) => banned.has(majority)
+  }
+}
+
+// Takes a turn or casts a vote, whichever the game is waiting for from this leader.
+pub fn act(edit game: Game, leader: Leader, edit rng: random.Rng, ban: Ban) -> List<Event> {
   if game.proposal is some(open) {
     is_for = would_vote_for(game, leader, game.if_carried(open))
     return game.vote(leader, is_for, open.majority)
   }
 
-  game.play(leader, choose(game, leader, edit rng, may_propose, avoided))
+  game.play(leader, choose(game, leader, edit rng, ban))
 }
 
-fn choose(
-  game: Game,
-  leader: Leader,
-  edit rng: random.Rng,
-  may_propose: Bool,
-  avoided: [Size],
-) -> Action {
-  claim if result is :propose(majority) { may_propose and avoided.all(each => each != majority) }
+fn choose(game: Game, leader: Leader, edit rng: random.Rng, ban: Ban) -> Action {
+  claim if result is :propose(majority) {
+    ban is :majorities(banned) and banned.all(each => each != majority)
+  }
 
   offered = game.earnable_offers(leader)
     .filter_map(offer => if offer.deed is :turn(action) { action } else { none })
@@ -47,8 +46,7 @@ fn choose(
     if not offered.has(action) and not rng.chance(chance_to_notice) { continue }
     after = game.preview(leader, action) catch _ { continue }  // It isn't legal.
     if action is :propose(majority) {
-      is_allowed = may_propose and avoided.all(each => each != majority)
-      if not (is_allowed and would_be_carried(game, leader, after)) { continue }
+      if ban.covers(majority) or not would_be_carried(game, leader, after) { continue }
     }
 
     value = worth(game, leader, :turn(action), after)

@@ -1,6 +1,8 @@
 import ./blocs { LeaderCount }
 import ./samples { make_offer, pass_turns }
 
+pub const no_ban = Ban.majorities([])
+
 fn share(council: Council, leader: Leader) -> F64 {
   powers = council.powers()
   F64(blocs.total_for(leader, powers)) / F64(powers.sum())
@@ -13,7 +15,7 @@ test "computers finish a game, and never make a move that costs them power" (
   var game = Game(leaders), rng = random.new(seed)
   while game.awaited().first() is some(leader) {
     before = copy game.council
-    _ = act(edit game, leader, edit rng)
+    _ = act(edit game, leader, edit rng, no_ban)
     if game.council.seats != before.seats {
       expect share(game.council, leader) >= share(before, leader)
     }
@@ -30,7 +32,7 @@ test "a computer votes against a majority that costs it power, and for any other
   // nothing.
   (majority, is_for) = each((18, false), (17, true))
   _ = game.play(1, :propose(majority))
-  expect act(edit game, 2, edit rng)[0] == :voted(2, is_for)
+  expect act(edit game, 2, edit rng, no_ban)[0] == :voted(2, is_for)
 }
 
 test "computers outearn a leader who only passes" {
@@ -39,7 +41,7 @@ test "computers outearn a leader who only passes" {
     var game = Game(3), rng = random.new(u64(seed))
     while game.awaited().first() is some(leader) {
       is_idle = leader == 0 and game.proposal is none
-      _ = if is_idle { game.play(0, :pass) } else { act(edit game, leader, edit rng) }
+      _ = if is_idle { game.play(0, :pass) } else { act(edit game, leader, edit rng, no_ban) }
     }
 
     idle_coins += game.finances.purses[0]
@@ -58,7 +60,7 @@ test "a computer takes an offer that's worth just more than its best move, and n
     each((167, Action.move_seat(6, 3), true), (166, Action.move_seat(6, 0), false))
   _ = make_offer(edit game, 0, 2, price, :turn(action))
   _ = game.play(1, :split(3, 4))
-  expect (choose(game, 2, edit rng, true, []) == action) == is_taken
+  expect (choose(game, 2, edit rng, no_ban) == action) == is_taken
 }
 
 test "a computer notices any legal turn that has an offer, however it's written" {
@@ -69,7 +71,7 @@ test "a computer notices any legal turn that has an offer, however it's written"
   action = each(Action.split(6, 7), Action.merge(7, 6), Action.pass)
   for payer in [0, 1] { _ = make_offer(edit game, payer, 2, 333, :turn(action)) }
 
-  expect choose(game, 2, edit rng, true, []) == action
+  expect choose(game, 2, edit rng, no_ban) == action
 }
 
 test "a computer ignores an offer for a turn that's no longer legal" {
@@ -77,7 +79,7 @@ test "a computer ignores an offer for a turn that's no longer legal" {
   pass_turns(edit game, 3)
   _ = make_offer(edit game, 0, 2, 333, :turn(:split(6, 8)))
   _ = game.play(1, :move_seat(6, 3))
-  expect act(edit game, 2, edit rng)[1] is :lapsed(_)
+  expect act(edit game, 2, edit rng, no_ban)[1] is :lapsed(_)
 }
 
 test "a computer votes for the side that's worth more, and yes on an exact tie" {
@@ -89,7 +91,7 @@ test "a computer votes for the side that's worth more, and yes on an exact tie" 
   _ = make_offer(edit game, 0, 2, 7, :vote(true, 19))
   _ = make_offer(edit game, 1, 2, for_no, :vote(false, 19))
   _ = game.play(1, :propose(19))
-  expect act(edit game, 2, edit rng)[0] == :voted(2, is_for)
+  expect act(edit game, 2, edit rng, no_ban)[0] == :voted(2, is_for)
 }
 
 test "a computer counts the offers to the voters when it weighs a proposal, and not its own" {

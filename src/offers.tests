@@ -144,7 +144,7 @@ test "offers are accepted, paid, lapsed and told of as a plain ledger says" (see
     before = copy game
     is_computer = rng.chance(0.5)
     events = if is_computer {
-      computer.act(edit game, leader, edit rng)
+      computer.act(edit game, leader, edit rng, computer.no_ban)
     } else if game.proposal is some(open) {
       game.vote(leader, rng.chance(0.6), open.majority)
     } else {

@@ -10,8 +10,8 @@ import ./game { Event, Game }
 import ./keys { Key }
 import ./missed { Missed }
 import ./outboxes { MessageKind }
-import ./polls { Ballot, Polls }
 import ./protocol { Bid, Name, TownCommand }
+import ./questions { Ballot, Question, Questions }
 import ./rations { RationId, Rations }
 import ./refusal { Refusal }
 import ./view
@@ -48,15 +48,11 @@ fn Member.is_hold_over(self, now: MonotonicTime) -> Bool {
   @held_until is some(until) and until <= now
 }
 
-// Stands for what the game is waiting for, so that it's only asked once.
-data Question { turn: Size, is_vote: Bool }
-
 pub type Town {
   name: Text,
   members: List<Member> = [],  // During a game, there's one for each leader.
   game: Game? = none,
-  asked: Question? = none,
-  polls: Polls = Polls(),
+  questions: Questions = Questions(),
   waiting_since: MonotonicTime = MonotonicTime.distant_past(),  // For an answer.
   pub readonly deserted_since: MonotonicTime = MonotonicTime.distant_past(),
   rng: random.Rng,
@@ -370,7 +366,7 @@ pub fn Town.run(edit self, client: ClientId, command: TownCommand) {
 
   // An offer doesn't put the clock back, and trying one changes nothing.
   claim if command is :offer(_) {
-    @waiting_since == old @waiting_since and @asked == old @asked
+    @waiting_since == old @waiting_since and @questions == old @questions
   }
 
   claim if command is :preview_offer(_) { identical(self, Town { ..old self, unsent: @unsent }) }
@@ -464,8 +460,8 @@ fn Town.play(edit self, leader: Leader, step: fn(edit Game) -> List<Event> fails
   voted_on = game.proposal?.majority
   events = step(edit game)
   match voted_on {
-    some(majority) => @polls.note_vote(Ballot { voter: @members[leader].name, majority })
-    none => @polls.note_turn(@members[leader].name)
+    some(majority) => @questions.note_vote(Ballot { voter: @members[leader].name, majority })
+    none => @questions.note_turn(@members[leader].name)
   }
 
   @report(events)
@@ -491,8 +487,8 @@ fn Town.carry_on(edit self) {
   // majority on which someone who's connected has yet to answer.
   claim before Game.play(game, _, action) {
     if action is :propose(majority) {
-      (old @polls).latest_turn != game.turns_taken - 1 and every member in old @members {
-        member.client is none or every ballot in (old @polls).unanswered {
+      (old @questions).latest_vote_turn != game.turns_taken - 1 and every member in old @members {
+        member.client is none or every ballot in (old @questions).unanswered {
           ballot.voter != member.name or ballot.majority != majority
         }
       }
@@ -510,17 +506,15 @@ fn Town.carry_on(edit self) {
   while not @is_deserted() {
     invariant same_but_for_missed(old @members, @members)
       and (@game is none or old @game is not none)
-      and @polls == old @polls
+      and @questions == old @questions
 
     edit game = @game else return
     if game.is_over() { return @finish() }
     leader = game.awaited().first_where(each => not @members[each].is_playing()) else return @ask()
 
-    // Someone may still be answering a vote that was decided without them, and their answer mustn't
-    // land on a new proposal of the same number.
-    may_propose = @asked?.is_vote != true and not @polls.is_just_before(game.turns_taken)
-    avoided = @polls.owed_by(@members.filter(each => each.is_playing()).map(each => each.name))
-    events = computer.act(edit game, leader, edit @rng, may_propose, avoided) catch _ {
+    playing = @members.filter(each => each.is_playing()).map(each => each.name)
+    ban = @questions.ban_for(game.turns_taken, playing)
+    events = computer.act(edit game, leader, edit @rng, ban) catch _ {
       panic("a computer's play is legal")
     }
 
@@ -530,19 +524,16 @@ fn Town.carry_on(edit self) {
 
 fn Town.current_game(self) -> read Game { @game else panic("a game is being played") }
 
+// Each question is asked just once, however often this is called.
 fn Town.ask(edit self) {
   // **Accounts.** No prompt gets into one.
   claim @members == old @members
 
   game = copy @current_game()
-  question = Question { turn: game.turns_taken, is_vote: game.proposal is not none }
-  if @asked == question { return }
-  @asked = question
+  question = Question { turn: game.turns_taken, majority: game.proposal?.majority }
+  if @questions.latest == question { return }
+  @questions.ask(question, game.awaited().map(leader => @members[leader].name))
   @waiting_since = Clock.monotonic()
-  if game.proposal is some(open) {
-    @polls.ask(game.turns_taken, game.awaited().map(leader => @members[leader].name), open.majority)
-  }
-
   for leader in @present() { @tell(leader, view.prompt(@names(), game, leader)) }
 }
 
@@ -592,9 +583,8 @@ fn Town.finish(edit self) {
   @announce("\n{outcome}")
   @announce("Type start to play again, or leave.")
   @game = none
-  @asked = none
   @members.retain(member => member.client is not none)
-  @polls.end_game(@names())
+  @questions.end_game(@names())
 }
 
 pub fn Town.take_ending(edit self) -> Ending? { @ending.take() }
