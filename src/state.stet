@@ -5,11 +5,12 @@ import tasks
 import ./clients { ClientId, Source }
 import ./ending { Ending }
 import ./manual
+import ./member { Parting }
 import ./outboxes { Outbox, Outboxes }
 import ./paused { PausedGame }
 import ./protocol { Command, Name }
 import ./refusal { Refusal }
-import ./town { Parting, Town }
+import ./town { Town }
 import ./town_names
 
 const max_towns_listed = 20

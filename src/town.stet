@@ -8,45 +8,23 @@ import ./ending { Ending }
 import ./explain
 import ./game { Event, Game }
 import ./keys { Key }
+import ./member { Member, Parting, Person }
 import ./missed { Missed }
 import ./outboxes { MessageKind }
 import ./protocol { Bid, Name, TownCommand }
 import ./questions { Ballot, Question, Questions }
-import ./rations { RationId, Rations }
+import ./rations { Rations }
 import ./refusal { Refusal }
 import ./view
 
 const turn_time = 2m
 const vote_time = 1m
-const hold_time = 60s       // How long no computer plays for someone who's been cut off.
 const time_to_return = 30m  // How long a game is kept once everyone has lost their connection.
 
 // No person's name has a hyphen.
 const computer_names: List<Text> = ["Bot-Mabel", "Bot-Cyril", "Bot-Edna", "Bot-Percy"]
 
 pub data Message { client: ClientId, text: Text, kind: MessageKind }
-
-// A person can come back by their key. If they were cut off, their place is held for a while.
-data Member {
-  name: Text,
-  client: ClientId? = none,
-  key: Key? = none,
-  source: Source? = none,  // Where they last connected from.
-  ration: RationId? = none,
-  held_until: MonotonicTime? = none,
-  missed: Missed? = none,  // While they're away, and may come back.
-}
-
-// A computer plays for any other member. A hold counts until call_time ends it, even if that's
-// late. Otherwise someone who rejoined in between would find the clock stopped, and restart it.
-fn Member.is_playing(self) -> Bool { @client is not none or @held_until is not none }
-
-// Whether they're told what happens, either now or when they're back.
-fn Member.is_following(self) -> Bool { @client is not none or @missed is not none }
-
-fn Member.is_hold_over(self, now: MonotonicTime) -> Bool {
-  @held_until is some(until) and until <= now
-}
 
 pub type Town {
   name: Text,
@@ -69,18 +47,31 @@ pub type Town {
   claim every method except [leave, rejoin] {
     if old @game is not none and @game is not none { same_but_for_holds(old @members, @members) }
   }
-  // **Holds.** Only time or a return ends one, and only a place without a connection has one.
+  // **Holds.** Only time or a return ends one.
   claim every method except [leave, rejoin, call_time, end_holds] {
     if old @game is not none and @game is not none { same_but_for_missed(old @members, @members) }
   }
-  claim every member in @members { member.client is none or member.held_until is none }
-  // **Accounts.** Nothing is kept for someone who's connected, so nothing is told twice.
-  claim every member in @members { member.client is none or member.missed is none }
 
-spec fn client_at(members: [Member], leader: Leader) -> ClientId? { members.get(leader)?.client }
+spec fn key_of(member: Member) -> Key? { member.person?.key }
+
+spec fn client_of(member: Member) -> ClientId? {
+  if member.person?.presence is some(:connected(client)) { client } else { none }
+}
+
+spec fn hold_of(member: Member) -> MonotonicTime? {
+  if member.person?.presence is some(:held(until, _)) { until } else { none }
+}
+
+spec fn missed_by(member: Member) -> Missed? {
+  if member.person?.presence is some(:held(_, missed) | :away(missed)) { missed } else { none }
+}
+
+spec fn client_at(members: [Member], leader: Leader) -> ClientId? {
+  if members.get(leader) is some(member) { client_of(member) } else { none }
+}
 
 spec fn hold_at(members: [Member], leader: Leader) -> MonotonicTime? {
-  members.get(leader)?.held_until
+  if members.get(leader) is some(member) { hold_of(member) } else { none }
 }
 
 // Whether a computer may play for this leader.
@@ -91,13 +82,29 @@ spec fn is_vacant(members: [Member], leader: Leader) -> Bool {
 // The same, once any hold that's over by that time has been ended.
 spec fn is_vacant_by(members: [Member], leader: Int, now: MonotonicTime) -> Bool {
   if members.get(leader) is some(member) {
-    member.client is none and if member.held_until is some(until) { until <= now }
+    client_of(member) is none and if hold_of(member) is some(until) { until <= now }
+  }
+}
+
+// Only their hold, and what's in their account, may differ.
+spec fn is_same_holder(was: Member, now: Member) -> Bool {
+  now.name == was.name and client_of(now) == client_of(was) and match (was.person, now.person) {
+    (some(before), some(after)) => after == Person { ..before, presence: after.presence }
+    (none, none) => true
+    else => false
   }
 }
 
 // Only what's in their account may differ.
 spec fn is_same_place(was: Member, now: Member) -> Bool {
-  now == Member { ..was, missed: now.missed } and (now.missed is none) == (was.missed is none)
+  is_same_holder(was, now) and hold_of(now) == hold_of(was)
+}
+
+// Whether `now` is the same person, on this connection.
+spec fn is_back(was: Member, now: Member, client: ClientId, source: Source) -> Bool {
+  now.name == was.name
+    and was.person is some(person)
+    and now.person == Person { ..person, source, presence: :connected(client) }
 }
 
 spec fn same_but_for_missed(was: [Member], now: [Member]) -> Bool {
@@ -105,23 +112,22 @@ spec fn same_but_for_missed(was: [Member], now: [Member]) -> Bool {
 }
 
 spec fn same_but_for_holds(was: [Member], now: [Member]) -> Bool {
-  now.size == was.size and every at, member in now {
-    is_same_place(Member { ..was[at], held_until: member.held_until }, member)
-  }
+  now.size == was.size and every at, member in now { is_same_holder(was[at], member) }
 }
 
 spec fn frees_only_vacant(was: [Member], after: [Member], now: MonotonicTime) -> Bool {
   after.size == was.size and every at, member in after {
     is_same_place(was[at], member)
       or (is_vacant_by(was, at, now)
-        and is_same_place(Member { ..was[at], held_until: none }, member))
+        and is_same_holder(was[at], member)
+        and hold_of(member) is none)
   }
 }
 
 spec fn keeps_places(was: [Member], now: [Member]) -> Bool {
   now.size == was.size and every at, member in now {
-    (member.client is none or member.client == was[at].client)
-      and (member.key is none or member.key == was[at].key)
+    (client_of(member) is none or client_of(member) == client_of(was[at]))
+      and (key_of(member) is none or key_of(member) == key_of(was[at]))
   }
 }
 
@@ -133,25 +139,21 @@ pub fn Town.is_open(self) -> Bool { @game is none and @members.size < blocs.max_
 
 pub fn Town.has_game(self) -> Bool { @game is not none }
 
-pub fn Town.has_place_for(self, key: Str) -> Bool {
-  @members.any(member => member.key is some(own) and own.matches(key))
-}
+pub fn Town.has_place_for(self, key: Str) -> Bool { @leader_with(key) is not none }
 
-pub fn Town.key_of(self, client: ClientId) -> Key {
-  @members[@leader_at(client)].key else panic("a person has a key")
-}
+pub fn Town.key_of(self, client: ClientId) -> Key { @person(@leader_at(client)).key }
 
-pub fn Town.is_deserted(self) -> Bool { @present().is_empty() }
+pub fn Town.is_deserted(self) -> Bool { not @members.any(member => member.is_connected()) }
 
 pub fn Town.is_abandoned(self) -> Bool {
   @is_deserted()
-    and (@members.all(member => member.key is none)
+    and (@members.all(member => member.person is none)
       or Clock.monotonic() - @deserted_since >= time_to_return)
 }
 
 // The addresses of those who can rejoin.
 pub fn Town.sources(self) -> Set<Source> {
-  Set.of(@members.filter(member => member.key is not none).filter_map(member => member.source))
+  Set.of(@members.filter_map(member => member.person?.source))
 }
 
 pub fn Town.roll(self) -> Text { @names().join(", ") }
@@ -160,17 +162,19 @@ fn Town.names(self) -> List<Text> { @members.map(member => member.name) }
 
 // The members whose players are connected.
 fn Town.present(self) -> List<Leader> {
-  List
-    .filled_by(@members.size, at => Leader(at))
-    .filter(leader => @members[leader].client is not none)
+  List.filled_by(@members.size, at => Leader(at)).filter(leader => @members[leader].is_connected())
 }
 
 fn Town.leader_at(self, client: ClientId) -> Leader {
-  @members.find_where(member => member.client == client) else panic("the client is in this town")
+  @members.find_where(member => member.client() == client) else panic("the client is in this town")
 }
 
-fn Town.ration_of(self, leader: Leader) -> RationId {
-  @members[leader].ration else panic("a person has a ration")
+fn Town.leader_with(self, key: Str) -> Leader? {
+  try @members.find_where(member => member.person is some(person) and person.key.matches(key))
+}
+
+fn Town.person(self, leader: Leader) -> read Person {
+  @members[leader].person else panic("this leader is a person")
 }
 
 // ## Coming and going
@@ -180,10 +184,12 @@ fn Town.announce_trip(edit self, traveler: Leader, text: Str) {
   claim same_but_for_missed(old @members, @members)
   claim @members.get(traveler) == (old @members).get(traveler)
 
-  match @rations.spend_on_trip(@ration_of(traveler), Clock.monotonic()) {
+  match @rations.spend_on_trip(@person(traveler).ration, Clock.monotonic()) {
     :told => @announce(text, :chatter, skipping: traveler)
     :left_out(to_warn) => for leader in 0..@members.size {
-      if leader != traveler and @members[leader].ration is some(ration) and to_warn.has(ration) {
+      if leader != traveler
+          and @members[leader].person?.ration is some(ration)
+          and to_warn.has(ration) {
         @inform(leader, "Some comings and goings are left out.", :chatter)
       }
     }
@@ -195,8 +201,10 @@ pub fn Town.join(edit self, client: ClientId, source: Source, name: Name) {
   if not @is_open() { fail Refusal.town_is_full }
   if @members.any(member => member.name.equals_no_case_ascii(name)) { fail Refusal.name_is_taken }
 
-  ration = @rations.assign(@members.filter_map(member => member.ration), source, Clock.monotonic())
-  @members.push(Member { name, client, key: Key(), source, ration })
+  taken = @members.filter_map(member => member.person?.ration)
+  ration = @rations.assign(taken, source, Clock.monotonic())
+  person = Person { key: Key(), source, ration, presence: :connected(client) }
+  @members.push(Member { name, person })
 
   leader = @leader_at(client)
   @announce_trip(leader, "{name} has joined.")
@@ -205,24 +213,21 @@ pub fn Town.join(edit self, client: ClientId, source: Source, name: Name) {
   @tell(leader, "Type start when everyone's here. Computers take any empty places.")
 }
 
-// These are `leave`, `quit`, and any other end of a connection.
-pub type Parting = for_good | for_now | cut_off
-
 // During a game, a computer plays on for whoever chose to go, unless nobody's left to watch.
 pub fn Town.leave(edit self, client: ClientId, parting: Parting) {
   // **Places.** Nobody else's is touched, and someone who's only cut off keeps their key.
   claim if @game is not none {
     every at, had in old @members {
       @members.get(at) is some(now)
-        and (had.client == client or is_same_place(had, now))
-        and (parting is :for_good or now.key == had.key)
+        and (client_of(had) == client or is_same_place(had, now))
+        and (parting is :for_good or key_of(now) == key_of(had))
     }
   }
 
   // **Holds.** Someone who's cut off has a minute, and anyone else who goes has none.
   claim if @game is not none {
     any at, had in old @members {
-      had.client == client and @members[at].client is none and match @members[at].held_until {
+      client_of(had) == client and client_of(@members[at]) is none and match hold_of(@members[at]) {
         some(until) => parting is :cut_off
           and any Clock.monotonic() returned now { until == now + 60s }
         none => parting is not :cut_off
@@ -233,7 +238,7 @@ pub fn Town.leave(edit self, client: ClientId, parting: Parting) {
   // **Accounts.** Whoever may come back has one, and it's empty until play goes on without them.
   claim before Town.carry_on(town) {
     any at, had in old @members {
-      had.client == client and match town.members[at].missed {
+      client_of(had) == client and match missed_by(town.members[at]) {
         some(missed) => parting is not :for_good and missed.is_new()
         none => parting is :for_good
       }
@@ -255,23 +260,16 @@ pub fn Town.leave(edit self, client: ClientId, parting: Parting) {
     return
   }
 
-  @members[leader].client = none
+  @members[leader].go(parting)
   match parting {
-    :for_good => {
-      @members[leader].key = none
-      @announce("{name} has left. A computer takes over.")
-    }
+    :for_good => @announce("{name} has left. A computer takes over.")
     :for_now => @announce_trip(leader, "{name} has gone offline. A computer stands in.")
-    :cut_off => {
-      @members[leader].held_until = Clock.monotonic() + hold_time
-      @announce_trip(
-        leader,
-        "{name} has gone offline. No computer will play for them for a minute.",
-      )
-    }
+    :cut_off => @announce_trip(
+      leader,
+      "{name} has gone offline. No computer will play for them for a minute.",
+    )
   }
 
-  if parting is not :for_good { @members[leader].missed = Missed() }
   if @is_deserted() { @deserted_since = Clock.monotonic() }
   @carry_on()
 }
@@ -280,28 +278,28 @@ pub fn Town.leave(edit self, client: ClientId, parting: Parting) {
 // end.
 pub fn Town.rejoin(edit self, client: ClientId, source: Source, key: Str) -> ClientId? {
   // **Places.** A key always works, and is good for its own place alone.
-  claim succeeds == any member in old @members { member.key is some(own) and own.matches(key) }
+  claim succeeds == any member in old @members { key_of(member) is some(own) and own.matches(key) }
   claim if succeeds {
-    any member in @members { member.client == client }
+    any member in @members { client_of(member) == client }
   }
 
   claim if fails { @members == old @members }
   claim if @game is not none {
     @members.size == (old @members).size and every at, had in old @members {
       is_same_place(had, @members[at])
-        or (had.key is some(own)
+        or (key_of(had) is some(own)
           and own.matches(key)
-          and @members[at] == Member { ..had, client, source, held_until: none, missed: none })
+          and is_back(had, @members[at], client, source))
     }
   }
 
   // **Accounts.** The place's own goes to the new connection before anything else does.
   claim before Town.inform(town) {
     any at, had in old @members {
-      had.key is some(own)
+      key_of(had) is some(own)
         and own.matches(key)
-        and town.members[at].client == client
-        and if had.missed?.account() returns some(text) {
+        and client_of(town.members[at]) == client
+        and if missed_by(had)?.account() returns some(text) {
           town.unsent.get((old @unsent).size) == Message { client, text, kind: :news }
         }
     }
@@ -310,21 +308,10 @@ pub fn Town.rejoin(edit self, client: ClientId, source: Source, key: Str) -> Cli
   // **Holds.** One player's return lets no computer in for another.
   claim before computer.act(_, leader) { is_vacant(old @members, leader) }
 
-  leader = @members.find_where(member => member.key is some(own) and own.matches(key))
-    else fail Refusal.bad_key
-
-  // Nobody can gain time by rejoining while there's a clock, but a pause doesn't use any up.
-  if not @has_clock() {
-    @waiting_since = Clock.monotonic()
-  } else if @is_deserted() {
-    @waiting_since += Clock.monotonic() - @deserted_since
-  }
-
-  @members[leader].source = source
-  @members[leader].held_until = none
-  missed = @members[leader].missed.take()
-  previous = replace(edit @members[leader].client, client)
-  if missed?.account() is some(account) { @tell(leader, account) }
+  leader = @leader_with(key) else fail Refusal.bad_key
+  @resume_clock()
+  was = @members[leader].come_back(client, source)
+  if was.missed()?.account() is some(account) { @tell(leader, account) }
 
   // This marks the end of their account, so they get it however long that is.
   name = @members[leader].name
@@ -332,7 +319,7 @@ pub fn Town.rejoin(edit self, client: ClientId, source: Source, key: Str) -> Cli
   @announce_trip(leader, "{name} is back.")
   if @game is some(game) { @tell(leader, view.board(@names(), game, leader)) }
   @carry_on()
-  previous
+  was.client()
 }
 
 // ## Commands
@@ -391,7 +378,7 @@ pub fn Town.run(edit self, client: ClientId, command: TownCommand) {
   match command {
     :say(words) => {
       line = "<{@members[leader].name}> {words}"
-      @rations.spend_on_talk(@ration_of(leader), line.size + 1, Clock.monotonic())
+      @rations.spend_on_talk(@person(leader).ration, line.size + 1, Clock.monotonic())
       @announce(line, :chatter)
     }
     :start(leaders) => @start(leaders else max(@members.size, blocs.min_leaders))
@@ -445,13 +432,13 @@ fn Town.start(edit self, leaders: LeaderCount) {
 // This is the only function that may put a key into words.
 fn Town.tell_key(edit self, leader: Leader) {
   // **Keys.** It tells that leader their own key, and nothing to anyone else.
-  claim before Key.expose(key) { key == (old @members)[leader].key }
+  claim before Key.expose(key) { key == key_of((old @members)[leader]) }
   claim identical(self, Town { ..old self, unsent: @unsent })
   claim every message in @unsent {
-    (old @unsent).has(message) or message.client == @members[leader].client
+    (old @unsent).has(message) or message.client == client_of(@members[leader])
   }
 
-  key = @members[leader].key else panic("a person has a key")
+  key = copy @person(leader).key
   @tell(leader, "If you're cut off, come back with: rejoin {@name} {key.expose()}")
 }
 
@@ -476,7 +463,7 @@ fn Town.carry_on(edit self) {
     old @game is not none and same_but_for_missed(old @members, @members)
   }
 
-  claim every member in old @members { member.client is none or @members.has(member) }
+  claim every member in old @members { client_of(member) is none or @members.has(member) }
 
   // A computer never plays or votes for someone who's connected, or whose place is held.
   claim before Game.play(_, leader, _) { old @game is not none and is_vacant(old @members, leader) }
@@ -488,7 +475,7 @@ fn Town.carry_on(edit self) {
   claim before Game.play(game, _, action) {
     if action is :propose(majority) {
       (old @questions).latest_vote_turn != game.turns_taken - 1 and every member in old @members {
-        member.client is none or every ballot in (old @questions).unanswered {
+        client_of(member) is none or every ballot in (old @questions).unanswered {
           ballot.voter != member.name or ballot.majority != majority
         }
       }
@@ -496,10 +483,10 @@ fn Town.carry_on(edit self) {
   }
 
   // **No stalling.** A game that anyone's connected to only waits for such people.
-  claim if @game is some(game) and @members.any(member => member.client is not none) {
+  claim if @game is some(game) and @members.any(member => client_of(member) is not none) {
     not game.is_over()
       and game.awaited().all(
-        leader => @members[leader].client is not none or @members[leader].held_until is not none
+        leader => client_of(@members[leader]) is not none or hold_of(@members[leader]) is not none
       )
   }
 
@@ -545,7 +532,7 @@ fn Town.report(edit self, events: [Event]) {
     @announce(view.event(@names(), event))
     if event is :paid(report) {
       for leader in 0..@members.size {
-        if not @members[leader].is_following() { continue }
+        if @members[leader].person is none { continue }
         @inform(leader, explain.changes_for(leader, report.before, report.after))
       }
 
@@ -559,7 +546,7 @@ fn Town.begin_round(edit self, heading: Str) {
   @rations.begin_round()
   @announce("\n{heading}")
   for edit member in @members {
-    if edit member.missed is some(missed) { missed.begin_round(heading) }
+    if edit member.missed() is some(missed) { missed.begin_round(heading) }
   }
 }
 
@@ -567,23 +554,23 @@ fn Town.begin_round(edit self, heading: Str) {
 fn Town.finish(edit self) {
   // **Results.** It's kept under the key of everyone who still has one, and no other.
   claim @ending is some(ending) and every key: Key {
-    ending.keys.has(key) == any member in old @members { member.key == key }
+    ending.keys.has(key) == any member in old @members { key_of(member) == key }
   }
 
   // Everyone who's connected stays, just as they were.
-  claim every member in old @members { member.client is none or @members.has(member) }
+  claim every member in old @members { client_of(member) is none or @members.has(member) }
 
   outcome = view.result(@names(), @current_game())
   @ending = Ending(
     "Your game in {@name} is over.\n{view.purses(@names(), @current_game())}\n{outcome}",
-    @members.filter_map(member => member.key),
+    @members.filter_map(member => member.person?.key),
     Clock.monotonic(),
   )
 
   @announce("\n{outcome}")
   @announce("Type start to play again, or leave.")
   @game = none
-  @members.retain(member => member.client is not none)
+  @members.retain(member => member.is_connected())
   @questions.end_game(@names())
 }
 
@@ -601,6 +588,16 @@ fn Town.has_clock(self) -> Bool {
 fn Town.deadline(self) -> MonotonicTime {
   if @is_deserted() or not @has_clock() { return MonotonicTime.distant_future() }
   @waiting_since + if @current_game().proposal is none { turn_time } else { vote_time }
+}
+
+// Call this just before someone rejoins. Nobody can gain time that way while there's a clock, but a
+// pause doesn't use any up.
+fn Town.resume_clock(edit self) {
+  if not @has_clock() {
+    @waiting_since = Clock.monotonic()
+  } else if @is_deserted() {
+    @waiting_since += Clock.monotonic() - @deserted_since
+  }
 }
 
 pub fn Town.is_overdue(self) -> Bool {
@@ -653,7 +650,7 @@ fn Town.end_holds(edit self, now: MonotonicTime) {
     invariant frees_only_vacant(old @members, @members, now)
 
     if not @members[leader].is_hold_over(now) { continue }
-    @members[leader].held_until = none
+    @members[leader].end_hold()
     @announce("{@members[leader].name} hasn't come back. A computer stands in.", :chatter)
   }
 
@@ -693,13 +690,13 @@ pub fn Town.take_messages(edit self) -> List<Message> { replace(edit @unsent, []
 
 // For a reply or a prompt, which is no use to someone who's away.
 fn Town.tell(edit self, leader: Leader, text: Str, kind: MessageKind = :news) {
-  if @members[leader].client is some(client) { @unsent.push(Message { client, text, kind }) }
+  if @members[leader].client() is some(client) { @unsent.push(Message { client, text, kind }) }
 }
 
 // For something that has happened, which is kept for someone who's away.
 fn Town.inform(edit self, leader: Leader, text: Str, kind: MessageKind = :news) {
   @tell(leader, text, kind)
-  if edit @members[leader].missed is some(missed) { missed.add(text, kind) }
+  if edit @members[leader].missed() is some(missed) { missed.add(text, kind) }
 }
 
 fn Town.announce(edit self, text: Str, kind: MessageKind = :news, skipping: Leader? = none) {
@@ -710,10 +707,10 @@ fn Town.announce(edit self, text: Str, kind: MessageKind = :news, skipping: Lead
     if skipping == at {
       @members[at] == had
     } else {
-      (had.client is none
-          or had.client is some(client) and @unsent.has(Message { client, text, kind }))
-        and if had.missed is some(was) {
-          @members[at].missed is some(now) and was.grows_to(now, text, kind)
+      (client_of(had) is none
+          or client_of(had) is some(client) and @unsent.has(Message { client, text, kind }))
+        and if missed_by(had) is some(was) {
+          missed_by(@members[at]) is some(now) and was.grows_to(now, text, kind)
         }
     }
   }

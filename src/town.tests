@@ -91,7 +91,11 @@ type Step =
   | run_out_of_time
   | end_hold(Leader)
 
-fn Town.has(self, client: ClientId) -> Bool { @members.any(member => member.client == client) }
+fn Town.has(self, client: ClientId) -> Bool { @members.any(member => member.client() == client) }
+
+fn Town.is_held(self, leader: Leader) -> Bool {
+  @members.get(leader)?.person?.presence is some(:held(_, _))
+}
 
 fn Town.run_if_here(edit self, client: ClientId, command: TownCommand) {
   if @has(client) { @run(client, command) }
@@ -102,7 +106,7 @@ fn Town.take_step(edit self, step: Step) {
     :join(client) => if not @has(client) { @join(client, home, "P{client}") }
     :leave(client, parting) => if @has(client) { @leave(client, parting) }
     :rejoin(client, leader) => {
-      key = ((@members.get(leader) else return).key else return).expose()
+      key = ((@members.get(leader) else return).person else return).key.expose()
       if not @has(client) { _ = @rejoin(client, home, key) }
     }
     :start(client, leaders) => @run_if_here(client, :start(leaders))
@@ -134,8 +138,10 @@ fn Town.take_step(edit self, step: Step) {
       @waiting_since = MonotonicTime.distant_past()
       @call_time(Clock.monotonic())
     }
-    :end_hold(leader) => if @members.get(leader)?.held_until is not none {
-      @members[leader].held_until = MonotonicTime.distant_past()
+    :end_hold(leader) => if @is_held(leader) {
+      edit person = @members[leader].person else panic("only a person's place is held")
+      missed = person.presence.missed() else panic("they have an account")
+      person.presence = :held(MonotonicTime.distant_past(), missed)
       @call_time(Clock.monotonic())
     }
   }
@@ -152,9 +158,7 @@ test "whoever comes and goes, a game only waits for people who are there or were
     if town.game is some(game) and not town.is_deserted() {
       expect town.members.size == game.council.leaders
       expect not game.awaited().is_empty()
-      for leader in game.awaited() {
-        expect town.present().has(leader) or town.members[leader].held_until is not none
-      }
+      for leader in game.awaited() { expect town.present().has(leader) or town.is_held(leader) }
     }
   }
 }
@@ -205,7 +209,7 @@ fn Town.hear_step(edit self, step: Step) -> (List<Message>, Refusal?) {
 
   var messages = @take_messages()
   for edit message in messages {
-    if @members.first_where(member => member.client == message.client)?.key is some(own) {
+    if @members.first_where(member => member.client() == message.client)?.person?.key is some(own) {
       message.text = message.text.replace(own.expose(), "KEY")
     }
   }
