@@ -105,31 +105,6 @@ fn State.join(edit self, edit tx: Tx, client: ClientId, town_name: Str, name: Na
   @change_town(edit tx, town_name, town => town.join(client, source, name))
 }
 
-fn State.rejoin(edit self, edit tx: Tx, client: ClientId, typed_town: Str, key: Str) {
-  name = town_names.find(typed_town)
-  if name is some(known) and @endings.get(known)?.text_for(key, Clock.monotonic()) is some(text) {
-    has_place = @towns.get(known)?.has_place_for(key) else false
-    is_in_newer_game = has_place and @towns.at(known).has_game()
-    if not is_in_newer_game {
-      @outboxes.tell(edit tx, client, text)
-      if not has_place or @town_of.has(client) { return }
-    }
-  }
-
-  if @town_of.has(client) { fail Refusal.already_seated }
-  if name is some(known) and @is_kept_for_result(known) { fail Refusal.bad_key }
-  town_name = @find_town(typed_town)
-  @town_of.put(client, town_name)
-
-  source = @source_of.at(client)
-  var previous: ClientId? = none
-  @change_town(edit tx, town_name, town => previous = town.rejoin(client, source, key))
-  if previous is some(replaced) {
-    @town_of.remove(replaced)
-    @outboxes.dismiss(edit tx, replaced, "You've rejoined on another connection. Goodbye.")
-  }
-}
-
 fn State.leave(edit self, edit tx: Tx, client: ClientId, parting: Parting) {
   name = copy @town_of.at(client)
   if parting is :for_good and edit @endings.get_to_edit(name) is some(ending) {
@@ -141,15 +116,72 @@ fn State.leave(edit self, edit tx: Tx, client: ClientId, parting: Parting) {
 }
 
 // Every change to a town goes through here, so that its messages are sent.
-fn State.change_town<E>(edit self, edit tx: Tx, name: Str, change: fn(edit Town) fails E) {
+fn State.change_town<T, E>(
+  edit self,
+  edit tx: Tx,
+  name: Str,
+  change: fn(edit Town) -> T fails E,
+) -> T {
   edit town = @towns.at_to_edit(name)
-  change(edit town)
+  outcome = change(edit town)
   for message in town.take_messages() {
     @outboxes.tell(edit tx, message.client, message.text, message.kind)
   }
 
   if town.take_ending() is some(ending) { @endings.put(name, ending) }
   if town.is_abandoned() { @towns.remove(name) }
+  outcome
+}
+
+// ## Rejoining
+
+// Where a key has a place, in the town that it's offered to.
+type KeptPlace = no_such_town | nowhere | between_games | in_game
+
+type Answer = result(Text) | place | result_then_place(Text) | refused(Refusal)
+
+// A place in a game is newer than any result. Otherwise a key's result is always given, but a place
+// only goes to a connection that isn't on a council. The first row that fits applies.
+table answer_to_key(result: Text?, place: KeptPlace, is_seated: Bool) -> Answer {
+  _          | :in_game       | false => :place
+  _          | :in_game       | true  => :refused(:already_seated)
+  some(text) | :between_games | false => :result_then_place(text)
+  some(text) | _              | _     => :result(text)
+  none       | _              | true  => :refused(:already_seated)
+  none       | :between_games | false => :place
+  none       | :nowhere       | false => :refused(:bad_key)
+  none       | :no_such_town  | false => :refused(:no_such_town)
+}
+
+fn State.rejoin(edit self, edit tx: Tx, client: ClientId, typed_town: Str, key: Str) {
+  // What isn't a town's name has no result and no place, so it needs no case of its own.
+  name = town_names.find(typed_town) else typed_town
+  result = @endings.get(name)?.text_for(key, Clock.monotonic())
+  match answer_to_key(result, @place_for(name, key), is_seated: @town_of.has(client)) {
+    :result(text) => @outboxes.tell(edit tx, client, text)
+    :place => @return_to_place(edit tx, client, name, key)
+    :result_then_place(text) => {
+      @outboxes.tell(edit tx, client, text)
+      @return_to_place(edit tx, client, name, key)
+    }
+    :refused(refusal) => fail refusal
+  }
+}
+
+// A town that's kept for its result still counts as one here.
+fn State.place_for(self, name: Str, key: Str) -> KeptPlace {
+  town = @towns.get(name)
+    else return if @is_kept_for_result(name) { :nowhere } else { :no_such_town }
+  if not town.has_place_for(key) { return :nowhere }
+  if town.has_game() { :in_game } else { :between_games }
+}
+
+fn State.return_to_place(edit self, edit tx: Tx, client: ClientId, name: Str, key: Str) {
+  @town_of.put(client, name)
+  source = @source_of.at(client)
+  replaced = @change_town(edit tx, name, town => town.rejoin(client, source, key)) else return
+  @town_of.remove(replaced)
+  @outboxes.dismiss(edit tx, replaced, "You've rejoined on another connection. Goodbye.")
 }
 
 // ## Timers
