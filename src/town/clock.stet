@@ -92,13 +92,21 @@ fn Town.end_holds(edit self, now: MonotonicTime) {
 
 // A late turn is a pass, and a late vote is a no.
 fn Town.close_question(edit self) {
-  claim before Game.play(_, leader, action) { action is :pass or is_vacant(old @members, leader) }
-  claim before Game.vote(_, leader, is_for) { not is_for or is_vacant(old @members, leader) }
-  claim before computer.act(_, leader) { is_vacant(old @members, leader) }
+  claim before Game.play(_, leader, action) {
+    old @game is not none and (action is :pass or is_vacant(old @members, leader))
+  }
+
+  claim before Game.vote(_, leader, is_for) {
+    old @game is not none and (not is_for or is_vacant(old @members, leader))
+  }
+
+  claim before computer.act(_, leader) { old @game is not none and is_vacant(old @members, leader) }
   claim if @game is not none { same_but_for_missed(old @members, @members) }
 
   @announce("Time's up.")
   for leader in @current_game().awaited() {
+    invariant same_but_for_missed(old @members, @members)
+
     edit game = @game else panic("a game is being played")
     events = {
       match game.proposal?.majority {

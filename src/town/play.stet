@@ -95,9 +95,13 @@ fn Town.report(edit self, events: [Event]) {
 
   game = copy @current_game()
   for event in events {
+    invariant same_but_for_missed(old @members, @members)
+
     @announce(view.event(@names(), event))
     if event is :paid(report) {
       for leader in 0..@members.size {
+        invariant same_but_for_missed(old @members, @members)
+
         if @members[leader].person is none { continue }
         @inform(leader, explain.changes_for(leader, report.before, report.after))
       }
@@ -109,6 +113,8 @@ fn Town.report(edit self, events: [Event]) {
 }
 
 fn Town.begin_round(edit self, heading: Str) {
+  claim same_but_for_missed(old @members, @members)
+
   @rations.begin_round()
   @announce("\n{heading}")
   for edit member in @members {
