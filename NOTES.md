@@ -1,16 +1,5 @@
 # Notes
 
-## Open questions
-- Should an account leave talk out sooner than at 16 KB? Others' talk, comings and goings can put about
-  9 KB ahead of a prompt, or 26 KB just after a full account. The game's own news and offers aren't
-  rationed, so in that second case, on a big council, they could take a prompt past 30 seconds at 1,000
-  bytes a second. For now it stays at 16 KB.
-- Is it all right that a slow reader is dropped if their system's buffer stays full for a minute? TCP
-  shows no reading until a good part of it is free. At 100 bytes a second, that happened behind 22 KB
-  with buffers of 4 to 16 KB. It takes over 100 KB with Linux's usual buffer.
-- Is a "letter" of ordinary talk one byte? For now it is, so other alphabets use the ration up faster. If
-  it counted letters, four rivals could outrun someone who reads 100 bytes a second.
-
 ## What must always hold
 1. The total number of seats never changes.
 2. My power is the number of coalitions that my bloc could tip, so blocs of equal size have equal
@@ -130,3 +119,21 @@
 - While 16 KB is waiting for a player, talk and comings and goings are left out, and they're told so.
   They still get everything about the game, including its offers. The same goes for an account, from
   the point where it reaches 16 KB. Rounds that are left out don't count toward that.
+
+## Known limits
+These are settled as the program stands.
+- An account keeps talk until it reaches 16 KB. Others' talk, comings and goings can put about 9 KB ahead
+  of a prompt, or 26 KB just after a full account. The game's own news and offers aren't rationed, so on
+  a big council they could then take a prompt past 30 seconds at 1,000 bytes a second.
+- At 100 bytes a second, four rivals' floods can delay a prompt for longer than a vote's minute.
+- A slow reader whose system's buffer stays full for a minute is dropped, since TCP shows no reading
+  until a good part of it is free. At 100 bytes a second, that has happened behind 22 KB with buffers of
+  4 to 16 KB. It takes over 100 KB with Linux's usual buffer.
+- The ration counts bytes, so other alphabets use it up faster. If it counted letters, four rivals could
+  outrun someone who reads 100 bytes a second.
+- A turn that's typed after the clock has passed for its player can be played as their next one.
+- After a shared outage of over a minute, the first one back sets the computers playing for the rest.
+- Waiting for a game counts toward the hour of silence.
+- Strangers who hold towns open can use up the names, and so end a paused game.
+- A full server keeps no room for someone whose place is held.
+- An account is lost if the connection that asked for it closes before reading it.

@@ -51,9 +51,7 @@ be made at any point, and uses no turn.
 
 If you're cut off, come back with the `rejoin` line that you were given at the start. No computer plays
 for you for a minute, though the clock still runs: two minutes for a turn, and one for a vote. A line
-that takes none of what's sent to it for a minute counts as cut off too. So does a slow reader whose
-system's buffer stays full for that long, as a small one can behind a long account, since the server
-can't tell the two apart.
+that takes none of what's sent to it for a minute counts as cut off too.
 
 For half an hour after the game ends, the same `rejoin` line gives you the result, unless you've typed
 `leave`. If you still have a place in the town, you then return to it. If that place is in a newer game,
@@ -71,8 +69,8 @@ comings and goings are told at once, and then one each 30 seconds. The rest are 
 Leaving or rejoining doesn't refill either ration, and a rejoin is never refused for them.
 
 The slowest reading that's provided for is 100 bytes a second, which keeps up with all that the others
-can say. At 1,000 bytes a second, you get each prompt within 30 seconds, whatever they say. The game's
-own news and offers aren't rationed, so a lot of those on top of a full account could take longer.
+can say. At 1,000 bytes a second, you get each prompt within 30 seconds, whatever they say. NOTES.md
+has the exceptions.
 
 Games are kept in memory, so they end when the server does. Connections aren't encrypted. Nobody can be
 muted or kept out: any stranger may join a town, talk in it and start its game.
