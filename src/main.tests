@@ -81,6 +81,38 @@ test "three people play a round, and each acts only for themselves" with scenari
   })
 }
 
+test "the example in README.md runs as shown" with scenarios {
+  with_server(() => {
+    town = found_town("ann", "Ann")
+    join("bob", town, "Bob")
+    join("cat", town, "Cat")
+    for (person, line) in [
+      ("ann", "start"),
+      ("ann", "move D A"),
+      ("bob", "propose 19"),
+      ("cat", "yes 19"),
+      ("cat", "pass"),
+    ] {
+      _ = send(person, line)
+    }
+
+    expect receive("bob").contains("""
+      == Payout for round 1 ==
+      A vote needs 19 (was 14) of the 27 seats.
+        Bloc           Leader  Seats           Tips  Power               Pay
+        A Anglers      Ann        10  (was 9)     2  50.0%  (was 33.3%)  500
+        D Dog Walkers  Bob         8  (was 9)     0   none  (was 33.3%)    0
+        G Gardeners    Cat         9              2  50.0%  (was 33.3%)  500
+      Of 1000 coins, 1000 are paid out and 0 carried forward.
+      D (Dog Walkers) lost power. For example, it no longer tips A:
+        was: A = 9, and with D = 18, which reaches 14
+        now: A = 10, and with D = 18, which falls short of 19
+      Coins: Ann 500, Cat 500, Bob 0.
+
+      """)
+  })
+}
+
 test "try is private, and changes nothing" with scenarios {
   with_server(() => {
     _ = start_game()
