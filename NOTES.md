@@ -41,8 +41,8 @@ These are the ones that neither SPEC.md nor README.md gives.
 **Offers**
 - An offer names its leader in full, in any case, and its price is a whole number from 1 up. Being paid
   doesn't raise the limit on paying.
-- An offer names a turn that would be legal if it were that leader's turn now, or a vote on an allowed
-  majority that isn't in force. It stays open if that stops being so.
+- An offer names a move, split, merge or pass that would be legal if it were that leader's turn now, or
+  a vote on an allowed majority that isn't in force. It stays open if that stops being so.
 - An offer is paid before any payout or result. A vote that closes before it's cast earns nothing.
 - A proposal takes the turn as it's made, so an offer to the proposer during the vote lasts until their
   next turn.
